@@ -1,0 +1,61 @@
+// Places on the earth, in the degrees and decimal minutes that geocachers use.
+
+// An angle in thousandths of a minute, which is negative to the south and to the west.
+pub type Angle = Int where -180 * per_degree <= it <= 180 * per_degree
+
+const per_degree = 60_000
+
+// An angle's digits, read as one number: 51° 28.437 is 5_128_437.
+pub type Digits = Int where 0 <= it < 100_000_000
+
+pub table Axis | max_degrees: Int | degree_digits: Int | positive: Str | negative: Str {
+  latitude     | 90               | 2                  | "N"           | "S"
+  longitude    | 180              | 3                  | "E"           | "W"
+}
+
+// Returns none for digits that spell no angle, such as those with 60 minutes or more.
+pub fn Axis.angle(self, digits: Digits, is_negative: Bool) -> Angle? {
+  claim (result is not none) == (digits % 100_000 < 60_000 and digits <= @max_degrees * 100_000)
+  claim if result is some(angle) { digits_of(angle) == digits }
+  claim if result is some(angle) and angle != 0 { (angle < 0) == is_negative }
+
+  thousandths = digits % 100_000
+  size = digits / 100_000 * per_degree + thousandths
+  if thousandths >= per_degree or size > @max_degrees * per_degree { return none }
+
+  if is_negative { -size } else { size }
+}
+
+pub fn digits_of(angle: Angle) -> Digits {
+  angle.abs() / per_degree * 100_000 + angle.abs() % per_degree
+}
+
+fn Axis.format(self, angle: Angle) -> Text {
+  hemisphere = if angle < 0 { @negative } else { @positive }
+  degrees = (angle.abs() / per_degree).zero_pad(@degree_digits)
+  thousandths = angle.abs() % per_degree
+  "{hemisphere} {degrees} {(thousandths / 1000).zero_pad(2)}.{(thousandths % 1000).zero_pad(3)}"
+}
+
+pub data Location { latitude: Angle, longitude: Angle }
+
+pub Location is Shown {
+  fn text(self) -> Text {
+    "{Axis.latitude.format(@latitude)} {Axis.longitude.format(@longitude)}"
+  }
+}
+
+pub data Rectangle { south_west: Location, north_east: Location }
+
+// The edges are inside. A rectangle runs eastward from its first corner, so it can cross 180°.
+pub fn Rectangle.contains(self, place: Location) -> Bool {
+  west = @south_west.longitude
+  east = @north_east.longitude
+  is_between_sides = if west <= east {
+    west <= place.longitude <= east
+  } else {
+    west <= place.longitude or place.longitude <= east
+  }
+
+  is_between_sides and @south_west.latitude <= place.latitude <= @north_east.latitude
+}
