@@ -1,0 +1,74 @@
+// The arithmetic that turns answers into digits.
+
+pub type Formula =
+  | number(Int)
+  | unknown(Size)  // The unknown's position in the puzzle's list.
+  | digit_sum(Formula)
+  | binary(Operator, Formula, Formula)
+
+pub type Operator = add | subtract | multiply | divide_exactly | divide_down | remainder
+
+// A value didn't fit in an Int. Dropping that guess instead could lose a location.
+pub data Overflow {}
+
+pub type Natural = Int where it >= 0
+
+pub fn digit_sum(number: Natural) -> Int {
+  var rest = number, total = 0
+  while rest > 0 {
+    total += rest % 10
+    rest /= 10
+  }
+
+  total
+}
+
+// Returns none where a solver would see that the guess is wrong, as when a division doesn't come
+// out even.
+fn Operator.apply(self, left: Int, right: Int) -> Int? {
+  match self {
+    :add => left.checked_add(right) else fail Overflow {}
+    :subtract => left.checked_sub(right) else fail Overflow {}
+    :multiply => left.checked_mul(right) else fail Overflow {}
+    :divide_exactly | :divide_down | :remainder if right == 0 => none
+    :divide_exactly | :divide_down if right == -1 and left == Int.min_value() => fail Overflow {}
+    :divide_exactly => if left.floor_mod(right) == 0 { left.floor_div(right) } else { none }
+    :divide_down => left.floor_div(right)
+    :remainder => left.floor_mod(right)
+  }
+}
+
+// Replaces one unknown with a number, and works out every part that then has no unknowns. Returns
+// none if such a part has no value, since the whole formula then has none.
+pub fn Formula.substitute(self, unknown: Size, answer: Int) -> Formula? {
+  match self {
+    :number(number) => :number(number)
+    :unknown(other) => if other == unknown { :number(answer) } else { :unknown(other) }
+    :digit_sum(inner) => match try inner.substitute(unknown, answer) {
+      :number(number) => if number >= 0 { :number(digit_sum(number)) } else { none }
+      open => :digit_sum(open)
+    }
+    :binary(operator, left, right) => {
+      new_left = try left.substitute(unknown, answer)
+      new_right = try right.substitute(unknown, answer)
+      if new_left is :number(a) and new_right is :number(b) {
+        :number(try operator.apply(a, b))
+      } else {
+        :binary(operator, new_left, new_right)
+      }
+    }
+  }
+}
+
+pub fn Formula.evaluate(self, answers: [Int]) -> Int? {
+  match self {
+    :number(number) => number
+    :unknown(unknown) => answers[unknown]
+    :digit_sum(inner) => {
+      number = try inner.evaluate(answers)
+      if number >= 0 { digit_sum(number) } else { none }
+    }
+    :binary(operator, left, right) =>
+      operator.apply(try left.evaluate(answers), try right.evaluate(answers))
+  }
+}
