@@ -1,0 +1,78 @@
+// Finds every location that's consistent with a set of clues.
+//
+// The search fills in one unknown at a time, and simplifies the formulas as it goes. It drops a
+// branch as soon as a term is out of range, and it skips one that has simplified to something that
+// it has already explored. So a year that only matters for its digit sum costs about as much as the
+// few sums that it can have.
+import ./clues { Clues, Range, Term }
+import ./coordinates { Location }
+
+// Coordinates that are partly worked out.
+data Sketch {
+  settled: Int,  // The weighted total of the terms that have been worked out.
+  open: List<Term>,
+}
+
+// Returns none if the answer puts a term out of range, or leaves it with no value.
+fn Sketch.fill_in(self, unknown: Size, answer: Int) -> Sketch? {
+  var settled = @settled, open = List<Term>()
+  for term in @open {
+    formula = try term.formula.substitute(unknown, answer)
+    if formula is :number(value) {
+      if not term.allowed.has(value) { return none }
+      settled += value * term.weight
+    } else {
+      open.push(Term { formula, allowed: term.allowed, weight: term.weight })
+    }
+  }
+
+  Sketch { settled, open }
+}
+
+// This bounds the memory for explored branches. Forgetting them costs time, and changes no answer.
+const max_remembered = 100_000
+
+// `pending` lists the unknowns that haven't been filled in. A sketch is only put in `explored` once
+// all of its locations are in `found`.
+fn explore(
+  clues: Clues,
+  sketch: Sketch,
+  pending: [Size],
+  edit explored: Set<Sketch>,
+  edit found: Set<Location>,
+) {
+  if sketch.open.is_empty() {
+    place = clues.hemispheres.locate(sketch.settled) else return
+    if clues.hints.all(hint => hint.allows(place)) { found.add(place) }
+    return
+  }
+
+  if explored.has(sketch) { return }
+
+  unknown = pending.first() else panic("a formula names an unknown that has no range")
+  range = clues.ranges[unknown]
+  for answer in range.low..=range.high {
+    next = sketch.fill_in(unknown, answer) else continue
+    explore(clues, next, pending[1..], edit explored, edit found)
+  }
+
+  if explored.size >= max_remembered { explored.clear() }
+  explored.add(sketch)
+}
+
+// Any order finds the same locations. Solved unknowns go first, so that they're filled in only
+// once, and then the widest, whose long loops are repeated least that way.
+fn search_order(ranges: [Range]) -> List<Size> {
+  unknowns: List<Size> = List.filled_by(ranges.size, unknown => unknown)
+  unknowns.sorted_by(unknown => {
+    range = ranges[unknown]
+    (range.low != range.high, range.low - range.high)
+  })
+}
+
+pub fn locations(clues: Clues) -> Set<Location> {
+  sketch = Sketch { settled: 0, open: clues.digits + clues.hints.filter_map(hint => hint.term()) }
+  var explored = Set<Sketch>(), found = Set<Location>()
+  explore(clues, sketch, search_order(clues.ranges), edit explored, edit found)
+  found
+}
