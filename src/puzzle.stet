@@ -1,0 +1,107 @@
+// A puzzle as its setter knows it, with the answers. Only one whose true location survives every
+// clue can become a Puzzle.
+import ./clues { Clues, Hemispheres, Hint, Range, Term }
+import ./coordinates { Location }
+
+pub type GuessLimit = Int where it >= 1
+
+// `stage` is the position of the stage that gives the answer.
+pub data Unknown { letter: Char, stage: Size, range: Range, answer: Int }
+
+// `text` is how the setter wrote it, for messages.
+pub data Written<T> { text: Text, value: T }
+
+pub data Draft {
+  stages: List<Text>,
+  unknowns: List<Unknown>,
+  hemispheres: Hemispheres,
+  digits: List<Written<Term>>,
+  hints: List<Written<Hint>>,
+  cache: Location?,  // Where the setter says that the container is.
+  limit: GuessLimit,
+} where unknowns.size > 0
+
+pub type Rejection =
+  | answer_out_of_range(Unknown)
+  | no_value(formula: Text)
+  | not_digits(Written<Term>, value: Int)
+  | not_on_earth
+  | elsewhere(reached: Location, cache: Location)
+  | outside_area(Location)
+  | wrong_checksum(hint: Text, actual: Int)
+
+pub Rejection is Shown {
+  fn text(self) -> Text {
+    match self {
+      :answer_out_of_range(Unknown { letter, range, answer, .. }) =>
+        "{letter} is {answer}, which is outside its range {range.low}..{range.high}"
+      :no_value(formula) => "with the true answers, {formula} has no whole value"
+      :not_digits(term, value) =>
+        "with the true answers, {term.text} is {value}, and not from 0 to {term.value.allowed.high}"
+      :not_on_earth => "the true answers give too many degrees or minutes"
+      :elsewhere(reached, cache) =>
+        "the true answers lead to {reached}, but the cache is at {cache}"
+      :outside_area(place) =>
+        "{place} is outside the area (whose corners go south-west first, then north-east)"
+      :wrong_checksum(hint, actual) => "the true location fails {hint}, since it gives {actual}"
+    }
+  }
+}
+
+pub type Puzzle { pub readonly draft: Draft, pub readonly true_location: Location }
+
+pub fn accept(take draft: Draft) -> Puzzle {
+  if draft.unknowns.first_where(unknown => not unknown.range.has(unknown.answer)) is some(wrong) {
+    fail Rejection.answer_out_of_range(wrong)
+  }
+
+  answers = draft.unknowns.map(unknown => unknown.answer)
+  place = draft.hemispheres.locate(spell(draft.digits, answers)) else fail Rejection.not_on_earth
+  if draft.cache is some(cache) and cache != place { fail Rejection.elsewhere(place, cache) }
+  for hint in draft.hints { check_hint(hint, answers, place) }
+
+  Puzzle { draft, true_location: place }
+}
+
+fn spell(digits: [Written<Term>], answers: [Int]) -> Int {
+  var total = 0
+  for term in digits {
+    value = term.value.formula.evaluate(answers) else fail Rejection.no_value(term.text)
+    if not term.value.allowed.has(value) { fail Rejection.not_digits(term, value) }
+    total += value * term.value.weight
+  }
+
+  total
+}
+
+fn check_hint(hint: Written<Hint>, answers: [Int], place: Location) {
+  match hint.value {
+    :area(rectangle) => if not rectangle.contains(place) { fail Rejection.outside_area(place) }
+    :place_checksum(part, total) => {
+      actual = part.checksum(place)
+      if actual != total { fail Rejection.wrong_checksum(hint.text, actual) }
+    }
+    :answer_checksum(formula, total) => {
+      actual = formula.evaluate(answers) else fail Rejection.no_value(hint.text)
+      if actual != total { fail Rejection.wrong_checksum(hint.text, actual) }
+    }
+  }
+}
+
+// Returns what's known to a solver who has solved every stage but the skipped ones, and has seen
+// every hint but the withdrawn ones. Both are lists of positions.
+pub fn Puzzle.clues(self, skipped: [Size], withdrawn: [Size]) -> Clues {
+  var hints = List<Hint>()
+  for at, hint in @draft.hints {
+    if not withdrawn.has(at) { hints.push(hint.value) }
+  }
+
+  Clues {
+    ranges: @draft.unknowns.map(unknown => {
+      if skipped.has(unknown.stage) { unknown.range } else { Range.only(unknown.answer) }
+    }),
+    hemispheres: @draft.hemispheres,
+    digits: @draft.digits.map(term => term.value),
+    hints,
+  }
+}
