@@ -1,0 +1,65 @@
+const sample = """
+  # A formula may come before the stages.
+  formula N 51 28.4AB W 000 00.2(C-10)5
+
+  stage Old  Mill #1: A in 0..9 = 3, B in 0..9 = 7
+  stage Café: C in 1..26 = 16  # A comment can follow.
+  checksum  coordinates = 43  # This isn't part of the hint's name.
+  checksum A + sum(C) = 10
+  area N 51 28.000 W 000 01.000 to N 51 29.000 E 000 01.000
+  cache N 51 28.437 W 000 00.265
+  limit 5
+  """
+
+test "every kind of line is read" {
+  draft = read(each(sample, "\u{feff}" + sample.replace("\n", "\r\n")))
+  expect draft.stages == ["Old Mill #1", "Café"]
+  expect draft.unknowns.map(unknown => unknown.stage) == [0, 0, 1]
+  expect draft.unknowns[2]
+    == Unknown { letter: 'C', stage: 1, range: Range { low: 1, high: 26 }, answer: 16 }
+  expect draft.hints.map(hint => hint.text)
+    == ["checksum coordinates = 43", "checksum A + sum(C) = 10", "area"]
+  expect draft.limit == 5
+  expect "{puzzle.accept(draft).true_location}" == "N 51 28.437 W 000 00.265"
+}
+
+fn complaint(text: Str) -> Text {
+  _ = read(text) catch e { return "{e}" }
+  "none"
+}
+
+test "a mistake is reported where it is" {
+  (line, expected) = each(
+    ("stag X: D in 0..9 = 1", "1: expected stage, formula, checksum, area, cache or limit"),
+    ("stage D in 0..9 = 1", "6: expected the stage's name and a colon"),
+    ("stage Café: D in 0..9 = 1", "6: there's already a stage called Café"),
+    ("stage \u{1b}[2J: D in 0..9 = 1", "6: this name has a control character"),
+    ("stage X: A in 0..9 = 1", "10: A has already been given"),
+    ("stage X: DD in 0..9 = 1", "10: expected one letter, as in A in 0..9 = 4"),
+    ("stage X: D in 9..0 = 1", "10: the range of D runs backward"),
+    ("checksum A + Z = 3", "14: no stage gives Z"),
+    ("checksum " + "(".repeat(2000), "1: this formula is nested too deeply"),
+    ("limit 6", "1: there can only be one limit line"),
+  )
+  expect complaint("{sample}\n{line}") == "line 11, column {expected}"
+}
+
+test "a line that can only be given once isn't silently replaced" {
+  line = sample.lines()[each(1, 7, 8, 9)]
+  expect complaint("{sample}\n{line}").contains("there can only be one")
+}
+
+test "the stages, the formula and a limit are required" {
+  expect complaint("") == "there's no stage line"
+  expect complaint(sample.replace("formula N", "# N")) == "there's no formula line"
+  expect complaint(sample.replace("limit 5", "")) == "there's no limit line"
+  expect complaint(sample.replace("limit 5", "limit 0")).ends_with("has to be at least 1")
+  expect read(sample.replace("limit 5", "limit 5 6")) fails :at(10, 9, _)
+}
+
+test "a damaged file is read or refused, without a panic" (position: u16, new_byte: u8?) {
+  var damaged = copy sample.bytes
+  at = Int(position) % damaged.size
+  if new_byte is some(byte) { damaged[at] = byte } else { _ = damaged.remove(at) }
+  _ = puzzle.accept(read(damaged.utf8_lossy())) catch _ { return }
+}
