@@ -1,0 +1,80 @@
+// Counts the locations that each set of skipped stages leaves, and says what the counts mean.
+import ./puzzle { GuessLimit, Puzzle }
+import ./search
+
+pub type Verdict = adds_nothing | skippable | needed
+
+pub fn verdict(locations: Size, limit: GuessLimit) -> Verdict {
+  claim (result != :needed) == (locations <= limit)
+  claim (result == :adds_nothing) == (locations == 1)
+
+  if locations == 1 { :adds_nothing } else if locations <= limit { :skippable } else { :needed }
+}
+
+// How many locations a shortcut would leave if the setter published less.
+pub data Withdrawals { without_each: List<Size>, without_any: Size }
+
+pub type Cause =
+  | hints(List<Size>)  // Withdrawing any one of these would close the shortcut.
+  | overlapping_hints  // It would take withdrawing more than one.
+  | formulas           // It's open even with no hints.
+
+pub fn Withdrawals.cause(self, limit: GuessLimit) -> Cause {
+  var blamed = List<Size>()
+  for hint, locations in @without_each {
+    if locations > limit { blamed.push(hint) }
+  }
+
+  if not blamed.is_empty() { return :hints(blamed) }
+  if @without_any > limit { :overlapping_hints } else { :formulas }
+}
+
+pub data Finding {
+  skipped: List<Size>,
+  locations: Size,
+  shortcut: Withdrawals?,  // This is none unless the locations are within the guessing limit.
+}
+
+fn count(puzzle: Puzzle, skipped: [Size], withdrawn: [Size]) -> Size {
+  search.locations(puzzle.clues(skipped, withdrawn)).size
+}
+
+fn examine(puzzle: Puzzle, skipped: [Size]) -> Finding {
+  locations = count(puzzle, skipped, [])
+  if verdict(locations, puzzle.draft.limit) == :needed {
+    return Finding { skipped, locations, shortcut: none }
+  }
+
+  hints: List<Size> = List.filled_by(puzzle.draft.hints.size, hint => hint)
+  var without_each = List<Size>()
+  for hint in hints { without_each.push(count(puzzle, skipped, [hint])) }
+
+  withdrawals = Withdrawals { without_each, without_any: count(puzzle, skipped, hints) }
+  Finding { skipped, locations, shortcut: withdrawals }
+}
+
+// Returns the sets of 1 to `max_size` stages, smallest first, each in rising order.
+fn skip_sets(stage_count: Size, max_size: Size) -> List<List<Size>> {
+  var all = List<List<Size>>(), smaller: List<List<Size>> = [[]]
+  for _ in 0..min(max_size, stage_count) {
+    var larger = List<List<Size>>()
+    for set in smaller {
+      first = if set.last() is some(last) { last + 1 } else { 0 }
+      for stage in first..stage_count { larger.push(set + [stage]) }
+    }
+
+    all.extend(larger)
+    smaller = larger
+  }
+
+  all
+}
+
+pub fn findings(puzzle: Puzzle, max_skipped: Size) -> List<Finding> {
+  var found = List<Finding>()
+  for skipped in skip_sets(puzzle.draft.stages.size, max_skipped) {
+    found.push(examine(puzzle, skipped))
+  }
+
+  found
+}

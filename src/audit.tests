@@ -1,0 +1,48 @@
+import ./puzzle_file
+
+test "a count that equals the limit is within it" {
+  expect verdict(1, 1) == :adds_nothing
+  expect verdict(10, 10) == :skippable
+  expect verdict(11, 10) == :needed
+}
+
+test "each small set of stages is tried once" {
+  expect "{skip_sets(3, 2)}" == "[[0], [1], [2], [0, 1], [0, 2], [1, 2]]"
+  expect Set.of(skip_sets(6, 99)).size == 63
+  expect skip_sets(6, 99).size == 63
+}
+
+// Returns the finding for skipping both stages, which leaves 100 locations if there are no hints.
+fn skip_both(limit: Int, hints: Str) -> Finding {
+  text = """
+    stage One: A in 0..9 = 1
+    stage Two: B in 0..9 = 2
+    formula N 50 00.00A E 008 00.00B
+    limit {limit}
+    {hints}
+    """
+  findings(puzzle.accept(puzzle_file.read(text)), 2)[2]
+}
+
+const checksum = "checksum A + B = 3\n"  // This leaves 4 locations.
+const area = "area N 50 00.000 E 008 00.000 to N 50 00.002 E 008 00.002\n"  // This leaves 9.
+
+test "hints are only withdrawn from a shortcut" {
+  expect skip_both(3, checksum) == Finding { skipped: [0, 1], locations: 4, shortcut: none }
+  expect skip_both(3, checksum + area) == Finding {
+    skipped: [0, 1],
+    locations: 2,
+    shortcut: Withdrawals { without_each: [9, 4], without_any: 100 },
+  }
+}
+
+test "a hint is blamed when withdrawing it would close the shortcut" {
+  (limit, expected): (GuessLimit, Cause) = each(
+    (3, :hints([0, 1])),
+    (4, :hints([0])),
+    (9, :overlapping_hints),
+    (99, :overlapping_hints),
+    (100, :formulas),
+  )
+  expect skip_both(limit, checksum + area).shortcut?.cause(limit) == expected
+}
