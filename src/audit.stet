@@ -54,7 +54,7 @@ fn examine(puzzle: Puzzle, skipped: [Size]) -> Finding {
 }
 
 // Returns the sets of 1 to `max_size` stages, smallest first, each in rising order.
-fn skip_sets(stage_count: Size, max_size: Size) -> List<List<Size>> {
+fn skip_sets(stage_count: Size, max_size: Int) -> List<List<Size>> {
   var all = List<List<Size>>(), smaller: List<List<Size>> = [[]]
   for _ in 0..min(max_size, stage_count) {
     var larger = List<List<Size>>()
@@ -70,7 +70,7 @@ fn skip_sets(stage_count: Size, max_size: Size) -> List<List<Size>> {
   all
 }
 
-pub fn findings(puzzle: Puzzle, max_skipped: Size) -> List<Finding> {
+pub fn findings(puzzle: Puzzle, max_skipped: Int) -> List<Finding> {
   var found = List<Finding>()
   for skipped in skip_sets(puzzle.draft.stages.size, max_skipped) {
     found.push(examine(puzzle, skipped))

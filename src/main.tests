@@ -1,0 +1,98 @@
+// These tests run the real main on a simulated machine.
+import server/scenarios { CommandResult, run_command }
+
+const mill: Str = embed "../examples/mill.txt"
+const mill_report: Str = embed "../examples/mill.report"
+
+fn with_tool(scene: fn()) {
+  scenarios.run(main, autostart: false, files: [("mill.txt", mill)], scene)
+}
+
+fn refusal(exit_code: u8, message: Str) -> CommandResult {
+  CommandResult { exit_code, stderr: "skipcheck: {message}\n" }
+}
+
+test "the example's report" with scenarios {
+  with_tool(() => {
+    expect run_command("mill.txt --skip 2") == CommandResult { stdout: mill_report }
+    expect run_command("- --skip 2", input: mill) == CommandResult { stdout: mill_report }
+  })
+}
+
+test "a puzzle with no hints, and a stage that no formula uses" with scenarios {
+  text = """
+    stage Gate: A in 0..9 = 1
+    stage Decoy: B in 0..99 = 2
+    formula S 33 51.40A E 151 12.900
+    limit 9
+    """
+  expected = """
+    The true location, S 33 51.401 E 151 12.900, survives every clue.
+    The guessing limit is 9.
+
+    Locations that remain
+      Skipped       Locations
+      Gate                 10
+      Decoy                 1  shortcut
+      Gate + Decoy         10
+
+    Stages
+      Gate is needed: skipping it leaves 10 locations.
+      Decoy adds nothing: the other clues already leave one location.
+
+    Shortcuts
+      Skipped  Guesses  Opened by
+      Decoy          1  the formula alone
+
+    """
+  with_tool(() => {
+    expect run_command("-", input: text) == CommandResult { stdout: expected }
+  })
+}
+
+test "a puzzle with no shortcuts says so" with scenarios {
+  with_tool(() => {
+    output = run_command("- --skip 1", input: mill.replace("limit    10", "limit 1")).stdout
+    expect output.contains("Shortcuts\n  There are none.\n")
+    expect not output.contains("skippable") and not output.contains("too much")
+  })
+}
+
+test "a puzzle whose true location fails a clue is rejected, with no report" with scenarios {
+  (from, to, reason) = each(
+    ("= 1843", "= 1643", "A is 1643, which is outside its range 1700..2000"),
+    ("= 12", "= 8", "with the true answers, (C-9) is -1, and not from 0 to 9"),
+    ("(C-9)", "(C/5)", "with the true answers, (C/5) has no whole value"),
+    ("N 51 2(", "N 51 6(", "the true answers give too many degrees or minutes"),
+    ("= 46", "= 45", "the true location fails checksum coordinates = 45, since it gives 46"),
+    (
+      "= 265",
+      "= 256",
+      "the true answers lead to N 51 28.437 W 000 03.256, "
+        + "but the cache is at N 51 28.437 W 000 03.265",
+    ),
+    (
+      "N 51 29.000",
+      "N 51 28.436",
+      "N 51 28.437 W 000 03.265 is outside the area "
+        + "(whose corners go south-west first, then north-east)",
+    ),
+  )
+  with_tool(() => {
+    expect run_command("-", input: mill.replace(from, to))
+      == refusal(1, "the puzzle is rejected: {reason}")
+  })
+}
+
+test "input that can't be used exits with 2" with scenarios {
+  with_tool(() => {
+    expect run_command("none.txt") == refusal(2, "\"none.txt\": no such file or folder")
+    expect run_command("mill.txt --skip 0").exit_code == 2
+    expect run_command("-", input: mill.replace("(C-9)", "(Q-9)"))
+      == refusal(2, "line 7, column 27: no stage gives Q")
+
+    // The true answer is harmless here, and only a wrong guess overflows.
+    expect run_command("-", input: mill.replace("(C-9)", "((C-12)*9223372036854775807+3)"))
+      == refusal(2, "a formula overflows 64 bits, so narrow the ranges")
+  })
+}

@@ -1,0 +1,114 @@
+// Puts an audit's findings into words and tables.
+import unicode { Align }
+import ./audit { Finding, Withdrawals }
+import ./puzzle { Draft, Puzzle }
+
+pub fn write(puzzle: Puzzle, findings: [Finding]) -> Text {
+  draft = puzzle.draft
+  introduction = "The true location, {puzzle.true_location}, survives every clue.\n"
+    + "The guessing limit is {draft.limit.with_commas()}.\n"
+  sections = [
+    introduction,
+    counts(draft, findings),
+    stages(draft, findings),
+    shortcuts(draft, findings),
+    hints(draft, findings),
+  ]
+
+  sections.filter(section => not section.is_empty()).join("\n")
+}
+
+fn section(title: Str, body: Str) -> Text {
+  var text = "{title}\n"
+  for line in body.lines() { text.add("  {line}\n") }
+  text
+}
+
+fn names(draft: Draft, skipped: [Size]) -> Text {
+  skipped.map(stage => draft.stages[stage]).join(" + ")
+}
+
+fn counts(draft: Draft, findings: [Finding]) -> Text {
+  var rows: List<List<Text>> = [["Skipped", "Locations"]]
+  for finding in findings {
+    var row: List<Text> = [names(draft, finding.skipped), finding.locations.with_commas()]
+    if finding.shortcut is not none { row.push("shortcut") }
+    rows.push(row)
+  }
+
+  section("Locations that remain", unicode.format_table(rows, [:left, :right]))
+}
+
+fn stages(draft: Draft, findings: [Finding]) -> Text {
+  var lines = ""
+  for finding in findings {
+    [stage] = finding.skipped else continue
+    locations = finding.locations.with_commas()
+    verdict: Text = match audit.verdict(finding.locations, draft.limit) {
+      :adds_nothing => "adds nothing: the other clues already leave one location"
+      :skippable => "is skippable, in at most {locations} guesses"
+      :needed => "is needed: skipping it leaves {locations} locations"
+    }
+
+    lines.add("{draft.stages[stage]} {verdict}.\n")
+  }
+
+  section("Stages", lines)
+}
+
+fn shortcuts(draft: Draft, findings: [Finding]) -> Text {
+  var heading: List<Text> = ["Skipped", "Guesses"]
+  for hint in 0..draft.hints.size { heading.push("Without hint {hint + 1}") }
+  if draft.hints.size > 1 { heading.push("Without any") }
+
+  var alignments = List.filled(heading.size, Align.right)
+  alignments[0] = :left
+  var rows: List<List<Text>> = [heading + ["Opened by"]]
+  for finding in findings {
+    withdrawals = finding.shortcut else continue
+    var row: List<Text> = [names(draft, finding.skipped), finding.locations.with_commas()]
+    row.extend(withdrawals.without_each.map(locations => locations.with_commas()))
+    if draft.hints.size > 1 { row.push(withdrawals.without_any.with_commas()) }
+    row.push(describe(withdrawals.cause(draft.limit)))
+    rows.push(row)
+  }
+
+  if rows.size == 1 { return section("Shortcuts", "There are none.") }
+
+  section("Shortcuts", unicode.format_table(rows, alignments))
+}
+
+fn describe(cause: audit.Cause) -> Text {
+  match cause {
+    :hints(blamed) => blamed.map(hint => "hint {hint + 1}").join(" with ")
+    :overlapping_hints => "overlapping hints"
+    :formulas => "the formula alone"
+  }
+}
+
+fn hints(draft: Draft, findings: [Finding]) -> Text {
+  if draft.hints.is_empty() { return "" }
+
+  causes = findings.filter_map(finding => finding.shortcut?.cause(draft.limit))
+  var lines = ""
+  for at, hint in draft.hints {
+    opened = causes.count(cause => cause is :hints(blamed) and blamed.has(at))
+    verdict: Text = if opened == 0 {
+      "withdrawing it alone closes no shortcut"
+    } else {
+      "gives away too much. Withdrawing it closes {opened.with_noun("shortcut", "shortcuts")}"
+    }
+
+    lines.add("{at + 1}. {hint.text}: {verdict}.\n")
+  }
+
+  overlaps = causes.count(cause => cause is :overlapping_hints)
+  if overlaps > 0 {
+    lines.add(
+      "The hints overlap: to close {overlaps.with_noun("shortcut", "shortcuts")}, "
+        + "withdraw more than one.\n"
+    )
+  }
+
+  section("Hints", lines)
+}

@@ -1,0 +1,35 @@
+#!/bin/sh
+# Runs the built program, $PROGRAM, on puzzles of a real size.
+set -eu
+
+expect_line() {
+  grep -qE -- "$1" report || { echo "expected '$1' in:"; cat report; exit 1; }
+}
+
+# Every guess gives a different location, so there are a million to keep apart.
+cat > dense.txt <<'END'
+stage One: A in 0..9 = 1, B in 0..9 = 2
+stage Two: C in 0..9 = 3, D in 0..9 = 4
+stage Three: E in 0..9 = 5, F in 0..9 = 6
+formula N 51 28.ABC W 000 03.DEF
+limit 10
+END
+"$PROGRAM" dense.txt > report
+expect_line '^  One \+ Two \+ Three +1,000,000$'
+
+# There are a million million guesses here, so this only ends if equivalent ones are merged.
+cat > wide.txt <<'END'
+stage One: A in 0..9999 = 1843
+stage Two: B in 0..9999 = 1066
+stage Three: C in 0..9999 = 2001
+formula N 51 28.(sum(A)%10)(B%10)7 W 000 03.26((sum(A)+sum(C))%10)
+limit 10
+END
+"$PROGRAM" - < wide.txt > report
+expect_line '^  One \+ Two \+ Three +1,000$'
+
+code=0
+echo 'checksum latitude = 1' | cat dense.txt - | "$PROGRAM" - > report 2> errors || code=$?
+test "$code" = 1
+test ! -s report
+grep -q 'the puzzle is rejected' errors
