@@ -13,9 +13,45 @@ pub data Overflow {}
 
 pub type Natural = Int where it >= 0
 
+pub spec fn sum_of_digits(number: Int) -> Int {
+  if number <= 0 { 0 } else { number % 10 + sum_of_digits(number / 10) }
+}
+
+pub spec fn exact_result(operator: Operator, left: Int, right: Int) -> Int? {
+  match operator {
+    :add => left + right
+    :subtract => left - right
+    :multiply => left * right
+    :divide_exactly => if right != 0 and left % right == 0 { left / right } else { none }
+    :divide_down => if right != 0 { left.floor_div(right) } else { none }
+    :remainder => if right != 0 { left.floor_mod(right) } else { none }
+  }
+}
+
+// What a formula means, in arithmetic that can't overflow. `guess` has a value for each unknown.
+pub spec fn value_of(formula: Formula, guess: [Int]) -> Int? {
+  match formula {
+    :number(number) => number
+    :unknown(unknown) => if unknown < guess.size { guess[unknown] } else { none }
+    :digit_sum(inner) => {
+      number = value_of(inner, guess) else return none
+      if number >= 0 { sum_of_digits(number) } else { none }
+    }
+    :binary(operator, left, right) => {
+      a = value_of(left, guess) else return none
+      b = value_of(right, guess) else return none
+      exact_result(operator, a, b)
+    }
+  }
+}
+
 pub fn digit_sum(number: Natural) -> Int {
+  claim result == sum_of_digits(number)
+
   var rest = number, total = 0
   while rest > 0 {
+    invariant total + sum_of_digits(rest) == sum_of_digits(number)
+
     total += rest % 10
     rest /= 10
   }
@@ -26,6 +62,8 @@ pub fn digit_sum(number: Natural) -> Int {
 // Returns none where a solver would see that the guess is wrong, as when a division doesn't come
 // out even.
 fn Operator.apply(self, left: Int, right: Int) -> Int? {
+  claim if succeeds { result == exact_result(self, left, right) }
+
   match self {
     :add => left.checked_add(right) else fail Overflow {}
     :subtract => left.checked_sub(right) else fail Overflow {}
@@ -41,6 +79,15 @@ fn Operator.apply(self, left: Int, right: Int) -> Int? {
 // Replaces one unknown with a number, and works out every part that then has no unknowns. Returns
 // none if such a part has no value, since the whole formula then has none.
 pub fn Formula.substitute(self, unknown: Size, answer: Int) -> Formula? {
+  claim if succeeds {
+    every guess: List<Int> {
+      if unknown < guess.size {
+        value_of(self, guess.with_item_at(unknown, answer))
+          == if result is some(simpler) { value_of(simpler, guess) } else { none }
+      }
+    }
+  }
+
   match self {
     :number(number) => :number(number)
     :unknown(other) => if other == unknown { :number(answer) } else { :unknown(other) }
@@ -61,6 +108,8 @@ pub fn Formula.substitute(self, unknown: Size, answer: Int) -> Formula? {
 }
 
 pub fn Formula.evaluate(self, answers: [Int]) -> Int? {
+  claim if succeeds { result == value_of(self, answers) }
+
   match self {
     :number(number) => number
     :unknown(unknown) => answers[unknown]
