@@ -1,6 +1,6 @@
 // What a solver knows: the range of each unknown, the formulas for the digits, and the hints.
 import ./coordinates { Axis, Location, Rectangle, digits_of }
-import ./formula { Formula, digit_sum }
+import ./formula { Formula, digit_sum, value_of }
 
 // Both ends are included.
 pub data Range { low: Int, high: Int } where low <= high
@@ -20,6 +20,10 @@ pub data Hemispheres { is_south: Bool, is_west: Bool }
 
 // Returns the location that the digits of both coordinates spell, if there is one.
 pub fn Hemispheres.locate(self, digits: Int) -> Location? {
+  claim if result is some(place) {
+    digits == digits_of(place.latitude) * latitude_weight + digits_of(place.longitude)
+  }
+
   north_south = try coordinates.Digits.of(digits / latitude_weight)
   east_west = try coordinates.Digits.of(digits % latitude_weight)
   Location {
@@ -62,3 +66,41 @@ pub data Clues {
   digits: List<Term>,
   hints: List<Hint>,
 } where ranges.size > 0
+
+// The rest of this file says what the clues mean, for the claims about them.
+
+pub spec fn is_in_ranges(guess: [Int], ranges: [Range]) -> Bool {
+  guess.size == ranges.size and every at in 0..ranges.size { ranges[at].has(guess[at]) }
+}
+
+// The weighted total of the terms, or none if one of them has no value or is out of range.
+pub spec fn total_of(terms: [Term], guess: [Int]) -> Int? {
+  term = terms.last() else return 0
+  before = total_of(terms[..terms.size - 1], guess) else return none
+  value = value_of(term.formula, guess) else return none
+  if term.allowed.low <= value <= term.allowed.high { before + value * term.weight } else { none }
+}
+
+pub spec fn spells(hemispheres: Hemispheres, digits: Int, place: Location) -> Bool {
+  0 <= digits < latitude_weight * latitude_weight and hemispheres.locate(digits) == place
+}
+
+pub spec fn agrees_with(hint: Hint, guess: [Int], place: Location) -> Bool {
+  match hint {
+    :area(rectangle) => rectangle.contains(place)
+    :place_checksum(part, total) => part.checksum(place) == total
+    :answer_checksum(formula, total) => value_of(formula, guess) is some(value) and value == total
+  }
+}
+
+// A solver who makes this guess arrives at this place, and no clue tells them that they're wrong.
+pub spec fn leads_to(clues: Clues, guess: [Int], place: Location) -> Bool {
+  is_in_ranges(guess, clues.ranges)
+    and total_of(clues.digits, guess) is some(digits)
+    and spells(clues.hemispheres, digits, place)
+    and every hint in clues.hints { agrees_with(hint, guess, place) }
+}
+
+pub spec fn is_possible(clues: Clues, place: Location) -> Bool {
+  any guess: List<Int> { leads_to(clues, guess, place) }
+}

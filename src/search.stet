@@ -4,8 +4,13 @@
 // branch as soon as a term is out of range, and it skips one that has simplified to something that
 // it has already explored. So a year that only matters for its digit sum costs about as much as the
 // few sums that it can have.
-import ./clues { Clues, Range, Term }
+import ./clues {
+  Clues, Hint, Range, Term, agrees_with, is_in_ranges, is_possible, leads_to, spells, total_of,
+}
 import ./coordinates { Location }
+import ./formula { value_of }
+
+part search_proofs
 
 // Coordinates that are partly worked out.
 data Sketch {
@@ -15,8 +20,25 @@ data Sketch {
 
 // Returns none if the answer puts a term out of range, or leaves it with no value.
 fn Sketch.fill_in(self, unknown: Size, answer: Int) -> Sketch? {
+  claim if succeeds {
+    every guess: List<Int> {
+      if unknown < guess.size {
+        digits_from(self, guess.with_item_at(unknown, answer))
+          == if result is some(next) { digits_from(next, guess) } else { none }
+      }
+    }
+  }
+
   var settled = @settled, open = List<Term>()
-  for term in @open {
+  for at, term in @open {
+    invariant every guess: List<Int> {
+      if unknown < guess.size {
+        plus(@settled, total_of(@open[..at], guess.with_item_at(unknown, answer)))
+          == plus(settled, total_of(open, guess))
+      }
+    }
+
+    proof one_bad_term_spoils_all(@open, at)
     formula = try term.formula.substitute(unknown, answer)
     if formula is :number(value) {
       if not term.allowed.has(value) { return none }
@@ -41,7 +63,16 @@ fn explore(
   edit explored: Set<Sketch>,
   edit found: Set<Location>,
 ) {
+  proved require covers_all(clues, explored, found)
+  claim if succeeds { covers_all(clues, explored, found) }
+  claim if succeeds {
+    every place: Location {
+      found.has(place) == ((old found).has(place) or reaches(clues, sketch, place))
+    }
+  }
+
   if sketch.open.is_empty() {
+    proof finished_sketch(clues, sketch)
     place = clues.hemispheres.locate(sketch.settled) else return
     if clues.hints.all(hint => hint.allows(place)) { found.add(place) }
     return
@@ -52,10 +83,18 @@ fn explore(
   unknown = pending.first() else panic("a formula names an unknown that has no range")
   range = clues.ranges[unknown]
   for answer in range.low..=range.high {
+    invariant covers_all(clues, explored, found)
+    invariant every place: Location {
+      found.has(place)
+        == ((old found).has(place)
+          or any tried in range.low..answer { reaches_with(clues, sketch, unknown, tried, place) })
+    }
+
     next = sketch.fill_in(unknown, answer) else continue
     explore(clues, next, pending[1..], edit explored, edit found)
   }
 
+  proof split_on(clues, sketch, unknown)
   if explored.size >= max_remembered { explored.clear() }
   explored.add(sketch)
 }
@@ -71,7 +110,13 @@ fn search_order(ranges: [Range]) -> List<Size> {
 }
 
 pub fn locations(clues: Clues) -> Set<Location> {
+  // Every location that a solver could reach is found, and no other.
+  claim if succeeds {
+    every place: Location { result.has(place) == is_possible(clues, place) }
+  }
+
   sketch = Sketch { settled: 0, open: clues.digits + clues.hints.filter_map(hint => hint.term()) }
+  proof first_sketch(clues, sketch)
   var explored = Set<Sketch>(), found = Set<Location>()
   explore(clues, sketch, search_order(clues.ranges), edit explored, edit found)
   found

@@ -1,0 +1,117 @@
+// Why the search finds exactly the possible locations.
+part of search
+
+spec fn plus(settled: Int, rest: Int?) -> Int? {
+  if rest is some(total) { settled + total } else { none }
+}
+
+spec fn digits_from(sketch: Sketch, guess: [Int]) -> Int? {
+  plus(sketch.settled, total_of(sketch.open, guess))
+}
+
+spec fn arrives(clues: Clues, digits: Int?, place: Location) -> Bool {
+  digits is some(number)
+    and spells(clues.hemispheres, number, place)
+    and every hint in clues.hints { hint.allows(place) }
+}
+
+// This ranges over every unknown, filled in or not, so it doesn't depend on the search's depth.
+spec fn reaches(clues: Clues, sketch: Sketch, place: Location) -> Bool {
+  any guess: List<Int> {
+    is_in_ranges(guess, clues.ranges) and arrives(clues, digits_from(sketch, guess), place)
+  }
+}
+
+spec fn reaches_with(
+  clues: Clues,
+  sketch: Sketch,
+  unknown: Size,
+  answer: Int,
+  place: Location,
+) -> Bool {
+  any guess: List<Int> {
+    is_in_ranges(guess, clues.ranges)
+      and unknown < guess.size
+      and arrives(clues, digits_from(sketch, guess.with_item_at(unknown, answer)), place)
+  }
+}
+
+spec fn covers_all(clues: Clues, explored: Set<Sketch>, found: Set<Location>) -> Bool {
+  every sketch in explored {
+    every place: Location {
+      if reaches(clues, sketch, place) { found.has(place) }
+    }
+  }
+}
+
+proof fn one_bad_term_spoils_all(terms: [Term], at: Size) {
+  require at < terms.size
+  claim every guess: List<Int> {
+    if total_of(terms[..at + 1], guess) is none { total_of(terms, guess) is none }
+  }
+}
+
+proof fn finished_sketch(clues: Clues, sketch: Sketch) {
+  require sketch.open.is_empty()
+  claim every place: Location {
+    reaches(clues, sketch, place) == arrives(clues, sketch.settled, place)
+  }
+
+  prove is_in_ranges(clues.ranges.map(range => range.low), clues.ranges)
+}
+
+proof fn split_on(clues: Clues, sketch: Sketch, unknown: Size) {
+  require unknown < clues.ranges.size
+  claim every place: Location {
+    reaches(clues, sketch, place)
+      == any answer in clues.ranges[unknown].low..=clues.ranges[unknown].high {
+        reaches_with(clues, sketch, unknown, answer, place)
+      }
+  }
+
+  prove every place: Location {
+    every guess: List<Int> {
+      if is_in_ranges(guess, clues.ranges) and arrives(clues, digits_from(sketch, guess), place) {
+        clues.ranges[unknown].has(guess[unknown])
+          and reaches_with(clues, sketch, unknown, guess[unknown], place)
+      }
+    }
+  } by {
+    prove guess.with_item_at(unknown, guess[unknown]) == guess
+  }
+}
+
+// The hints about the answers add nothing to the digits, and only rule guesses out.
+proof fn hint_terms(digits: [Term], hints: [Hint], guess: [Int]) {
+  claim total_of(digits + hints.filter_map(hint => hint.term()), guess)
+    == if passes_checksums(hints, guess) { total_of(digits, guess) } else { none }
+
+  if hints.last() is some(last) {
+    earlier = hints[..hints.size - 1]
+    hint_terms(digits, earlier, guess)
+    before = digits + earlier.filter_map(hint => hint.term())
+    prove digits + hints.filter_map(hint => hint.term())
+      == if last.term() is some(term) { before + [term] } else { before }
+  }
+}
+
+spec fn passes_checksums(hints: [Hint], guess: [Int]) -> Bool {
+  every hint in hints {
+    if hint is :answer_checksum(formula, total) {
+      value_of(formula, guess) is some(value) and value == total
+    }
+  }
+}
+
+proof fn first_sketch(clues: Clues, sketch: Sketch) {
+  require sketch.settled == 0,
+    sketch.open == clues.digits + clues.hints.filter_map(hint => hint.term())
+  claim every place: Location { reaches(clues, sketch, place) == is_possible(clues, place) }
+
+  prove every place: Location, guess: List<Int> {
+    leads_to(clues, guess, place)
+      == (is_in_ranges(guess, clues.ranges) and arrives(clues, digits_from(sketch, guess), place))
+  } by {
+    hint_terms(clues.digits, clues.hints, guess)
+  }
+}
