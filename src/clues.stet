@@ -81,6 +81,13 @@ pub spec fn total_of(terms: [Term], guess: [Int]) -> Int? {
   if term.allowed.low <= value <= term.allowed.high { before + value * term.weight } else { none }
 }
 
+pub proof fn one_bad_term_spoils_all(terms: [Term], at: Size) {
+  require at < terms.size
+  claim every guess: List<Int> {
+    if total_of(terms[..at + 1], guess) is none { total_of(terms, guess) is none }
+  }
+}
+
 pub spec fn spells(hemispheres: Hemispheres, digits: Int, place: Location) -> Bool {
   0 <= digits < latitude_weight * latitude_weight and hemispheres.locate(digits) == place
 }

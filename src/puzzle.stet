@@ -1,6 +1,8 @@
 // A puzzle as its setter knows it, with the answers. Only one whose true location survives every
 // clue can become a Puzzle.
-import ./clues { Clues, Hemispheres, Hint, Range, Term }
+import ./clues {
+  Clues, Hemispheres, Hint, Range, Term, agrees_with, is_possible, leads_to, spells, total_of,
+}
 import ./coordinates { Location }
 
 pub type GuessLimit = Int where it >= 1
@@ -48,9 +50,26 @@ pub Rejection is Shown {
   }
 }
 
-pub type Puzzle { pub readonly draft: Draft, pub readonly true_location: Location }
+pub spec fn true_answers(draft: Draft) -> [Int] { draft.unknowns.map(unknown => unknown.answer) }
 
-pub fn accept(take draft: Draft) -> Puzzle {
+// The true answers lead to this place, and it survives every clue.
+pub spec fn survives(draft: Draft, place: Location) -> Bool {
+  draft.unknowns.all(unknown => unknown.range.has(unknown.answer))
+    and total_of(draft.digits.map(term => term.value), true_answers(draft)) is some(digits)
+    and spells(draft.hemispheres, digits, place)
+    and (draft.cache is none or draft.cache == place)
+    and every hint in draft.hints { agrees_with(hint.value, true_answers(draft), place) }
+}
+
+pub type Puzzle { pub readonly draft: Draft, pub readonly true_location: Location }
+  claim survives(@draft, @true_location)
+
+pub fn accept(draft: Draft) -> Puzzle {
+  claim if succeeds { result.draft == draft }
+  claim if fails Rejection(_) {
+    every place: Location { not survives(draft, place) }
+  }
+
   if draft.unknowns.first_where(unknown => not unknown.range.has(unknown.answer)) is some(wrong) {
     fail Rejection.answer_out_of_range(wrong)
   }
@@ -64,8 +83,15 @@ pub fn accept(take draft: Draft) -> Puzzle {
 }
 
 fn spell(digits: [Written<Term>], answers: [Int]) -> Int {
+  spec terms = digits.map(term => term.value)
+  claim if succeeds { total_of(terms, answers) == result }
+  claim if fails Rejection(_) { total_of(terms, answers) is none }
+
   var total = 0
-  for term in digits {
+  for at, term in digits {
+    invariant total_of(terms[..at], answers) == total
+
+    proof clues.one_bad_term_spoils_all(terms, at)
     value = term.value.formula.evaluate(answers) else fail Rejection.no_value(term.text)
     if not term.value.allowed.has(value) { fail Rejection.not_digits(term, value) }
     total += value * term.value.weight
@@ -75,6 +101,9 @@ fn spell(digits: [Written<Term>], answers: [Int]) -> Int {
 }
 
 fn check_hint(hint: Written<Hint>, answers: [Int], place: Location) {
+  claim if succeeds { agrees_with(hint.value, answers, place) }
+  claim if fails Rejection(_) { not agrees_with(hint.value, answers, place) }
+
   match hint.value {
     :area(rectangle) => if not rectangle.contains(place) { fail Rejection.outside_area(place) }
     :place_checksum(part, total) => {
@@ -91,6 +120,26 @@ fn check_hint(hint: Written<Hint>, answers: [Int], place: Location) {
 // Returns what's known to a solver who has solved every stage but the skipped ones, and has seen
 // every hint but the withdrawn ones. Both are lists of positions.
 pub fn Puzzle.clues(self, skipped: [Size], withdrawn: [Size]) -> Clues {
+  claim result.hemispheres == @draft.hemispheres
+  claim result.digits == @draft.digits.map(term => term.value)
+  claim result.ranges.size == @draft.unknowns.size
+  claim every at, unknown in @draft.unknowns {
+    every value: Int {
+      result.ranges[at].has(value)
+        == (value == unknown.answer or (skipped.has(unknown.stage) and unknown.range.has(value)))
+    }
+  }
+
+  claim every hint: Hint {
+    result.hints.has(hint)
+      == any at, written in @draft.hints { written.value == hint and not withdrawn.has(at) }
+  }
+
+  // Whatever is skipped or withdrawn, the container can still be found.
+  claim is_possible(result, @true_location) by {
+    prove leads_to(result, true_answers(@draft), @true_location)
+  }
+
   var hints = List<Hint>()
   for at, hint in @draft.hints {
     if not withdrawn.has(at) { hints.push(hint.value) }

@@ -38,7 +38,7 @@ fn Sketch.fill_in(self, unknown: Size, answer: Int) -> Sketch? {
       }
     }
 
-    proof one_bad_term_spoils_all(@open, at)
+    proof clues.one_bad_term_spoils_all(@open, at)
     formula = try term.formula.substitute(unknown, answer)
     if formula is :number(value) {
       if not term.allowed.has(value) { return none }

@@ -44,13 +44,6 @@ spec fn covers_all(clues: Clues, explored: Set<Sketch>, found: Set<Location>) ->
   }
 }
 
-proof fn one_bad_term_spoils_all(terms: [Term], at: Size) {
-  require at < terms.size
-  claim every guess: List<Int> {
-    if total_of(terms[..at + 1], guess) is none { total_of(terms, guess) is none }
-  }
-}
-
 proof fn finished_sketch(clues: Clues, sketch: Sketch) {
   require sketch.open.is_empty()
   claim every place: Location {
