@@ -1,4 +1,7 @@
 // Counts the locations that each set of skipped stages leaves, and says what the counts mean.
+import ./clues { Clues, is_possible }
+import ./clues { Clues, is_possible }
+import ./coordinates { Location }
 import ./puzzle { GuessLimit, Puzzle }
 import ./search
 
@@ -20,6 +23,14 @@ pub type Cause =
   | formulas           // It's open even with no hints.
 
 pub fn Withdrawals.cause(self, limit: GuessLimit) -> Cause {
+  claim every hint: Size {
+    (result is :hints(culprits) and culprits.has(hint))
+      == (hint < @without_each.size and @without_each[hint] > limit)
+  }
+
+  claim if result is :formulas { @without_any <= limit }
+  claim if result is :overlapping_hints { @without_any > limit }
+
   var blamed = List<Size>()
   for hint, locations in @without_each {
     if locations > limit { blamed.push(hint) }
@@ -35,21 +46,56 @@ pub data Finding {
   shortcut: Withdrawals?,  // This is none unless the locations are within the guessing limit.
 }
 
+// Exactly this many different locations fit the clues.
+spec fn leaves(known: Clues, locations: Size) -> Bool {
+  any places: Set<Location> {
+    places.size == locations
+      and every place: Location { places.has(place) == is_possible(known, place) }
+  }
+}
+
+fn every_hint(puzzle: Puzzle) -> List<Size> {
+  claim every hint: Size { result.has(hint) == (hint < puzzle.draft.hints.size) }
+
+  List.filled_by(puzzle.draft.hints.size, hint => hint)
+}
+
+spec fn is_true_of(puzzle: Puzzle, finding: Finding) -> Bool {
+  leaves(puzzle.clues(finding.skipped, []), finding.locations) and match finding.shortcut {
+    none => finding.locations > puzzle.draft.limit
+    some(withdrawals) => 1 <= finding.locations <= puzzle.draft.limit
+      and leaves(puzzle.clues(finding.skipped, every_hint(puzzle)), withdrawals.without_any)
+      and withdrawals.without_each.size == puzzle.draft.hints.size
+      and every hint, locations in withdrawals.without_each {
+        leaves(puzzle.clues(finding.skipped, [hint]), locations)
+      }
+  }
+}
+
 fn count(puzzle: Puzzle, skipped: [Size], withdrawn: [Size]) -> Size {
+  claim if succeeds {
+    result >= 1 and leaves(puzzle.clues(skipped, withdrawn), result)
+  }
+
   search.locations(puzzle.clues(skipped, withdrawn)).size
 }
 
 fn examine(puzzle: Puzzle, skipped: [Size]) -> Finding {
+  claim if succeeds { result.skipped == skipped and is_true_of(puzzle, result) }
+
   locations = count(puzzle, skipped, [])
   if verdict(locations, puzzle.draft.limit) == :needed {
     return Finding { skipped, locations, shortcut: none }
   }
 
-  hints: List<Size> = List.filled_by(puzzle.draft.hints.size, hint => hint)
   var without_each = List<Size>()
-  for hint in hints { without_each.push(count(puzzle, skipped, [hint])) }
+  for hint in 0..puzzle.draft.hints.size { without_each.push(count(puzzle, skipped, [hint])) }
 
-  withdrawals = Withdrawals { without_each, without_any: count(puzzle, skipped, hints) }
+  withdrawals = Withdrawals {
+    without_each,
+    without_any: count(puzzle, skipped, every_hint(puzzle)),
+  }
+
   Finding { skipped, locations, shortcut: withdrawals }
 }
 
@@ -71,6 +117,14 @@ fn skip_sets(stage_count: Size, max_size: Int) -> List<List<Size>> {
 }
 
 pub fn findings(puzzle: Puzzle, max_skipped: Int) -> List<Finding> {
+  claim if succeeds {
+    every finding in result { is_true_of(puzzle, finding) }
+  }
+
+  claim if succeeds {
+    result.map(finding => finding.skipped) == skip_sets(puzzle.draft.stages.size, max_skipped)
+  }
+
   var found = List<Finding>()
   for skipped in skip_sets(puzzle.draft.stages.size, max_skipped) {
     found.push(examine(puzzle, skipped))
