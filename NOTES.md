@@ -17,3 +17,18 @@
    shortcut among the sets that I asked about goes unreported.
 5. A stage is said to add nothing only when the other clues leave just one location.
 6. A hint is blamed only when withdrawing it would close a shortcut.
+
+## Other rules
+- A guess leads nowhere if a formula doesn't fit its digits, divides by zero, leaves a remainder after
+  any `/`, or takes the digit sum of a negative number. Nor does one that gives 60 minutes or more,
+  or goes past 90° or 180°.
+- `%` and `//` round toward minus infinity, so `(A-5)%10` is always a digit.
+- Letters are A to Z and a to z, and case matters. Each comes from one stage. Ranges include both
+  ends, and ranges, answers and checksums aren't negative.
+- The hemispheres are fixed by the formula, and can't depend on an answer.
+- The area includes its edges. It runs eastward from its first corner, so it may cross 180°.
+- Lines may come in any order, and `#` starts a comment, except in a stage's name. Hints are numbered
+  in the file's order.
+- "Opened by hint 1 with hint 2" means that withdrawing either would close the shortcut. "Overlapping
+  hints" means that it would take withdrawing more than one.
+- Brackets may be nested up to 1,000 deep.
