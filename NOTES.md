@@ -31,4 +31,4 @@
   in the file's order.
 - "Opened by hint 1 with hint 2" means that withdrawing either would close the shortcut. "Overlapping
   hints" means that it would take withdrawing more than one.
-- Brackets may be nested up to 1,000 deep.
+- Brackets may be nested about 1,000 deep.

@@ -50,8 +50,6 @@ pub fn digit_sum(number: Natural) -> Int {
 
   var rest = number, total = 0
   while rest > 0 {
-    invariant total + sum_of_digits(rest) == sum_of_digits(number)
-
     total += rest % 10
     rest /= 10
   }

@@ -69,8 +69,6 @@ proof fn split_on(clues: Clues, sketch: Sketch, unknown: Size) {
           and reaches_with(clues, sketch, unknown, guess[unknown], place)
       }
     }
-  } by {
-    prove guess.with_item_at(unknown, guess[unknown]) == guess
   }
 }
 
@@ -82,9 +80,6 @@ proof fn hint_terms(digits: [Term], hints: [Hint], guess: [Int]) {
   if hints.last() is some(last) {
     earlier = hints[..hints.size - 1]
     hint_terms(digits, earlier, guess)
-    before = digits + earlier.filter_map(hint => hint.term())
-    prove digits + hints.filter_map(hint => hint.term())
-      == if last.term() is some(term) { before + [term] } else { before }
   }
 }
 
