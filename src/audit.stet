@@ -1,6 +1,5 @@
 // Counts the locations that each set of skipped stages leaves, and says what the counts mean.
 import ./clues { Clues, is_possible }
-import ./clues { Clues, is_possible }
 import ./coordinates { Location }
 import ./puzzle { GuessLimit, Puzzle }
 import ./search
