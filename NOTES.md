@@ -26,7 +26,9 @@
 - Letters are A to Z and a to z, and case matters. Each comes from one stage. Ranges include both
   ends, and ranges, answers and checksums aren't negative.
 - The hemispheres are fixed by the formula, and can't depend on an answer.
-- The area includes its edges. It runs eastward from its first corner, so it may cross 180°.
+- The area includes its edges. It runs eastward from its first corner, so it may cross 180°. An
+  edge on that meridian counts whether it's written as E 180 or W 180, and an area from W 180 to
+  E 180 goes all the way around.
 - Lines may come in any order, and `#` starts a comment, except in a stage's name. Hints are numbered
   in the file's order.
 - "Opened by hint 1 with hint 2" means that withdrawing either would close the shortcut. "Overlapping

@@ -49,13 +49,14 @@ pub data Rectangle { south_west: Location, north_east: Location }
 
 // The edges are inside. A rectangle runs eastward from its first corner, so it can cross 180°.
 pub fn Rectangle.contains(self, place: Location) -> Bool {
+  // E 180 and W 180 are the same meridian, so a place there may match an edge by either name.
+  is_on_180 = place.longitude.abs() == 180 * per_degree
+  is_between_sides = @spans(place.longitude) or (is_on_180 and @spans(-place.longitude))
+  is_between_sides and @south_west.latitude <= place.latitude <= @north_east.latitude
+}
+
+fn Rectangle.spans(self, longitude: Angle) -> Bool {
   west = @south_west.longitude
   east = @north_east.longitude
-  is_between_sides = if west <= east {
-    west <= place.longitude <= east
-  } else {
-    west <= place.longitude or place.longitude <= east
-  }
-
-  is_between_sides and @south_west.latitude <= place.latitude <= @north_east.latitude
+  if west <= east { west <= longitude <= east } else { west <= longitude or longitude <= east }
 }

@@ -26,3 +26,20 @@ test "a rectangle can cross the 180th meridian" {
   expect rectangle.contains(at(5, each(10_000_000, 10_800_000, -10_800_000, -10_000_000)))
   expect not rectangle.contains(at(5, each(9_999_999, 0, -9_999_999)))
 }
+
+test "an edge on the 180th meridian is inside, whether it's written as east or as west" {
+  (west, east) = each(
+    (10_000_000, 10_800_000),
+    (-10_800_000, -10_000_000),
+    (10_800_000, 10_800_000),
+    (-10_800_000, -10_800_000),
+  )
+  rectangle = Rectangle { south_west: at(0, west), north_east: at(9, east) }
+  expect rectangle.contains(at(5, each(10_800_000, -10_800_000)))
+  expect not rectangle.contains(at(5, 0))
+}
+
+test "a rectangle from W 180 to E 180 goes all the way around" (longitude: Angle) {
+  rectangle = Rectangle { south_west: at(0, -10_800_000), north_east: at(9, 10_800_000) }
+  expect rectangle.contains(at(5, longitude))
+}
