@@ -1,5 +1,5 @@
 // What a solver knows: the range of each unknown, the formulas for the digits, and the hints.
-import ./coordinates { Axis, Location, Rectangle, digits_of }
+import ./coordinates { Axis, Location, Rectangle, digit_total, digits_of, is_inside }
 import ./formula { Formula, digit_sum, value_of }
 
 // Both ends are included.
@@ -36,6 +36,8 @@ pub fn Hemispheres.locate(self, digits: Int) -> Location? {
 pub type Part = coordinates | latitude | longitude
 
 pub fn Part.checksum(self, place: Location) -> Int {
+  claim result == checksum_of(self, place)
+
   match self {
     :latitude => digit_sum(digits_of(place.latitude))
     :longitude => digit_sum(digits_of(place.longitude))
@@ -92,10 +94,15 @@ pub spec fn spells(hemispheres: Hemispheres, digits: Int, place: Location) -> Bo
   0 <= digits < latitude_weight * latitude_weight and hemispheres.locate(digits) == place
 }
 
+spec fn checksum_of(part: Part, place: Location) -> Int {
+  (if part == :longitude { 0 } else { digit_total(place.latitude) })
+    + (if part == :latitude { 0 } else { digit_total(place.longitude) })
+}
+
 pub spec fn agrees_with(hint: Hint, guess: [Int], place: Location) -> Bool {
   match hint {
-    :area(rectangle) => rectangle.contains(place)
-    :place_checksum(part, total) => part.checksum(place) == total
+    :area(rectangle) => is_inside(place, rectangle)
+    :place_checksum(part, total) => checksum_of(part, place) == total
     :answer_checksum(formula, total) => value_of(formula, guess) is some(value) and value == total
   }
 }

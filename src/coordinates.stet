@@ -1,4 +1,5 @@
 // Places on the earth, in the degrees and decimal minutes that geocachers use.
+import ./formula { sum_of_digits }
 
 // An angle in thousandths of a minute, which is negative to the south and to the west.
 pub type Angle = Int where -180 * per_degree <= it <= 180 * per_degree
@@ -27,6 +28,11 @@ pub fn Axis.angle(self, digits: Digits, is_negative: Bool) -> Angle? {
 }
 
 pub fn digits_of(angle: Angle) -> Digits {
+  claim sum_of_digits(result) == digit_total(angle) by {
+    formula.split_digits(result, 1000)
+    formula.split_digits(result / 1000, 100)
+  }
+
   angle.abs() / per_degree * 100_000 + angle.abs() % per_degree
 }
 
@@ -49,6 +55,8 @@ pub data Rectangle { south_west: Location, north_east: Location }
 
 // The edges are inside. A rectangle runs eastward from its first corner, so it can cross 180°.
 pub fn Rectangle.contains(self, place: Location) -> Bool {
+  claim result == is_inside(place, self)
+
   // E 180 and W 180 are the same meridian, so a place there may match an edge by either name.
   is_on_180 = place.longitude.abs() == 180 * per_degree
   is_between_sides = @spans(place.longitude) or (is_on_180 and @spans(-place.longitude))
@@ -59,4 +67,25 @@ fn Rectangle.spans(self, longitude: Angle) -> Bool {
   west = @south_west.longitude
   east = @north_east.longitude
   if west <= east { west <= longitude <= east } else { west <= longitude or longitude <= east }
+}
+
+// The rest of this file says what the coordinates mean, for the claims. It shares no function or
+// constant with the code above, so that one slip can't change both.
+
+// Walking east from the rectangle's west side, you reach the place no later than its east side.
+pub spec fn is_inside(place: Location, area: Rectangle) -> Bool {
+  full_turn = 360 * 60 * 1000
+  to_place = (place.longitude - area.south_west.longitude).floor_mod(full_turn)
+  gap = area.north_east.longitude - area.south_west.longitude
+  to_east_side = if gap < 0 { gap + full_turn } else { gap }
+
+  to_place <= to_east_side
+    and place.latitude >= area.south_west.latitude
+    and place.latitude <= area.north_east.latitude
+}
+
+// The total of the digits in DDD MM.ddd.
+pub spec fn digit_total(angle: Angle) -> Int {
+  size = angle.abs()
+  sum_of_digits(size / 1000 / 60) + sum_of_digits(size / 1000 % 60) + sum_of_digits(size % 1000)
 }

@@ -43,3 +43,15 @@ test "a rectangle from W 180 to E 180 goes all the way around" (longitude: Angle
   rectangle = Rectangle { south_west: at(0, -10_800_000), north_east: at(9, 10_800_000) }
   expect rectangle.contains(at(5, longitude))
 }
+
+test "a rectangle that crosses the 180th meridian still limits the latitude" {
+  rectangle = Rectangle { south_west: at(0, 10_000_000), north_east: at(9, -10_000_000) }
+  latitude = each(-1, 0, 9, 10)
+  expect rectangle.contains(at(latitude, each(10_500_000, -10_500_000))) == (latitude is 0 | 9)
+}
+
+test "a rectangle with no width holds just one longitude" {
+  rectangle = Rectangle { south_west: at(0, 7), north_east: at(9, 7) }
+  longitude = each(-10_800_000, -7, 6, 7, 8, 10_800_000)
+  expect rectangle.contains(at(5, longitude)) == (longitude == 7)
+}

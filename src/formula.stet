@@ -17,6 +17,13 @@ pub spec fn sum_of_digits(number: Int) -> Int {
   if number <= 0 { 0 } else { number % 10 + sum_of_digits(number / 10) }
 }
 
+// A number's digits can be added up in two parts, which are split where `place_value` says.
+pub proof fn split_digits(number: Int, place_value: Int) {
+  require number >= 0, place_value is 100 | 1000
+  claim sum_of_digits(number)
+    == sum_of_digits(number / place_value) + sum_of_digits(number % place_value)
+}
+
 pub spec fn exact_result(operator: Operator, left: Int, right: Int) -> Int? {
   match operator {
     :add => left + right
