@@ -1,5 +1,5 @@
 // What a solver knows: the range of each unknown, the formulas for the digits, and the hints.
-import ./coordinates { Axis, Location, Rectangle, digit_total, digits_of, is_inside }
+import ./coordinates { Axis, Location, Rectangle, digit_total, digits_of, is_inside, reads_as }
 import ./formula { Formula, digit_sum, value_of }
 
 // Both ends are included.
@@ -20,6 +20,7 @@ pub data Hemispheres { is_south: Bool, is_west: Bool }
 
 // Returns the location that the digits of both coordinates spell, if there is one.
 pub fn Hemispheres.locate(self, digits: Int) -> Location? {
+  claim every place: Location { (result == place) == spells(self, digits, place) }
   claim if result is some(place) {
     digits == digits_of(place.latitude) * latitude_weight + digits_of(place.longitude)
   }
@@ -90,8 +91,10 @@ pub proof fn one_bad_term_spoils_all(terms: [Term], at: Size) {
   }
 }
 
+// The last eight digits are the place's longitude, and those before them are its latitude.
 pub spec fn spells(hemispheres: Hemispheres, digits: Int, place: Location) -> Bool {
-  0 <= digits < latitude_weight * latitude_weight and hemispheres.locate(digits) == place
+  reads_as(digits / 100_000_000, 90, hemispheres.is_south, place.latitude)
+    and reads_as(digits % 100_000_000, 180, hemispheres.is_west, place.longitude)
 }
 
 spec fn checksum_of(part: Part, place: Location) -> Int {

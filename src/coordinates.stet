@@ -72,6 +72,18 @@ fn Rectangle.spans(self, longitude: Angle) -> Bool {
 // The rest of this file says what the coordinates mean, for the claims. It shares no function or
 // constant with the code above, so that one slip can't change both.
 
+// The digits, read as DDD MM.ddd, are a real angle of at most `max_degrees`, and it's this one.
+pub spec fn reads_as(digits: Int, max_degrees: Int, is_negative: Bool, angle: Int) -> Bool {
+  degrees = digits / 100_000
+  minutes = digits / 1000 % 100
+  size = (degrees * 60 + minutes) * 1000 + digits % 1000
+
+  digits >= 0
+    and minutes < 60
+    and size <= max_degrees * 60 * 1000
+    and angle == if is_negative { -size } else { size }
+}
+
 // Walking east from the rectangle's west side, you reach the place no later than its east side.
 pub spec fn is_inside(place: Location, area: Rectangle) -> Bool {
   full_turn = 360 * 60 * 1000
