@@ -3,6 +3,7 @@ import ./clues { Clues, is_possible }
 import ./coordinates { Location }
 import ./puzzle { GuessLimit, Puzzle }
 import ./search
+import ./stage_sets { is_stage_set, skip_sets }
 
 pub type Verdict = adds_nothing | skippable | needed
 
@@ -98,23 +99,6 @@ fn examine(puzzle: Puzzle, skipped: [Size]) -> Finding {
   Finding { skipped, locations, shortcut: withdrawals }
 }
 
-// Returns the sets of 1 to `max_size` stages, smallest first, each in rising order.
-fn skip_sets(stage_count: Size, max_size: Int) -> List<List<Size>> {
-  var all = List<List<Size>>(), smaller: List<List<Size>> = [[]]
-  for _ in 0..min(max_size, stage_count) {
-    var larger = List<List<Size>>()
-    for set in smaller {
-      first = if set.last() is some(last) { last + 1 } else { 0 }
-      for stage in first..stage_count { larger.push(set + [stage]) }
-    }
-
-    all.extend(larger)
-    smaller = larger
-  }
-
-  all
-}
-
 pub fn findings(puzzle: Puzzle, max_skipped: Int) -> List<Finding> {
   claim if succeeds {
     every finding in result { is_true_of(puzzle, finding) }
@@ -122,6 +106,15 @@ pub fn findings(puzzle: Puzzle, max_skipped: Int) -> List<Finding> {
 
   claim if succeeds {
     result.map(finding => finding.skipped) == skip_sets(puzzle.draft.stages.size, max_skipped)
+  }
+
+  // No shortcut among the sets that were asked about is missed.
+  claim if succeeds {
+    every skipped: List<Size> {
+      if 1 <= skipped.size <= max_skipped and is_stage_set(skipped, puzzle.draft.stages.size) {
+        any finding in result { finding.skipped == skipped }
+      }
+    }
   }
 
   var found = List<Finding>()

@@ -6,12 +6,6 @@ test "a count that equals the limit is within it" {
   expect verdict(11, 10) == :needed
 }
 
-test "each small set of stages is tried once" {
-  expect "{skip_sets(3, 2)}" == "[[0], [1], [2], [0, 1], [0, 2], [1, 2]]"
-  expect Set.of(skip_sets(6, 99)).size == 63
-  expect skip_sets(6, 99).size == 63
-}
-
 // Returns the finding for skipping both stages, which leaves 100 locations if there are no hints.
 fn skip_both(limit: Int, hints: Str) -> Finding {
   text = """

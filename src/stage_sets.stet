@@ -1,0 +1,81 @@
+// Lists the sets of stages that a solver might skip. A set is its stages' positions in rising
+// order.
+
+pub spec fn is_stage_set(set: [Size], stage_count: Int) -> Bool {
+  (every stage in set { stage < stage_count }) and every at in 1..set.size { set[at - 1] < set[at] }
+}
+
+// Returns the sets of 1 to `max_size` stages, smallest first.
+pub fn skip_sets(stage_count: Size, max_size: Int) -> List<List<Size>> {
+  // Every such set is listed once, and nothing else is.
+  claim every set: List<Size> {
+    result.count_of(set) == once_if(1 <= set.size <= max_size and is_stage_set(set, stage_count))
+  }
+
+  var all = List<List<Size>>(), latest: List<List<Size>> = [[]]
+  for size in 0..min(max_size, stage_count) {
+    invariant every set: List<Size> {
+      latest.count_of(set) == once_if(set.size == size and is_stage_set(set, stage_count))
+    }
+
+    invariant every set: List<Size> {
+      all.count_of(set) == once_if(1 <= set.size <= size and is_stage_set(set, stage_count))
+    }
+
+    latest = one_larger(latest, stage_count)
+    all.extend(latest)
+  }
+
+  proof no_set_outnumbers_the_stages(stage_count)
+  all
+}
+
+spec fn once_if(condition: Bool) -> Int {
+  if condition { 1 } else { 0 }
+}
+
+proof fn no_set_outnumbers_the_stages(stage_count: Size) {
+  claim every set: List<Size> {
+    if is_stage_set(set, stage_count) { set.size <= stage_count }
+  }
+
+  prove every set: List<Size> {
+    if is_stage_set(set, stage_count) {
+      every at, stage in set { at <= stage }
+    }
+  }
+}
+
+// Returns each way to add a later stage to one of the sets.
+fn one_larger(sets: [List<Size>], stage_count: Size) -> List<List<Size>> {
+  claim every set: List<Size> { result.count_of(set) == ways_to_make(set, sets, stage_count) }
+
+  var larger = List<List<Size>>()
+  for at, start in sets {
+    invariant every set: List<Size> {
+      larger.count_of(set) == ways_to_make(set, sets[..at], stage_count)
+    }
+
+    first = if start.last() is some(last) { last + 1 } else { 0 }
+    for stage in first..stage_count {
+      invariant every set: List<Size> {
+        larger.count_of(set)
+          == ways_to_make(set, sets[..at], stage_count)
+            + ways_to_make(set, [start], min(stage, stage_count))
+      }
+
+      larger.push(start + [stage])
+    }
+  }
+
+  larger
+}
+
+// How many of `starts` become this set when a later stage, which is below `end`, is added.
+spec fn ways_to_make(set: [Size], starts: [List<Size>], end: Int) -> Int {
+  last = set.last() else return 0
+  rest = set[..set.size - 1]
+  if last >= end or (rest.last() is some(previous) and previous >= last) { return 0 }
+
+  starts.count(start => start == rest)
+}
