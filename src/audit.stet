@@ -22,14 +22,22 @@ pub type Cause =
   | overlapping_hints  // It would take withdrawing more than one.
   | formulas           // It's open even with no hints.
 
+spec fn is_closed_by(hint: Size, withdrawals: Withdrawals, limit: Int) -> Bool {
+  hint < withdrawals.without_each.size and withdrawals.without_each[hint] > limit
+}
+
+spec fn survives_each(withdrawals: Withdrawals, limit: Int) -> Bool {
+  every locations in withdrawals.without_each { locations <= limit }
+}
+
 pub fn Withdrawals.cause(self, limit: GuessLimit) -> Cause {
   claim every hint: Size {
-    (result is :hints(culprits) and culprits.has(hint))
-      == (hint < @without_each.size and @without_each[hint] > limit)
+    (result is :hints(culprits) and culprits.has(hint)) == is_closed_by(hint, self, limit)
   }
 
-  claim if result is :formulas { @without_any <= limit }
-  claim if result is :overlapping_hints { @without_any > limit }
+  claim if result is :hints(culprits) { not culprits.is_empty() }
+  claim (result is :formulas) == (survives_each(self, limit) and @without_any <= limit)
+  claim (result is :overlapping_hints) == (survives_each(self, limit) and @without_any > limit)
 
   var blamed = List<Size>()
   for hint, locations in @without_each {
@@ -44,6 +52,34 @@ pub data Finding {
   skipped: List<Size>,
   locations: Size,
   shortcut: Withdrawals?,  // This is none unless the locations are within the guessing limit.
+}
+
+fn Finding.cause(self, limit: GuessLimit) -> Cause? { @shortcut?.cause(limit) }
+
+// How many of the shortcuts are down to each hint, and how many to hints that overlap.
+pub data Blame { by_hint: List<Size>, overlaps: Size }
+
+pub fn blame(findings: [Finding], hint_count: Size, limit: GuessLimit) -> Blame {
+  // A shortcut counts against every hint whose withdrawal would close it.
+  claim result.by_hint.size == hint_count
+  claim every hint, shortcuts in result.by_hint {
+    shortcuts == findings.count(finding => {
+      finding.shortcut is some(withdrawals) and is_closed_by(hint, withdrawals, limit)
+    })
+  }
+
+  claim result.overlaps == findings.count(finding => {
+    finding.shortcut is some(withdrawals)
+      and survives_each(withdrawals, limit)
+      and withdrawals.without_any > limit
+  })
+
+  Blame {
+    by_hint: List.filled_by(hint_count, hint => {
+      findings.count(finding => finding.cause(limit) is some(:hints(blamed)) and blamed.has(hint))
+    }),
+    overlaps: findings.count(finding => finding.cause(limit) is some(:overlapping_hints)),
+  }
 }
 
 // Exactly this many different locations fit the clues.

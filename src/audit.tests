@@ -40,3 +40,12 @@ test "a hint is blamed when withdrawing it would close the shortcut" {
   )
   expect skip_both(limit, checksum + area).shortcut?.cause(limit) == expected
 }
+
+test "a shortcut counts against each hint that's blamed for it" {
+  both = skip_both(3, checksum + area)
+  no_shortcut = skip_both(3, checksum)
+  expect blame([both, no_shortcut, both], 2, 3) == Blame { by_hint: [2, 2], overlaps: 0 }
+  expect blame([both, both], 2, 4) == Blame { by_hint: [2, 0], overlaps: 0 }
+  expect blame([both, both], 2, 9) == Blame { by_hint: [0, 0], overlaps: 2 }
+  expect blame([both, both], 2, 100) == Blame { by_hint: [0, 0], overlaps: 0 }
+}

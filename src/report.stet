@@ -89,10 +89,10 @@ fn describe(cause: audit.Cause) -> Text {
 fn hints(draft: Draft, findings: [Finding]) -> Text {
   if draft.hints.is_empty() { return "" }
 
-  causes = findings.filter_map(finding => finding.shortcut?.cause(draft.limit))
+  audit.Blame { by_hint, overlaps } = audit.blame(findings, draft.hints.size, draft.limit)
   var lines = ""
   for at, hint in draft.hints {
-    opened = causes.count(cause => cause is :hints(blamed) and blamed.has(at))
+    opened = by_hint[at]
     verdict: Text = if opened == 0 {
       "withdrawing it alone closes no shortcut"
     } else {
@@ -102,7 +102,6 @@ fn hints(draft: Draft, findings: [Finding]) -> Text {
     lines.add("{at + 1}. {hint.text}: {verdict}.\n")
   }
 
-  overlaps = causes.count(cause => cause is :overlapping_hints)
   if overlaps > 0 {
     lines.add(
       "The hints overlap: to close {overlaps.with_noun("shortcut", "shortcuts")}, "
