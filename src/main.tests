@@ -1,5 +1,7 @@
 // These tests run the real main on a simulated machine.
 import server/scenarios { CommandResult, run_command }
+import ./model
+import ./samples { Sample }
 
 const mill: Str = embed "../examples/mill.txt"
 const mill_report: Str = embed "../examples/mill.report"
@@ -94,5 +96,22 @@ test "input that can't be used exits with 2" with scenarios {
     // The true answer is harmless here, and only a wrong guess overflows.
     expect run_command("-", input: mill.replace("(C-9)", "((C-12)*9223372036854775807+3)"))
       == refusal(2, "a formula overflows 64 bits, so narrow the ranges")
+  })
+}
+
+type SkipOption = Int where 1 <= it <= 5
+
+test "the whole report matches the slow model's" (sample: Sample, skip: SkipOption?)
+    with scenarios {
+  with_tool(() => {
+    arguments: Text = if skip is some(size) { "- --skip {size}" } else { "-" }
+    outcome = run_command(arguments, input: sample.file())
+    match model.report(sample, skip else 3) {
+      some(expected) => expect outcome == CommandResult { stdout: expected }
+      none => {
+        expect outcome.exit_code == 1 and outcome.stdout == ""
+        expect outcome.stderr.starts_with("skipcheck: the puzzle is rejected: ")
+      }
+    }
   })
 }

@@ -1,4 +1,4 @@
-// Compares the audit with a slow model on generated puzzles. The model tries every combination of
+// A slow model of the audit and its report, for generated puzzles. It tries every combination of
 // answers, and calls none of the real code.
 import ./audit
 import ./puzzle
@@ -46,6 +46,128 @@ fn counts(sample: Sample, truth: Attempt, skipped: [Size]) -> Counts {
 fn accepted_truth(sample: Sample) -> Attempt? {
   truth = try sample.truth()
   if sample.hints().all(hint => hint.passes(truth, truth)) { truth } else { none }
+}
+
+// Each set is the bits of a number.
+fn sets_of(stage_count: Size, max_size: Int) -> List<List<Size>> {
+  stages: List<Size> = List.filled_by(stage_count, stage => stage)
+  List
+    .filled_by(1 << stage_count, bits => stages.filter(stage => ((bits >> stage) & 1) == 1))
+    .filter(set => 1 <= set.size <= max_size)
+    .sorted_by(set => (set.size, copy set))
+}
+
+// Rows have a name on the left, then numbers on the right of their columns, and last a remark.
+data Row { name: Text, numbers: List<Text>, remark: Text }
+
+fn layout(rows: [Row]) -> Text {
+  var text = ""
+  for row in rows {
+    text.add("  " + row.name.pad_end(rows.map(other => other.name.size).max() else 0))
+    for at, number in row.numbers {
+      text.add("  " + number.pad_start(rows.map(other => other.numbers[at].size).max() else 0))
+    }
+
+    text.add(if row.remark.is_empty() { "\n" } else { "  {row.remark}\n" })
+  }
+
+  text
+}
+
+data Skip { name: Text, stage_count: Size, counts: Counts }
+
+fn counts_section(skips: [Skip], limit: Int) -> Text {
+  rows = skips.map(skip => Row {
+    name: skip.name,
+    numbers: [skip.counts.locations.with_commas()],
+    remark: if skip.counts.locations > limit { "" } else { "shortcut" },
+  })
+
+  layout([Row { name: "Skipped", numbers: ["Locations"], remark: "" }] + rows)
+}
+
+fn stage_line(skip: Skip, limit: Int) -> Text {
+  left = skip.counts.locations
+  if left > limit {
+    "  {skip.name} is needed: skipping it leaves {left.with_commas()} locations.\n"
+  } else if left > 1 {
+    "  {skip.name} is skippable, in at most {left} guesses.\n"
+  } else {
+    "  {skip.name} adds nothing: the other clues already leave one location.\n"
+  }
+}
+
+fn opened_by(left: Counts, limit: Int) -> Text {
+  if left.without_any <= limit { return "the formula alone" }
+
+  var text = ""
+  for at, locations in left.without_each {
+    if locations > limit {
+      text.add("{if text.is_empty() { "" } else { " with " }}hint {at + 1}")
+    }
+  }
+
+  if text.is_empty() { "overlapping hints" } else { text }
+}
+
+fn shortcuts_section(shortcuts: [Skip], hint_count: Size, limit: Int) -> Text {
+  if shortcuts.is_empty() { return "  There are none.\n" }
+
+  // With one hint or none, the last column would repeat the one before it.
+  columns = if hint_count < 2 { hint_count + 1 } else { hint_count + 2 }
+  titles = ["Guesses"] + List.filled_by(hint_count, at => "Without hint {at + 1}") + ["Without any"]
+  rows = shortcuts.map(skip => {
+    numbers = [skip.counts.locations] + skip.counts.without_each + [skip.counts.without_any]
+    Row {
+      name: skip.name,
+      numbers: numbers[..columns].map(number => number.with_commas()),
+      remark: opened_by(skip.counts, limit),
+    }
+  })
+
+  layout([Row { name: "Skipped", numbers: titles[..columns], remark: "Opened by" }] + rows)
+}
+
+fn shortcut_count(count: Int) -> Text {
+  if count == 1 { "1 shortcut" } else { "{count} shortcuts" }
+}
+
+fn hints_section(shortcuts: [Skip], lines: [Text], limit: Int) -> Text {
+  var text = ""
+  for at, line in lines {
+    text.add("  {at + 1}. {if line.starts_with("area") { "area" } else { line }}: ")
+    text.add(match shortcuts.count(skip => skip.counts.without_each[at] > limit) {
+      0 => "withdrawing it alone closes no shortcut.\n"
+      closed => "gives away too much. Withdrawing it closes {shortcut_count(closed)}.\n"
+    })
+  }
+
+  overlaps = shortcuts.count(skip => opened_by(skip.counts, limit) == "overlapping hints")
+  if overlaps == 0 { return text }
+
+  "{text}  The hints overlap: to close {shortcut_count(overlaps)}, withdraw more than one.\n"
+}
+
+// Returns all that the command should print, or none if it should reject the puzzle.
+pub fn report(sample: Sample, max_skipped: Int) -> Text? {
+  truth = try accepted_truth(sample)
+  limit = sample.limit
+  stages = sample.stages()
+  hints = sample.hints().map(hint => hint.line(truth))
+  skips = sets_of(stages.size, max_skipped).map(set => Skip {
+    name: set.map(stage => stages[stage]).join(" + "),
+    stage_count: set.size,
+    counts: counts(sample, truth, set),
+  })
+
+  shortcuts = skips.filter(skip => skip.counts.locations <= limit)
+  verdicts = skips.filter(skip => skip.stage_count == 1).map(skip => stage_line(skip, limit))
+  "The true location, {truth.place.text()}, survives every clue.\n"
+    + "The guessing limit is {limit}.\n"
+    + "\nLocations that remain\n{counts_section(skips, limit)}"
+    + "\nStages\n{verdicts.join("")}"
+    + "\nShortcuts\n{shortcuts_section(shortcuts, hints.size, limit)}"
+    + if hints.is_empty() { "" } else { "\nHints\n{hints_section(shortcuts, hints, limit)}" }
 }
 
 test "every count matches trying all the answers" (sample: Sample) {
