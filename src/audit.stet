@@ -1,5 +1,5 @@
 // Counts the locations that each set of skipped stages leaves, and says what the counts mean.
-import ./clues { Clues, is_possible }
+import ./clues { Clues, is_in_ranges, is_possible }
 import ./coordinates { Location }
 import ./puzzle { GuessLimit, Puzzle }
 import ./search
@@ -159,4 +159,75 @@ pub fn findings(puzzle: Puzzle, max_skipped: Int) -> List<Finding> {
   }
 
   found
+}
+
+// The rest of this file says what mustn't happen to a setter who acts on the report.
+
+// If a stage that adds nothing is dropped, no solver is sent to the wrong place.
+pub proof fn dropping_a_stage_misleads_nobody(puzzle: Puzzle, finding: Finding, place: Location) {
+  require is_true_of(puzzle, finding)
+  require verdict(finding.locations, puzzle.draft.limit) == :adds_nothing
+  claim is_possible(puzzle.clues(finding.skipped, []), place) == (place == puzzle.true_location)
+}
+
+// Withdrawing more hints never lowers a count, so it can't open a new shortcut.
+pub proof fn withdrawing_lowers_no_count(
+  puzzle: Puzzle,
+  skipped: [Size],
+  fewer: [Size],
+  more: [Size],
+  before: Size,
+  after: Size,
+) {
+  require every hint in fewer { more.has(hint) }
+  require leaves(puzzle.clues(skipped, fewer), before), leaves(puzzle.clues(skipped, more), after)
+  claim before <= after
+
+  strict = puzzle.clues(skipped, fewer)
+  loose = puzzle.clues(skipped, more)
+  prove every hint in loose.hints { strict.hints.has(hint) }
+  prove every place: Location, guess: List<Int> {
+    if clues.leads_to(strict, guess, place) { clues.leads_to(loose, guess, place) }
+  } by {
+    prove is_in_ranges(guess, loose.ranges)
+  }
+
+  prove every place: Location {
+    if is_possible(strict, place) { is_possible(loose, place) }
+  }
+
+  prove every some_places: Set<Location>, all_places: Set<Location> {
+    if every place in some_places { all_places.has(place) } { some_places.size <= all_places.size }
+  } by {
+    pigeonhole(some_places.keys(), place => place, all_places.keys())
+  }
+}
+
+// Nobody is told to withdraw more than one hint unless there's more than one.
+pub proof fn overlap_takes_two_hints(puzzle: Puzzle, finding: Finding) {
+  require is_true_of(puzzle, finding)
+  require finding.cause(puzzle.draft.limit) is some(:overlapping_hints)
+  claim puzzle.draft.hints.size >= 2
+
+  withdrawals = finding.shortcut else return
+  all = every_hint(puzzle)
+  if puzzle.draft.hints.size == 0 {
+    withdrawing_lowers_no_count(
+      puzzle,
+      finding.skipped,
+      all,
+      [],
+      withdrawals.without_any,
+      finding.locations,
+    )
+  } else if puzzle.draft.hints.size == 1 {
+    withdrawing_lowers_no_count(
+      puzzle,
+      finding.skipped,
+      all,
+      [0],
+      withdrawals.without_any,
+      withdrawals.without_each[0],
+    )
+  }
 }

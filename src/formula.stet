@@ -68,6 +68,9 @@ pub fn digit_sum(number: Natural) -> Int {
 // out even.
 fn Operator.apply(self, left: Int, right: Int) -> Int? {
   claim if succeeds { result == exact_result(self, left, right) }
+  claim fails
+    == (exact_result(self, left, right) is some(exact)
+      and not (Int.min_value() <= exact <= Int.max_value()))
 
   match self {
     :add => left.checked_add(right) else fail Overflow {}
