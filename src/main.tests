@@ -1,5 +1,5 @@
 // These tests run the real main on a simulated machine.
-import server/scenarios { CommandResult, run_command }
+import server/scenarios { CommandResult, run_command, write_file }
 import ./model
 import ./samples { Sample }
 
@@ -65,6 +65,7 @@ test "a puzzle whose true location fails a clue is rejected, with no report" wit
     ("= 1843", "= 1643", "A is 1643, which is outside its range 1700..2000"),
     ("= 12", "= 8", "with the true answers, (C-9) is -1, and not from 0 to 9"),
     ("(C-9)", "(C/5)", "with the true answers, (C/5) has no whole value"),
+    ("coordinates = 46", "C/5 = 2", "with the true answers, checksum C/5 = 2 has no whole value"),
     ("N 51 2(", "N 51 6(", "the true answers give too many degrees or minutes"),
     ("= 46", "= 45", "the true location fails checksum coordinates = 45, since it gives 46"),
     (
@@ -90,6 +91,8 @@ test "input that can't be used exits with 2" with scenarios {
   with_tool(() => {
     expect run_command("none.txt") == refusal(2, "\"none.txt\": no such file or folder")
     expect run_command("mill.txt --skip 0").exit_code == 2
+    write_file("latin1.txt", concat([mill, "# Caf", [0xe9]]))
+    expect run_command("latin1.txt") == refusal(2, "the puzzle isn't UTF-8 text")
     expect run_command("-", input: mill.replace("(C-9)", "(Q-9)"))
       == refusal(2, "line 7, column 27: no stage gives Q")
 

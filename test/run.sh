@@ -33,3 +33,11 @@ echo 'checksum latitude = 1' | cat dense.txt - | "$PROGRAM" - > report 2> errors
 test "$code" = 1
 test ! -s report
 grep -q 'the puzzle is rejected' errors
+
+# A report that can't be written mustn't look like a success.
+if [ -c /dev/full ]; then
+  code=0
+  "$PROGRAM" dense.txt --skip 1 > /dev/full 2> errors || code=$?
+  test "$code" = 3
+  grep -q 'the report is incomplete' errors
+fi
