@@ -25,6 +25,7 @@ test "a malformed formula is refused" {
   ) fails scan.ParseError { .. }
 }
 
+expect value_of("(".repeat(990) + "A" + ")".repeat(990)) == 4
 expect value_of("(".repeat(5000)) fails TooDeep {}
 
 // Returns where the sample answers lead, or else the message that refuses the text.

@@ -23,6 +23,11 @@ test "every kind of line is read" {
   expect "{puzzle.accept(draft).true_location}" == "N 51 28.437 W 000 00.265"
 }
 
+test "a small letter and its capital are different unknowns" {
+  text = "stage X: a in 0..9 = 1, A in 0..9 = 2\nformula N 51 28.4Aa W 000 00.000\nlimit 5"
+  expect "{puzzle.accept(read(text)).true_location}" == "N 51 28.421 E 000 00.000"
+}
+
 fn complaint(text: Str) -> Text {
   _ = read(text) catch e { return "{e}" }
   "none"

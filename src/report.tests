@@ -54,3 +54,37 @@ test "two hints share the blame for one shortcut, and overlap in two others" {
 
     """
 }
+
+test "large numbers have commas, in every section" {
+  text = """
+    stage One: A in 0..1999 = 1
+    stage Two: B in 0..1999 = 2
+    formula N 50 0(A//1000).(A%1000:3) E 008 0(B//1000).(B%1000:3)
+    checksum A // 1500 = 0
+    checksum B // 1200 = 0
+    limit 1200
+    """
+  accepted = puzzle.accept(puzzle_file.read(text))
+  expect write(accepted, audit.findings(accepted, 1)) == """
+    The true location, N 50 00.001 E 008 00.002, survives every clue.
+    The guessing limit is 1,200.
+
+    Locations that remain
+      Skipped  Locations
+      One          1,500
+      Two          1,200  shortcut
+
+    Stages
+      One is needed: skipping it leaves 1,500 locations.
+      Two is skippable, in at most 1,200 guesses.
+
+    Shortcuts
+      Skipped  Guesses  Without hint 1  Without hint 2  Without any  Opened by
+      Two        1,200           1,200           2,000        2,000  hint 2
+
+    Hints
+      1. checksum A // 1500 = 0: withdrawing it alone closes no shortcut.
+      2. checksum B // 1200 = 0: gives away too much. Withdrawing it closes 1 shortcut.
+
+    """
+}
