@@ -191,16 +191,6 @@ pub proof fn withdrawing_lowers_no_count(
   } by {
     prove is_in_ranges(guess, loose.ranges)
   }
-
-  prove every place: Location {
-    if is_possible(strict, place) { is_possible(loose, place) }
-  }
-
-  prove every some_places: Set<Location>, all_places: Set<Location> {
-    if every place in some_places { all_places.has(place) } { some_places.size <= all_places.size }
-  } by {
-    pigeonhole(some_places.keys(), place => place, all_places.keys())
-  }
 }
 
 // Nobody is told to withdraw more than one hint unless there's more than one.

@@ -38,12 +38,6 @@ proof fn no_set_outnumbers_the_stages(stage_count: Size) {
   claim every set: List<Size> {
     if is_stage_set(set, stage_count) { set.size <= stage_count }
   }
-
-  prove every set: List<Size> {
-    if is_stage_set(set, stage_count) {
-      every at, stage in set { at <= stage }
-    }
-  }
 }
 
 // Returns each way to add a later stage to one of the sets.
