@@ -87,6 +87,20 @@ test "a puzzle whose true location fails a clue is rejected, with no report" wit
   })
 }
 
+test "a cache on 180 degrees may be written with the other letter than its formula" with scenarios {
+  text = """
+    stage Gate: A in 0..9 = 1
+    formula S 16 48.00A E 180 00.000
+    cache S 16 48.001 W 180 00.000
+    limit 5
+    """
+  with_tool(() => {
+    outcome = run_command("-", input: text)
+    expect outcome.stderr == ""
+    expect outcome.stdout.starts_with("The true location, S 16 48.001 E 180 00.000, survives")
+  })
+}
+
 test "input that can't be used exits with 2" with scenarios {
   with_tool(() => {
     expect run_command("none.txt") == refusal(2, "\"none.txt\": no such file or folder")
