@@ -85,6 +85,11 @@ pub spec fn reads_as(digits: Int, max_degrees: Int, is_negative: Bool, angle: In
     and angle == if is_negative { -size } else { size }
 }
 
+// Longitudes that are a full turn apart are the same meridian.
+pub spec fn is_same_place(a: Location, b: Location) -> Bool {
+  a.latitude == b.latitude and (a.longitude - b.longitude) % (360 * 60 * 1000) == 0
+}
+
 // Walking east from the rectangle's west side, you reach the place no later than its east side.
 pub spec fn is_inside(place: Location, area: Rectangle) -> Bool {
   full_turn = 360 * 60 * 1000

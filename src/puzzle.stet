@@ -3,7 +3,7 @@
 import ./clues {
   Clues, Hemispheres, Hint, Range, Term, agrees_with, is_possible, leads_to, spells, total_of,
 }
-import ./coordinates { Location }
+import ./coordinates { Location, is_same_place }
 
 pub type GuessLimit = Int where it >= 1
 
@@ -57,7 +57,7 @@ pub spec fn survives(draft: Draft, place: Location) -> Bool {
   draft.unknowns.all(unknown => unknown.range.has(unknown.answer))
     and total_of(draft.digits.map(term => term.value), true_answers(draft)) is some(digits)
     and spells(draft.hemispheres, digits, place)
-    and (draft.cache is none or draft.cache == place)
+    and (if draft.cache is some(cache) { is_same_place(cache, place) } else { true })
     and every hint in draft.hints { agrees_with(hint.value, true_answers(draft), place) }
 }
 
