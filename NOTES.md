@@ -27,8 +27,8 @@
   ends, and ranges, answers and checksums aren't negative.
 - The hemispheres are fixed by the formula, and can't depend on an answer. An angle of zero is shown
   as N or E.
-- Locations are told apart by their coordinates. So two longitudes at a pole count as two, and a
-  cache on 180° has to be written with the same letter, E or W, as its formula.
+- Locations are told apart by their coordinates, so two longitudes at a pole count as two. A cache on
+  180° may be written with either letter, E or W.
 - The area includes its edges. It runs eastward from its first corner, so it may cross 180°. An
   edge on that meridian counts whether it's written as E 180 or W 180, and an area from W 180 to
   E 180 goes all the way around.

@@ -52,15 +52,23 @@ pub Location is Shown {
   }
 }
 
+// E 180 and W 180 are the same meridian, so a place there has two names.
+fn Location.is_on_180(self) -> Bool { @longitude.abs() == 180 * per_degree }
+
+pub fn Location.is_at(self, other: Location) -> Bool {
+  claim result == is_same_place(self, other)
+
+  @latitude == other.latitude
+    and (@longitude == other.longitude or (@is_on_180() and other.is_on_180()))
+}
+
 pub data Rectangle { south_west: Location, north_east: Location }
 
 // The edges are inside. A rectangle runs eastward from its first corner, so it can cross 180°.
 pub fn Rectangle.contains(self, place: Location) -> Bool {
   claim result == is_inside(place, self)
 
-  // E 180 and W 180 are the same meridian, so a place there may match an edge by either name.
-  is_on_180 = place.longitude.abs() == 180 * per_degree
-  is_between_sides = @spans(place.longitude) or (is_on_180 and @spans(-place.longitude))
+  is_between_sides = @spans(place.longitude) or (place.is_on_180() and @spans(-place.longitude))
   is_between_sides and @south_west.latitude <= place.latitude <= @north_east.latitude
 }
 

@@ -76,7 +76,10 @@ pub fn accept(draft: Draft) -> Puzzle {
 
   answers = draft.unknowns.map(unknown => unknown.answer)
   place = draft.hemispheres.locate(spell(draft.digits, answers)) else fail Rejection.not_on_earth
-  if draft.cache is some(cache) and cache != place { fail Rejection.elsewhere(place, cache) }
+  if draft.cache is some(cache) and not cache.is_at(place) {
+    fail Rejection.elsewhere(place, cache)
+  }
+
   for hint in draft.hints { check_hint(hint, answers, place) }
 
   Puzzle { draft, true_location: place }
