@@ -23,6 +23,10 @@ test "every kind of line is read" {
   expect "{puzzle.accept(draft).true_location}" == "N 51 28.437 W 000 00.265"
 }
 
+test "a comment that ends in a lone carriage return doesn't hide the next line" {
+  expect read("{sample}\n# Pasted from the listing:\rchecksum A = 3").hints.size == 4
+}
+
 test "a small letter and its capital are different unknowns" {
   text = "stage X: a in 0..9 = 1, A in 0..9 = 2\nformula N 51 28.4Aa W 000 00.000\nlimit 5"
   expect "{puzzle.accept(read(text)).true_location}" == "N 51 28.421 E 000 00.000"
