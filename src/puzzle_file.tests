@@ -32,6 +32,26 @@ test "a small letter and its capital are different unknowns" {
   expect "{puzzle.accept(read(text)).true_location}" == "N 51 28.421 E 000 00.000"
 }
 
+// These are all the ways that Unicode has to end a line.
+table LineEnd  | text: Str {
+  lf           | "\n"
+  cr_lf        | "\r\n"
+  cr           | "\r"
+  vertical_tab | "\u{b}"
+  form_feed    | "\u{c}"
+  next_line    | "\u{85}"
+  line         | "\u{2028}"
+  paragraph    | "\u{2029}"
+}
+
+test "comments and line ends change neither the puzzle nor its line numbers" (ends: [LineEnd; 10]) {
+  var text = ""
+  for at, line in sample.lines() { text.add("{line} # A remark.{ends[at].text}") }
+
+  expect read(text) == read(sample)
+  expect read("{text}limit 6") fails :at(11, 1, _)
+}
+
 fn complaint(text: Str) -> Text {
   _ = read(text) catch e { return "{e}" }
   "none"
