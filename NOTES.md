@@ -34,6 +34,7 @@
   E 180 goes all the way around.
 - Lines may come in any order, and `#` starts a comment, except in a stage's name. Hints are numbered
   in the file's order.
+- A line ends at LF, CR LF, a lone CR, or any of Unicode's other line breaks.
 - "Opened by hint 1 with hint 2" means that withdrawing either would close the shortcut. "Overlapping
   hints" means that it would take withdrawing more than one.
 - Brackets may be nested about 1,000 deep.

@@ -28,8 +28,19 @@ data Reading {
   limit: GuessLimit? = none,
 }
 
+// An editor may show any of these as the end of a line, so a comment mustn't run past one. CR LF
+// has to come before CR.
+const line_ends: List<Text> = ["\r\n", "\r", "\u{b}", "\u{c}", "\u{85}", "\u{2028}", "\u{2029}"]
+
+fn with_line_feeds(text: Str) -> Text {
+  var plain: Text = text
+  for line_end in line_ends { plain = plain.replace(line_end, "\n") }
+  plain
+}
+
 pub fn read(text: Str) -> Draft {
-  lines = text.trim_prefix("\u{feff}").lines()
+  plain = with_line_feeds(text.trim_prefix("\u{feff}"))
+  lines = plain.lines()
   var reading = Reading {}
 
   // The stages are read first, so that a formula can come above the letters that it uses.
