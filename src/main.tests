@@ -116,6 +116,17 @@ test "input that can't be used exits with 2" with scenarios {
   })
 }
 
+test "an overflow with the true answers isn't blamed on the ranges" with scenarios {
+  (from, to, formula) = each(
+    ("(C-9)", "(A*A*A*A*A*A%10)", "(A*A*A*A*A*A%10)"),
+    ("coordinates = 46", "sum(A*A*A*A*A*A) = 1", "checksum sum(A*A*A*A*A*A) = 1"),
+  )
+  with_tool(() => {
+    expect run_command("-", input: mill.replace(from, to))
+      == refusal(2, "with the true answers, {formula} overflows 64 bits")
+  })
+}
+
 type SkipOption = Int where 1 <= it <= 5
 
 test "the whole report matches the slow model's" (sample: Sample, skip: SkipOption?)
