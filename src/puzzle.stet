@@ -50,6 +50,9 @@ pub Rejection is Shown {
   }
 }
 
+// A formula overflows with the true answers, so narrower ranges wouldn't help.
+pub data TrueOverflow { formula: Text }
+
 pub spec fn true_answers(draft: Draft) -> [Int] { draft.unknowns.map(unknown => unknown.answer) }
 
 // The true answers lead to this place, and it survives every clue.
@@ -64,7 +67,7 @@ pub spec fn survives(draft: Draft, place: Location) -> Bool {
 pub type Puzzle { pub readonly draft: Draft, pub readonly true_location: Location }
   claim survives(@draft, @true_location)
 
-pub fn accept(draft: Draft) -> Puzzle {
+pub fn accept(draft: Draft) -> Puzzle fails Rejection | TrueOverflow {
   claim if succeeds { result.draft == draft }
   claim if fails Rejection(_) {
     every place: Location { not survives(draft, place) }
