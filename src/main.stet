@@ -36,6 +36,8 @@ fn main() -> u8 {
     return match e {
       puzzle_file.Mistake(mistake) => complain(2, "{mistake}")
       puzzle.Rejection(rejection) => complain(1, "the puzzle is rejected: {rejection}")
+      puzzle.TrueOverflow(overflow) =>
+        complain(2, "with the true answers, {overflow.formula} overflows 64 bits")
       formula.Overflow(_) => complain(2, "a formula overflows 64 bits, so narrow the ranges")
     }
   }

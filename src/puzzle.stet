@@ -4,6 +4,7 @@ import ./clues {
   Clues, Hemispheres, Hint, Range, Term, agrees_with, is_possible, leads_to, spells, total_of,
 }
 import ./coordinates { Location, is_same_place }
+import ./formula { Formula }
 
 pub type GuessLimit = Int where it >= 1
 
@@ -88,6 +89,11 @@ pub fn accept(draft: Draft) -> Puzzle fails Rejection | TrueOverflow {
   Puzzle { draft, true_location: place }
 }
 
+fn true_value(formula: Formula, text: Str, answers: [Int]) -> Int {
+  value = formula.evaluate(answers) catch _ { fail TrueOverflow { formula: text } }
+  value else fail Rejection.no_value(text)
+}
+
 fn spell(digits: [Written<Term>], answers: [Int]) -> Int {
   spec terms = digits.map(term => term.value)
   claim if succeeds { total_of(terms, answers) == result }
@@ -98,7 +104,7 @@ fn spell(digits: [Written<Term>], answers: [Int]) -> Int {
     invariant total_of(terms[..at], answers) == total
 
     proof clues.one_bad_term_spoils_all(terms, at)
-    value = term.value.formula.evaluate(answers) else fail Rejection.no_value(term.text)
+    value = true_value(term.value.formula, term.text, answers)
     if not term.value.allowed.has(value) { fail Rejection.not_digits(term, value) }
     total += value * term.value.weight
   }
@@ -117,7 +123,7 @@ fn check_hint(hint: Written<Hint>, answers: [Int], place: Location) {
       if actual != total { fail Rejection.wrong_checksum(hint.text, actual) }
     }
     :answer_checksum(formula, total) => {
-      actual = formula.evaluate(answers) else fail Rejection.no_value(hint.text)
+      actual = true_value(formula, hint.text, answers)
       if actual != total { fail Rejection.wrong_checksum(hint.text, actual) }
     }
   }
