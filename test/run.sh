@@ -28,6 +28,17 @@ END
 "$PROGRAM" - < wide.txt > report
 expect_line '^  One \+ Two \+ Three +1,000$'
 
+# The wide letter's guesses have to stay merged, however many branches lie below each of them.
+cat > wide_and_dense.txt <<'END'
+stage One: A in 0..99999 = 1843
+stage Two: B in 0..9 = 1, C in 0..9 = 2
+stage Three: D in 0..9 = 3, E in 0..9 = 4, F in 0..9 = 5
+formula N 51 28.(A%10)BC W 000 03.DEF
+limit 10
+END
+timeout 60 "$PROGRAM" wide_and_dense.txt > report
+expect_line '^  One \+ Two \+ Three +1,000,000$'
+
 code=0
 echo 'checksum latitude = 1' | cat dense.txt - | "$PROGRAM" - > report 2> errors || code=$?
 test "$code" = 1
