@@ -51,15 +51,13 @@ fn Sketch.fill_in(self, unknown: Size, answer: Int) -> Sketch? {
   Sketch { settled, open }
 }
 
-// This bounds the memory for explored branches. Forgetting them costs time, and changes no answer.
-const max_remembered = 100_000
-
 // `pending` lists the unknowns that haven't been filled in. A sketch is only put in `explored` once
 // all of its locations are in `found`.
 fn explore(
   clues: Clues,
   sketch: Sketch,
   pending: [Size],
+  max_remembered: Size,
   edit explored: Set<Sketch>,
   edit found: Set<Location>,
 ) {
@@ -91,7 +89,7 @@ fn explore(
     }
 
     next = sketch.fill_in(unknown, answer) else continue
-    explore(clues, next, pending[1..], edit explored, edit found)
+    explore(clues, next, pending[1..], max_remembered, edit explored, edit found)
   }
 
   proof split_on(clues, sketch, unknown)
@@ -109,7 +107,9 @@ fn search_order(ranges: [Range]) -> List<Size> {
   })
 }
 
-pub fn locations(clues: Clues) -> Set<Location> {
+// `max_remembered` bounds the memory for explored branches. Forgetting them costs time, and changes
+// no answer.
+pub fn locations(clues: Clues, max_remembered: Size = 100_000) -> Set<Location> {
   // Every location that a solver could reach is found, and no other.
   claim if succeeds {
     every place: Location { result.has(place) == is_possible(clues, place) }
@@ -118,6 +118,6 @@ pub fn locations(clues: Clues) -> Set<Location> {
   sketch = Sketch { settled: 0, open: clues.digits + clues.hints.filter_map(hint => hint.term()) }
   proof first_sketch(clues, sketch)
   var explored = Set<Sketch>(), found = Set<Location>()
-  explore(clues, sketch, search_order(clues.ranges), edit explored, edit found)
+  explore(clues, sketch, search_order(clues.ranges), max_remembered, edit explored, edit found)
   found
 }

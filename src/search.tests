@@ -60,3 +60,22 @@ test "a billion guesses are quick when few of them differ" {
   formulas: List<Formula> = List.filled_by(3, at => :digit_sum(:unknown(at)))
   expect locations(clues_of([wide, wide, wide], formulas)).size == 1000
 }
+
+type Modulus = Int where 2 <= it <= 3
+type Highest = Int where 20 <= it <= 30
+type Memory = Int where 8 <= it <= 20
+
+// There are over a billion guesses, so this only ends if the equal ones are merged.
+test "equal guesses stay merged when the search has to forget" (
+  letters: [(Highest, Modulus); 7],
+  memory: Memory,
+) {
+  ranges = letters[..].map(((high, _)) => Range { low: 0, high })
+  formulas: List<Formula> = List.filled_by(letters.size, at => {
+    :binary(:remainder, :unknown(at), :number(letters[at].1))
+  })
+
+  var expected = 1
+  for (_, modulus) in letters { expected *= modulus }
+  expect locations(clues_of(ranges, formulas), memory).size == expected
+}
