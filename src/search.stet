@@ -52,13 +52,14 @@ fn Sketch.fill_in(self, unknown: Size, answer: Int) -> Sketch? {
 }
 
 // `pending` lists the unknowns that haven't been filled in. A sketch is only put in `explored` once
-// all of its locations are in `found`.
+// all of its locations are in `found`. There's a set for each size of `pending`, so that the many
+// cheap sketches near the end can't push out the few costly ones near the start.
 fn explore(
   clues: Clues,
   sketch: Sketch,
   pending: [Size],
   max_remembered: Size,
-  edit explored: Set<Sketch>,
+  edit explored: List<Set<Sketch>>,
   edit found: Set<Location>,
 ) {
   proved require covers_all(clues, explored, found)
@@ -76,7 +77,7 @@ fn explore(
     return
   }
 
-  if explored.has(sketch) { return }
+  if explored[pending.size].has(sketch) { return }
 
   unknown = pending.first() else panic("a formula names an unknown that has no range")
   range = clues.ranges[unknown]
@@ -93,8 +94,9 @@ fn explore(
   }
 
   proof split_on(clues, sketch, unknown)
-  if explored.size >= max_remembered { explored.clear() }
-  explored.add(sketch)
+  edit alike = explored[pending.size]
+  if alike.size >= max_remembered { alike.clear() }
+  alike.add(sketch)
 }
 
 // Any order finds the same locations. Solved unknowns go first, so that they're filled in only
@@ -107,8 +109,8 @@ fn search_order(ranges: [Range]) -> List<Size> {
   })
 }
 
-// `max_remembered` bounds the memory for explored branches. Forgetting them costs time, and changes
-// no answer.
+// `max_remembered` bounds the explored branches that are kept for each unknown. Forgetting them
+// costs time, and changes no answer.
 pub fn locations(clues: Clues, max_remembered: Size = 100_000) -> Set<Location> {
   // Every location that a solver could reach is found, and no other.
   claim if succeeds {
@@ -117,7 +119,7 @@ pub fn locations(clues: Clues, max_remembered: Size = 100_000) -> Set<Location> 
 
   sketch = Sketch { settled: 0, open: clues.digits + clues.hints.filter_map(hint => hint.term()) }
   proof first_sketch(clues, sketch)
-  var explored = Set<Sketch>(), found = Set<Location>()
+  var explored = List.filled(clues.ranges.size + 1, Set<Sketch>()), found = Set<Location>()
   explore(clues, sketch, search_order(clues.ranges), max_remembered, edit explored, edit found)
   found
 }

@@ -36,10 +36,12 @@ spec fn reaches_with(
   }
 }
 
-spec fn covers_all(clues: Clues, explored: Set<Sketch>, found: Set<Location>) -> Bool {
-  every sketch in explored {
-    every place: Location {
-      if reaches(clues, sketch, place) { found.has(place) }
+spec fn covers_all(clues: Clues, explored: [Set<Sketch>], found: Set<Location>) -> Bool {
+  every sketches in explored {
+    every sketch in sketches {
+      every place: Location {
+        if reaches(clues, sketch, place) { found.has(place) }
+      }
     }
   }
 }
