@@ -52,6 +52,13 @@ test "a puzzle with no hints, and a stage that no formula uses" with scenarios {
   })
 }
 
+test "a stage that no formula uses is found to add nothing, however wide its range" with scenarios {
+  with_tool(() => {
+    text = "{mill}stage Phone: P in 0..9999999999 = 2079460000"
+    expect run_command("- --skip 2", input: text).stdout.contains("Phone adds nothing")
+  })
+}
+
 test "a puzzle with no shortcuts says so" with scenarios {
   with_tool(() => {
     output = run_command("- --skip 1", input: mill.replace("limit    10", "limit 1")).stdout
