@@ -190,3 +190,14 @@ test "every count matches trying all the answers" (sample: Sample) {
     expect withdrawals.without_any == expected.without_any
   }
 }
+
+type Huge = Int where it >= 1_000_000_000_000
+
+test "skipping a stage that nothing uses changes no count" (sample: Sample, high: Huge) {
+  truth = accepted_truth(sample) else return
+  text = "stage Decoy: Y in 0..{high} = 7, Z in 7..{high} = 7\n{sample.file()}"
+  for finding in audit.findings(puzzle.accept(puzzle_file.read(text)), 2) {
+    others: List<Size> = finding.skipped.filter_map(stage => Size.of(stage - 1))
+    expect finding.locations == counts(sample, truth, others).locations
+  }
+}
