@@ -129,3 +129,12 @@ pub fn Formula.evaluate(self, answers: [Int]) -> Int? {
       operator.apply(try left.evaluate(answers), try right.evaluate(answers))
   }
 }
+
+pub fn Formula.mentions(self, unknown: Size) -> Bool {
+  match self {
+    :number(_) => false
+    :unknown(other) => other == unknown
+    :digit_sum(inner) => inner.mentions(unknown)
+    :binary(_, left, right) => left.mentions(unknown) or right.mentions(unknown)
+  }
+}

@@ -100,12 +100,14 @@ fn explore(
 }
 
 // Any order finds the same locations. Solved unknowns go first, so that they're filled in only
-// once, and then the widest, whose long loops are repeated least that way.
-fn search_order(ranges: [Range]) -> List<Size> {
+// once, and then the widest, whose long loops are repeated least that way. Those that no term
+// mentions go last, where the search never gets to them.
+fn search_order(ranges: [Range], terms: [Term]) -> List<Size> {
   unknowns: List<Size> = List.filled_by(ranges.size, unknown => unknown)
   unknowns.sorted_by(unknown => {
     range = ranges[unknown]
-    (range.low != range.high, range.low - range.high)
+    is_unused = not terms.any(term => term.formula.mentions(unknown))
+    (range.low != range.high, is_unused, range.low - range.high)
   })
 }
 
@@ -120,6 +122,7 @@ pub fn locations(clues: Clues, max_remembered: Size = 100_000) -> Set<Location> 
   sketch = Sketch { settled: 0, open: clues.digits + clues.hints.filter_map(hint => hint.term()) }
   proof first_sketch(clues, sketch)
   var explored = List.filled(clues.ranges.size + 1, Set<Sketch>()), found = Set<Location>()
-  explore(clues, sketch, search_order(clues.ranges), max_remembered, edit explored, edit found)
+  order = search_order(clues.ranges, sketch.open)
+  explore(clues, sketch, order, max_remembered, edit explored, edit found)
   found
 }
