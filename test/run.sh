@@ -39,6 +39,19 @@ END
 timeout 60 "$PROGRAM" wide_and_dense.txt > report
 expect_line '^  One \+ Two \+ Three +1,000,000$'
 
+# There are ten thousand million guesses here, so this only ends if the area cuts them short.
+cat > minutes.txt <<'END'
+stage One: A in 0..9 = 2, B in 0..9 = 8, C in 0..9 = 4
+stage Two: D in 0..9 = 3, E in 0..9 = 7, F in 0..9 = 0
+stage Three: G in 0..9 = 3, H in 0..9 = 2, I in 0..9 = 6, J in 0..9 = 5
+formula N 51 AB.CDE W 000 FG.HIJ
+checksum coordinates = 46
+area N 51 27.000 W 000 05.000 to N 51 29.000 W 000 02.000
+limit 10
+END
+timeout 60 "$PROGRAM" minutes.txt > report
+expect_line '^  One \+ Two \+ Three +328,026$'
+
 code=0
 echo 'checksum latitude = 1' | cat dense.txt - | "$PROGRAM" - > report 2> errors || code=$?
 test "$code" = 1
