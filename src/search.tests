@@ -79,3 +79,47 @@ test "equal guesses stay merged when the search has to forget" (
   for (_, modulus) in letters { expected *= modulus }
   expect locations(clues_of(ranges, formulas), memory).size == expected
 }
+
+type Margin = Int where 0 <= it <= 12
+type Latitude = Int where 0 <= it <= 90 * 60_000
+type Longitude = Int where 0 <= it <= 180 * 60_000
+
+// Every digit is a letter, so this only ends if the search keeps to the area.
+test "a small area is searched quickly, in any order of the letters" (
+  hemispheres: Hemispheres,
+  latitude: Latitude,
+  longitude: Longitude,
+  height: Margin,
+  width: Margin,
+  shuffle: [u8; 15],
+) {
+  letters = List.filled_by(15, at => Size(at)).sorted_by(at => shuffle[at])
+  digits = List.filled_by(15, at => {
+    Term { formula: :unknown(letters[at]), allowed: digit, weight: 10.pow(at) }
+  })
+
+  south = min(if hemispheres.is_south { -latitude } else { latitude }, 90 * 60_000 - height)
+  west = if hemispheres.is_west { -longitude } else { longitude }
+  east = if west + width > 180 * 60_000 { west + width - 360 * 60_000 } else { west + width }
+  area = Rectangle {
+    south_west: Location { latitude: south, longitude: west },
+    north_east: Location { latitude: south + height, longitude: east },
+  }
+
+  // The area may run into another hemisphere, which the digits can't spell.
+  var expected = Set<Location>()
+  for north in south..=south + height {
+    if north != 0 and (north < 0) != hemispheres.is_south { continue }
+    for step in 0..=width {
+      for turn in [-360, 0, 360] {
+        along = west + step + turn * 60_000
+        if along.abs() <= 180 * 60_000 and (along == 0 or (along < 0) == hemispheres.is_west) {
+          expected.add(Location { latitude: north, longitude: along })
+        }
+      }
+    }
+  }
+
+  ranges = List.filled(15, digit)
+  expect locations(Clues { ranges, hemispheres, digits, hints: [:area(area)] }) == expected
+}
