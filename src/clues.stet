@@ -1,6 +1,6 @@
 // What a solver knows: the range of each unknown, the formulas for the digits, and the hints.
 import ./coordinates { Axis, Location, Rectangle, digit_total, digits_of, is_inside, reads_as }
-import ./formula { Formula, digit_sum, value_of }
+import ./formula { Formula, Natural, digit_sum, value_of }
 
 // Both ends are included.
 pub data Range { low: Int, high: Int } where low <= high
@@ -11,7 +11,7 @@ pub fn Range.has(self, value: Int) -> Bool { @low <= value <= @high }
 
 // A formula that has to come out within a range. The digits of both coordinates are treated as one
 // long number, and a term adds its value times its weight to that.
-pub data Term { formula: Formula, allowed: Range, weight: Int }
+pub data Term { formula: Formula, allowed: Range, weight: Natural }
 
 // The longitude has the last eight digits of that number, and the latitude has those before them.
 pub const latitude_weight = 100_000_000

@@ -4,7 +4,7 @@ import ./formula { sum_of_digits }
 // An angle in thousandths of a minute, which is negative to the south and to the west.
 pub type Angle = Int where -180 * per_degree <= it <= 180 * per_degree
 
-const per_degree = 60_000
+pub const per_degree = 60_000
 
 // An angle's digits, read as one number: 51° 28.437 is 5_128_437.
 pub type Digits = Int where 0 <= it < 100_000_000

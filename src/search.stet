@@ -1,11 +1,13 @@
 // Finds every location that's consistent with a set of clues.
 //
 // The search fills in one unknown at a time, and simplifies the formulas as it goes. It drops a
-// branch as soon as a term is out of range, and it skips one that has simplified to something that
-// it has already explored. So a year that only matters for its digit sum costs about as much as the
-// few sums that it can have.
+// branch as soon as a term is out of range or the area is out of reach, and it skips one that has
+// simplified to something that it has already explored. So a year that only matters for its digit
+// sum costs about as much as the few sums that it can have.
+import ./bounds
 import ./clues {
-  Clues, Hint, Range, Term, agrees_with, is_in_ranges, is_possible, leads_to, spells, total_of,
+  Clues, Hint, Range, Term, agrees_with, is_in_ranges, is_possible, latitude_weight, leads_to,
+  spells, total_of,
 }
 import ./coordinates { Location }
 import ./formula { value_of }
@@ -51,6 +53,16 @@ fn Sketch.fill_in(self, unknown: Size, answer: Int) -> Sketch? {
   Sketch { settled, open }
 }
 
+fn Sketch.misses_area(self, clues: Clues) -> Bool {
+  claim if result {
+    every place: Location { not reaches(clues, self, place) }
+  }
+
+  clues.hints.any(hint => {
+    hint is :area(area) and not bounds.may_reach(area, clues.hemispheres, @settled, @open)
+  })
+}
+
 // `pending` lists the unknowns that haven't been filled in. A sketch is only put in `explored` once
 // all of its locations are in `found`. There's a set for each size of `pending`, so that the many
 // cheap sketches near the end can't push out the few costly ones near the start.
@@ -77,7 +89,7 @@ fn explore(
     return
   }
 
-  if explored[pending.size].has(sketch) { return }
+  if sketch.misses_area(clues) or explored[pending.size].has(sketch) { return }
 
   unknown = pending.first() else panic("a formula names an unknown that has no range")
   range = clues.ranges[unknown]
@@ -99,15 +111,21 @@ fn explore(
   alike.add(sketch)
 }
 
+// A term's weight within its own coordinate.
+fn place_value(term: Term) -> Int {
+  if term.weight >= latitude_weight { term.weight / latitude_weight } else { term.weight }
+}
+
 // Any order finds the same locations. Solved unknowns go first, so that they're filled in only
-// once, and then the widest, whose long loops are repeated least that way. Those that no term
-// mentions go last, where the search never gets to them.
+// once, and then the widest, whose long loops are repeated least that way. Among equals, those
+// in the leading digits go first, so that the area cuts a branch early. Those that no term mentions
+// go last, where the search never gets to them.
 fn search_order(ranges: [Range], terms: [Term]) -> List<Size> {
   unknowns: List<Size> = List.filled_by(ranges.size, unknown => unknown)
   unknowns.sorted_by(unknown => {
     range = ranges[unknown]
-    is_unused = not terms.any(term => term.formula.mentions(unknown))
-    (range.low != range.high, is_unused, range.low - range.high)
+    heaviest = terms.filter(term => term.formula.mentions(unknown)).map(place_value).max()
+    (range.low != range.high, heaviest is none, range.low - range.high, -(heaviest else 0))
   })
 }
 
