@@ -8,6 +8,16 @@
 - **How large is a "small set"?** Up to three stages, unless the setter asks for another number.
 - **Where does the true location come from?** The spec doesn't list the answers among the inputs, but
   a solved stage can't be counted without them. So they're required, and they give the true location.
+- **Must a shortcut's counts without its hints be exact?** Here they are, and nothing caps a run. With
+  all fifteen digits as letters in five stages, they take about 90 seconds and 2 GB, and wider stages
+  can use up the memory. They could stop at, say, "over 1,000,000", which would change no verdict
+  under a smaller limit.
+- **Is a pole one location?** The spec merges answers that give "the same coordinates", so here each
+  longitude at a pole is its own location, for the counts, the area and the cache line. If they were
+  one, a stage that only gives the longitude there would add nothing.
+- **May an area be wider than 180°?** Here it may. So corners that are given east side first mean the
+  rest of the way around the earth, and a true location east or west of the intended rectangle is
+  accepted. Refusing such an area would catch that slip.
 
 ## Rules that must always hold
 1. Every location that a solver could still reach is counted, and no other.
@@ -27,8 +37,7 @@
   ends, and ranges, answers and checksums aren't negative.
 - The hemispheres are fixed by the formula, and can't depend on an answer. An angle of zero is shown
   as N or E.
-- Locations are told apart by their coordinates, so two longitudes at a pole count as two. A cache on
-  180° may be written with either letter, E or W.
+- A cache on 180° may be written with either letter, E or W.
 - The area includes its edges. It runs eastward from its first corner, so it may cross 180°. An
   edge on that meridian counts whether it's written as E 180 or W 180, and an area from W 180 to
   E 180 goes all the way around.
@@ -37,4 +46,4 @@
 - A line ends at LF, CR LF, a lone CR, or any of Unicode's other line breaks.
 - "Opened by hint 1 with hint 2" means that withdrawing either would close the shortcut. "Overlapping
   hints" means that it would take withdrawing more than one.
-- Brackets may be nested about 1,000 deep.
+- Brackets may be nested about 1,000 deep. A formula with millions of operators can run out of stack.
