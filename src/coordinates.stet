@@ -29,8 +29,10 @@ pub fn Axis.angle(self, digits: Digits, is_negative: Bool) -> Angle? {
 
 pub fn digits_of(angle: Angle) -> Digits {
   claim sum_of_digits(result) == digit_total(angle) by {
-    // Split off the decimals, and then the minutes from the degrees.
+    // Split off the decimals.
     formula.split_digits(result, 1000)
+
+    // Then split the minutes from the degrees.
     formula.split_digits(result / 1000, 100)
   }
 
