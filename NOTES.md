@@ -1,34 +1,33 @@
 # Notes
 
 ## Open questions about the spec
-- **Which digits does "the digit-sum check" add up?** Listings use all the coordinates, one half of
-  them, or the answers. The setter says which, and may give several checks.
-- **What is a "hint"?** Here it's the rectangle or a digit-sum check: what a solver knows without
-  solving anything. One "gives away too much" if withdrawing it alone would close a shortcut.
-- **How large is a "small set"?** Up to three stages, unless the setter asks for another number.
-- **Where does the true location come from?** The spec doesn't list the answers among the inputs, but
-  a solved stage can't be counted without them. So they're required, and they give the true location.
-- **Must a shortcut's counts without its hints be exact?** Here they are, and nothing caps a run. With
-  all fifteen digits as letters in five stages, they take about 90 seconds and 2 GB, and wider stages
-  can use up the memory. They could stop at, say, "over 1,000,000", which would change no verdict
-  under a smaller limit.
-- **Is a pole one location?** The spec merges answers that give "the same coordinates", so here each
-  longitude at a pole is its own location, for the counts, the area and the cache line. If they were
-  one, a stage that only gives the longitude there would add nothing.
-- **May an area be wider than 180°?** Here it may. So corners that are given east side first mean the
-  rest of the way around the earth, and a true location east or west of the intended rectangle is
-  accepted. Refusing such an area would catch that slip.
+There are none.
 
 ## Rules that must always hold
-1. Every location that a solver could still reach is counted, and no other.
+1. A count that's shown as a number is exact: it has every location that a solver could still reach,
+   and no other. `over` is shown only when more different locations than the ceiling remain.
 2. Different answers that lead to the same coordinates count as one location.
 3. If my true location fails any clue, my puzzle is rejected. Otherwise it's in every count.
 4. A stage is called skippable only when what's left is within my guessing limit, and no such
    shortcut among the sets that I asked about goes unreported.
 5. A stage is said to add nothing only when the other clues leave just one location.
 6. A hint is blamed only when withdrawing it would close a shortcut.
+7. The ceiling changes no verdict. Shortcuts, skippable stages, stages that add nothing and blamed
+   hints are the same with and without `--exact`.
 
 ## Other rules
+- A digit-sum check adds up all the coordinates, one half of them, or the answers. The setter says
+  which, and may give several checks.
+- A hint is the area or a digit-sum check: what a solver knows without solving anything. One "gives
+  away too much" if withdrawing it alone would close a shortcut.
+- A "small set" is up to three stages, unless the setter asks for another number.
+- The true answers are required, and they give the true location.
+- The ceiling is 100,000 different locations, or the guessing limit if that's higher. It holds for
+  every count, with hints or without, and `--exact` lifts it. Time and memory don't grow with the
+  locations beyond it.
+- A wrong guess that overflows needn't stop the run once its count has passed the ceiling.
+- If the formula has no letter, every stage adds nothing, and that's said at once for any ranges.
+- Each longitude at a pole is its own location, for the counts, the area and the cache line.
 - A guess leads nowhere if a formula doesn't fit its digits, divides by zero, leaves a remainder after
   any `/`, or takes the digit sum of a negative number. Nor does one that gives 60 minutes or more,
   or goes past 90° or 180°.
@@ -39,10 +38,12 @@
   as N or E.
 - A cache on 180° may be written with either letter, E or W.
 - The area includes its edges. It runs eastward from its first corner, so it may cross 180°. An
-  edge on that meridian counts whether it's written as E 180 or W 180, and an area from W 180 to
-  E 180 goes all the way around.
+  edge on that meridian counts whether it's written as E 180 or W 180.
+- An area that spans more than 180° of longitude is input that can't be used, wherever the true
+  location is. One from W 180 to E 180 spans 360°, and one from E 180 to W 180 has no width.
 - Lines may come in any order, and `#` starts a comment, except in a stage's name. Hints are numbered
   in the file's order.
+- Stage names that only look alike, such as two encodings of an accent, are different names.
 - A line ends at LF, CR LF, a lone CR, or any of Unicode's other line breaks.
 - "Opened by hint 1 with hint 2" means that withdrawing either would close the shortcut. "Overlapping
   hints" means that it would take withdrawing more than one.
