@@ -108,6 +108,51 @@ test "a cache on 180 degrees may be written with the other letter than its formu
   })
 }
 
+const too_wide = "this area spans over 180 degrees of longitude: the south-west corner goes first"
+
+test "an area that's given east side first is refused" with scenarios {
+  text = """
+    stage Gate: A in 0..9 = 3
+    formula N 51 28.437 W 000 0A.265
+    area N 51 27.000 W 000 04.000 to N 51 29.000 W 000 05.000
+    limit 5
+    """
+  with_tool(() => {
+    expect run_command("-", input: text) == refusal(2, "line 3, column 6: {too_wide}")
+  })
+}
+
+test "an area may span exactly 180 degrees, across the 180th meridian" with scenarios {
+  text = """
+    stage Gate: A in 0..9 = 3
+    formula N 51 28.437 W 09A 00.000
+    area N 51 27.000 E 088 00.000 to N 51 29.000 W 092 00.000
+    limit 8
+    """
+  expected = """
+    The true location, N 51 28.437 W 093 00.000, survives every clue.
+    The guessing limit is 8.
+
+    Locations that remain
+      Skipped  Locations
+      Gate             8  shortcut
+
+    Stages
+      Gate is skippable, in at most 8 guesses.
+
+    Shortcuts
+      Skipped  Guesses  Without hint 1  Opened by
+      Gate           8              10  hint 1
+
+    Hints
+      1. area: gives away too much. Withdrawing it closes 1 shortcut.
+
+    """
+  with_tool(() => {
+    expect run_command("-", input: text) == CommandResult { stdout: expected }
+  })
+}
+
 test "input that can't be used exits with 2" with scenarios {
   with_tool(() => {
     expect run_command("none.txt") == refusal(2, "\"none.txt\": no such file or folder")
