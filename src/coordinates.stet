@@ -64,7 +64,15 @@ pub fn Location.is_at(self, other: Location) -> Bool {
     and (@longitude == other.longitude or (@is_on_180() and other.is_on_180()))
 }
 
+// Going east, it's at most 180° from the first place to the second. From W 180 to E 180 is 360°.
+pub fn is_within_half_turn(west: Location, east: Location) -> Bool {
+  gap = east.longitude - west.longitude
+  0 <= gap <= 180 * per_degree or gap <= -180 * per_degree
+}
+
+// A wider one would be what's left of the earth when its sides are given the wrong way around.
 pub data Rectangle { south_west: Location, north_east: Location }
+  where is_within_half_turn(south_west, north_east)
 
 // The edges are inside. A rectangle runs eastward from its first corner, so it can cross 180°.
 pub fn Rectangle.contains(self, place: Location) -> Bool {
@@ -110,6 +118,18 @@ pub spec fn is_inside(place: Location, area: Rectangle) -> Bool {
   to_place <= to_east_side
     and place.latitude >= area.south_west.latitude
     and place.latitude <= area.north_east.latitude
+}
+
+// A rectangle can't be read as the rest of the earth. No place between its sides is more than 180°
+// from its west side, and with its sides swapped it's no rectangle, unless they're the same
+// meridian or opposite ones.
+pub proof fn no_rectangle_is_inside_out(area: Rectangle, place: Location) {
+  claim if is_inside(place, area) {
+    (place.longitude - area.south_west.longitude).floor_mod(360 * 60 * 1000) <= 180 * 60 * 1000
+  }
+
+  claim is_within_half_turn(area.north_east, area.south_west)
+    == ((area.north_east.longitude - area.south_west.longitude) is 0 | 10_800_000 | -10_800_000)
 }
 
 // The total of the digits in DDD MM.ddd.

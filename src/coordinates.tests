@@ -39,11 +39,6 @@ test "an edge on the 180th meridian is inside, whether it's written as east or a
   expect not rectangle.contains(at(5, 0))
 }
 
-test "a rectangle from W 180 to E 180 goes all the way around" (longitude: Angle) {
-  rectangle = Rectangle { south_west: at(0, -10_800_000), north_east: at(9, 10_800_000) }
-  expect rectangle.contains(at(5, longitude))
-}
-
 test "a rectangle that crosses the 180th meridian still limits the latitude" {
   rectangle = Rectangle { south_west: at(0, 10_000_000), north_east: at(9, -10_000_000) }
   latitude = each(-1, 0, 9, 10)

@@ -188,6 +188,11 @@ test "the whole report matches the slow model's" (sample: Sample, skip: SkipOpti
     outcome = run_command(arguments, input: sample.file())
     match model.report(sample, skip else 3) {
       some(expected) => expect outcome == CommandResult { stdout: expected }
+      none if sample.has_too_wide_area() => {
+        line = sample.file().lines().find_where(text => text.starts_with("area"))
+          else panic("there's no area line")
+        expect outcome == refusal(2, "line {line + 1}, column 6: {too_wide}")
+      }
       none => {
         expect outcome.exit_code == 1 and outcome.stdout == ""
         expect outcome.stderr.starts_with("skipcheck: the puzzle is rejected: ")

@@ -42,8 +42,10 @@ fn counts(sample: Sample, truth: Attempt, skipped: [Size]) -> Counts {
   }
 }
 
-// Returns the true answers and their place, or none if the puzzle should be rejected.
+// Returns the true answers and their place, or none if the puzzle should be refused or rejected.
 fn accepted_truth(sample: Sample) -> Attempt? {
+  if sample.has_too_wide_area() { return none }
+
   truth = try sample.truth()
   if sample.hints().all(hint => hint.passes(truth, truth)) { truth } else { none }
 }
@@ -148,7 +150,7 @@ fn hints_section(shortcuts: [Skip], lines: [Text], limit: Int) -> Text {
   "{text}  The hints overlap: to close {shortcut_count(overlaps)}, withdraw more than one.\n"
 }
 
-// Returns all that the command should print, or none if it should reject the puzzle.
+// Returns all that the command should print, or none if it should refuse or reject the puzzle.
 pub fn report(sample: Sample, max_skipped: Int) -> Text? {
   truth = try accepted_truth(sample)
   limit = sample.limit
@@ -171,6 +173,11 @@ pub fn report(sample: Sample, max_skipped: Int) -> Text? {
 }
 
 test "every count matches trying all the answers" (sample: Sample) {
+  if sample.has_too_wide_area() {
+    expect puzzle_file.read(sample.file()) fails :at(_, _, _)
+    return
+  }
+
   truth = accepted_truth(sample) else {
     expect puzzle.accept(puzzle_file.read(sample.file())) fails puzzle.Rejection(
       :no_value(_) | :not_digits(_, _) | :not_on_earth

@@ -73,6 +73,28 @@ test "a mistake is reported where it is" {
   expect complaint("{sample}\n{line}") == "line 11, column {expected}"
 }
 
+// The west side is on a multiple of 90°, or just beside one, and so is the width.
+test "an area is refused exactly when it's over 180 degrees wide" {
+  quarter = 90 * 60_000
+  west = each(-2..=2) * quarter + each(-1..=1)
+  width = each(0..=3) * quarter + each(-1..=1)
+  east = west + width - each(0, 4) * quarter
+  if width < 0 or west.abs() > 2 * quarter or east.abs() > 2 * quarter { return }
+
+  corners = [west, east].map(longitude => "{Location { latitude: 0, longitude }}")
+  text = sample.replace(sample.lines()[7], "area {corners.join(" to ")}")
+  if width > 2 * quarter {
+    expect read(text) fails :at(8, 6, _)
+  } else {
+    expect read(text).hints.size == 3
+  }
+}
+
+test "an area from W 180 to E 180 is refused" {
+  text = sample.replace("W 000 01.000", "W 180 00.000").replace("E 000 01.000", "E 180 00.000")
+  expect read(text) fails :at(8, 6, _)
+}
+
 test "a line that can only be given once isn't silently replaced" {
   line = sample.lines()[each(1, 7, 8, 9)]
   expect complaint("{sample}\n{line}").contains("there can only be one")

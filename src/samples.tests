@@ -73,6 +73,7 @@ table Margin | size: Int {
   small      | 5
   medium     | 300
   large      | 70_000
+  quarter    | 5_400_000
   huge       | 10_000_000
 }
 
@@ -247,6 +248,12 @@ pub fn Hint.line(self, truth: Attempt) -> Text {
 // Returns none if the true answers lead nowhere.
 pub fn Sample.truth(self) -> Attempt? {
   Attempt { guess: @answers(), place: try follow(@pieces(), @answers()) }
+}
+
+// The file only has its hints if the true answers lead somewhere.
+pub fn Sample.has_too_wide_area(self) -> Bool {
+  @truth() is not none
+    and @hints().any(hint => hint is :area(area) and area.west.size + area.east.size > 180 * degree)
 }
 
 pub fn Sample.file(self) -> Text {
