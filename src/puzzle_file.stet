@@ -165,8 +165,17 @@ fn read_total(edit input: Scanner) -> Int {
 }
 
 fn read_area(edit input: Scanner, letters: [Char]) -> Rectangle {
+  _ = input.skip_to_token()
+  start = input.offset()
   south_west = notation.read_location(edit input, letters)
   input.expect_token("to")
   north_east = notation.read_location(edit input, letters)
+  if not coordinates.is_within_half_turn(south_west, north_east) {
+    fail input.error_at(
+      start,
+      "this area spans over 180 degrees of longitude: the south-west corner goes first",
+    )
+  }
+
   Rectangle { south_west, north_east }
 }
