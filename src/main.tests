@@ -59,6 +59,33 @@ test "a stage that no formula uses is found to add nothing, however wide its ran
   })
 }
 
+test "a formula with no letter is reported on, however wide the range" with scenarios {
+  text = """
+    stage Gate: P in 0..9999999999 = 5
+    formula N 51 28.437 W 000 03.265
+    limit 3
+    """
+  expected = """
+    The true location, N 51 28.437 W 000 03.265, survives every clue.
+    The guessing limit is 3.
+
+    Locations that remain
+      Skipped  Locations
+      Gate             1  shortcut
+
+    Stages
+      Gate adds nothing: the other clues already leave one location.
+
+    Shortcuts
+      Skipped  Guesses  Opened by
+      Gate           1  the formula alone
+
+    """
+  with_tool(() => {
+    expect run_command("-", input: text) == CommandResult { stdout: expected }
+  })
+}
+
 test "a puzzle with no shortcuts says so" with scenarios {
   with_tool(() => {
     output = run_command("- --skip 1", input: mill.replace("limit    10", "limit 1")).stdout
