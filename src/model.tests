@@ -208,3 +208,22 @@ test "skipping a stage that nothing uses changes no count" (sample: Sample, high
     expect finding.locations == counts(sample, truth, others).locations
   }
 }
+
+// The sample's own checksums stay, and another may be one that only the very last guess passes.
+test "no stage adds anything to a formula with no letter" (
+  sample: Sample,
+  high: Huge,
+  has_checksum: Bool,
+) {
+  truth = accepted_truth(sample) else return
+  var lines = sample.file().lines().map(line => "{line}")
+  lines[0] = "formula {truth.place.text()}"
+  lines.push("stage Phone: P in 0..{high} = {high}")
+  if has_checksum { lines.push("checksum P = {high}") }
+
+  for finding in audit.findings(puzzle.accept(puzzle_file.read(lines.join("\n"))), 5) {
+    withdrawals = finding.shortcut else panic("expected a shortcut")
+    expect finding.locations == 1 and withdrawals.without_any == 1
+    expect withdrawals.without_each.all(locations => locations == 1)
+  }
+}
