@@ -108,12 +108,22 @@ spec fn is_true_of(puzzle: Puzzle, finding: Finding) -> Bool {
   }
 }
 
+fn remaining(puzzle: Puzzle, skipped: [Size], withdrawn: [Size]) -> Set<Location> {
+  known = puzzle.clues(skipped, withdrawn)
+
+  // A formula with no letter can only lead to the true location. The search doesn't know the true
+  // answers, so it would try whole ranges to find that out.
+  if known.has_constant_digits() { return Set.of([puzzle.true_location]) }
+
+  search.locations(known)
+}
+
 fn count(puzzle: Puzzle, skipped: [Size], withdrawn: [Size]) -> Size {
   claim if succeeds {
     result >= 1 and leaves(puzzle.clues(skipped, withdrawn), result)
   }
 
-  search.locations(puzzle.clues(skipped, withdrawn)).size
+  remaining(puzzle, skipped, withdrawn).size
 }
 
 fn examine(puzzle: Puzzle, skipped: [Size]) -> Finding {

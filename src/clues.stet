@@ -70,6 +70,18 @@ pub data Clues {
   hints: List<Hint>,
 } where ranges.size > 0
 
+pub fn Clues.has_constant_digits(self) -> Bool {
+  claim if result {
+    every a: Location, b: Location {
+      if is_possible(self, a) and is_possible(self, b) { a == b }
+    }
+  } by {
+    constant_total(@digits)
+  }
+
+  @digits.all(term => term.formula.is_constant())
+}
+
 // The rest of this file says what the clues mean, for the claims about them.
 
 pub spec fn is_in_ranges(guess: [Int], ranges: [Range]) -> Bool {
@@ -89,6 +101,13 @@ pub proof fn one_bad_term_spoils_all(terms: [Term], at: Size) {
   claim every guess: List<Int> {
     if total_of(terms[..at + 1], guess) is none { total_of(terms, guess) is none }
   }
+}
+
+proof fn constant_total(terms: [Term]) {
+  require every term in terms { term.formula.is_constant() }
+  claim every guess: List<Int> { total_of(terms, guess) == total_of(terms, []) }
+
+  if not terms.is_empty() { constant_total(terms[..terms.size - 1]) }
 }
 
 // The last eight digits are the place's longitude, and those before them are its latitude.

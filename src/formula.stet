@@ -138,3 +138,16 @@ pub fn Formula.mentions(self, unknown: Size) -> Bool {
     :binary(_, left, right) => left.mentions(unknown) or right.mentions(unknown)
   }
 }
+
+pub fn Formula.is_constant(self) -> Bool {
+  claim if result {
+    every guess: List<Int> { value_of(self, guess) == value_of(self, []) }
+  }
+
+  match self {
+    :number(_) => true
+    :unknown(_) => false
+    :digit_sum(inner) => inner.is_constant()
+    :binary(_, left, right) => left.is_constant() and right.is_constant()
+  }
+}
