@@ -5,17 +5,39 @@ import ./puzzle { GuessLimit, Puzzle }
 import ./search
 import ./stage_sets { is_stage_set, skip_sets }
 
+// Counts stop here, or at the guessing limit if that's higher.
+pub const usual_ceiling = 100_000
+
+// No count can pass this.
+pub const no_ceiling = Int.max_value()
+
+// How many different locations remain.
+pub type Count = exactly(Size) | over(ceiling: Int)
+
+// The ceiling is never below the limit, so a count that's over it is over the limit too.
+fn Count.is_within(self, limit: GuessLimit) -> Bool {
+  self is :exactly(locations) and locations <= limit
+}
+
+spec fn is_at_most(count: Count, limit: Int) -> Bool {
+  match count {
+    :exactly(locations) => locations <= limit
+    :over(_) => false
+  }
+}
+
 pub type Verdict = adds_nothing | skippable | needed
 
-pub fn verdict(locations: Size, limit: GuessLimit) -> Verdict {
-  claim (result != :needed) == (locations <= limit)
-  claim (result == :adds_nothing) == (locations == 1)
+pub fn verdict(locations: Count, limit: GuessLimit) -> Verdict {
+  claim (result != :needed) == is_at_most(locations, limit)
+  claim (result == :adds_nothing) == (locations is :exactly(1))
 
-  if locations == 1 { :adds_nothing } else if locations <= limit { :skippable } else { :needed }
+  if locations is :exactly(1) { return :adds_nothing }
+  if locations.is_within(limit) { :skippable } else { :needed }
 }
 
 // How many locations a shortcut would leave if the setter published less.
-pub data Withdrawals { without_each: List<Size>, without_any: Size }
+pub data Withdrawals { without_each: List<Count>, without_any: Count }
 
 pub type Cause =
   | hints(List<Size>)  // Withdrawing any one of these would close the shortcut.
@@ -23,11 +45,11 @@ pub type Cause =
   | formulas           // It's open even with no hints.
 
 spec fn is_closed_by(hint: Size, withdrawals: Withdrawals, limit: Int) -> Bool {
-  hint < withdrawals.without_each.size and withdrawals.without_each[hint] > limit
+  hint < withdrawals.without_each.size and not is_at_most(withdrawals.without_each[hint], limit)
 }
 
 spec fn survives_each(withdrawals: Withdrawals, limit: Int) -> Bool {
-  every locations in withdrawals.without_each { locations <= limit }
+  every locations in withdrawals.without_each { is_at_most(locations, limit) }
 }
 
 pub fn Withdrawals.cause(self, limit: GuessLimit) -> Cause {
@@ -36,21 +58,22 @@ pub fn Withdrawals.cause(self, limit: GuessLimit) -> Cause {
   }
 
   claim if result is :hints(culprits) { not culprits.is_empty() }
-  claim (result is :formulas) == (survives_each(self, limit) and @without_any <= limit)
-  claim (result is :overlapping_hints) == (survives_each(self, limit) and @without_any > limit)
+  claim (result is :formulas) == (survives_each(self, limit) and is_at_most(@without_any, limit))
+  claim (result is :overlapping_hints)
+    == (survives_each(self, limit) and not is_at_most(@without_any, limit))
 
   var blamed = List<Size>()
   for hint, locations in @without_each {
-    if locations > limit { blamed.push(hint) }
+    if not locations.is_within(limit) { blamed.push(hint) }
   }
 
   if not blamed.is_empty() { return :hints(blamed) }
-  if @without_any > limit { :overlapping_hints } else { :formulas }
+  if @without_any.is_within(limit) { :formulas } else { :overlapping_hints }
 }
 
 pub data Finding {
   skipped: List<Size>,
-  locations: Size,
+  locations: Count,
   shortcut: Withdrawals?,  // This is none unless the locations are within the guessing limit.
 }
 
@@ -71,7 +94,7 @@ pub fn blame(findings: [Finding], hint_count: Size, limit: GuessLimit) -> Blame 
   claim result.overlaps == findings.count(finding => {
     finding.shortcut is some(withdrawals)
       and survives_each(withdrawals, limit)
-      and withdrawals.without_any > limit
+      and not is_at_most(withdrawals.without_any, limit)
   })
 
   Blame {
@@ -90,22 +113,41 @@ spec fn leaves(known: Clues, locations: Size) -> Bool {
   }
 }
 
+// More different locations than this fit the clues.
+spec fn leaves_over(known: Clues, ceiling: Int) -> Bool {
+  any places: Set<Location> {
+    places.size > ceiling and every place: Location {
+      if places.has(place) { is_possible(known, place) }
+    }
+  }
+}
+
+spec fn is_count_of(known: Clues, ceiling: Int, count: Count) -> Bool {
+  match count {
+    :exactly(locations) => 1 <= locations <= ceiling and leaves(known, locations)
+    :over(passed) => passed == ceiling and leaves_over(known, ceiling)
+  }
+}
+
 fn every_hint(puzzle: Puzzle) -> List<Size> {
   claim every hint: Size { result.has(hint) == (hint < puzzle.draft.hints.size) }
 
   List.filled_by(puzzle.draft.hints.size, hint => hint)
 }
 
-spec fn is_true_of(puzzle: Puzzle, finding: Finding) -> Bool {
-  leaves(puzzle.clues(finding.skipped, []), finding.locations) and match finding.shortcut {
-    none => finding.locations > puzzle.draft.limit
-    some(withdrawals) => 1 <= finding.locations <= puzzle.draft.limit
-      and leaves(puzzle.clues(finding.skipped, every_hint(puzzle)), withdrawals.without_any)
-      and withdrawals.without_each.size == puzzle.draft.hints.size
-      and every hint, locations in withdrawals.without_each {
-        leaves(puzzle.clues(finding.skipped, [hint]), locations)
-      }
-  }
+spec fn is_true_of(puzzle: Puzzle, ceiling: Int, finding: Finding) -> Bool {
+  Finding { skipped, locations, shortcut } = finding
+  ceiling >= puzzle.draft.limit
+    and is_count_of(puzzle.clues(skipped, []), ceiling, locations)
+    and match shortcut {
+      none => not is_at_most(locations, puzzle.draft.limit)
+      some(withdrawals) => is_at_most(locations, puzzle.draft.limit)
+        and is_count_of(puzzle.clues(skipped, every_hint(puzzle)), ceiling, withdrawals.without_any)
+        and withdrawals.without_each.size == puzzle.draft.hints.size
+        and every hint, without in withdrawals.without_each {
+          is_count_of(puzzle.clues(skipped, [hint]), ceiling, without)
+        }
+    }
 }
 
 fn remaining(puzzle: Puzzle, skipped: [Size], withdrawn: [Size]) -> Set<Location> {
@@ -118,36 +160,49 @@ fn remaining(puzzle: Puzzle, skipped: [Size], withdrawn: [Size]) -> Set<Location
   search.locations(known)
 }
 
-fn count(puzzle: Puzzle, skipped: [Size], withdrawn: [Size]) -> Size {
+fn count(puzzle: Puzzle, skipped: [Size], withdrawn: [Size], ceiling: Int) -> Count {
   claim if succeeds {
-    result >= 1 and leaves(puzzle.clues(skipped, withdrawn), result)
+    is_count_of(puzzle.clues(skipped, withdrawn), ceiling, result)
   }
 
-  remaining(puzzle, skipped, withdrawn).size
+  places = remaining(puzzle, skipped, withdrawn)
+  if places.size > ceiling { :over(ceiling) } else { :exactly(places.size) }
 }
 
-fn examine(puzzle: Puzzle, skipped: [Size]) -> Finding {
-  claim if succeeds { result.skipped == skipped and is_true_of(puzzle, result) }
+fn examine(puzzle: Puzzle, skipped: [Size], ceiling: Int) -> Finding {
+  require ceiling >= puzzle.draft.limit
+  claim if succeeds {
+    result.skipped == skipped and is_true_of(puzzle, ceiling, result)
+  }
 
-  locations = count(puzzle, skipped, [])
+  locations = count(puzzle, skipped, [], ceiling)
   if verdict(locations, puzzle.draft.limit) == :needed {
     return Finding { skipped, locations, shortcut: none }
   }
 
-  var without_each = List<Size>()
-  for hint in 0..puzzle.draft.hints.size { without_each.push(count(puzzle, skipped, [hint])) }
+  var without_each = List<Count>()
+  for hint in 0..puzzle.draft.hints.size {
+    without_each.push(count(puzzle, skipped, [hint], ceiling))
+  }
 
   withdrawals = Withdrawals {
     without_each,
-    without_any: count(puzzle, skipped, every_hint(puzzle)),
+    without_any: count(puzzle, skipped, every_hint(puzzle), ceiling),
   }
 
   Finding { skipped, locations, shortcut: withdrawals }
 }
 
-pub fn findings(puzzle: Puzzle, max_skipped: Int) -> List<Finding> {
+// The counts' ceiling is `min_ceiling`, or the guessing limit if that's higher.
+pub fn findings(
+  puzzle: Puzzle,
+  max_skipped: Int,
+  min_ceiling: Int = usual_ceiling,
+) -> List<Finding> {
   claim if succeeds {
-    every finding in result { is_true_of(puzzle, finding) }
+    every finding in result {
+      is_true_of(puzzle, max(min_ceiling, puzzle.draft.limit), finding)
+    }
   }
 
   claim if succeeds {
@@ -163,9 +218,10 @@ pub fn findings(puzzle: Puzzle, max_skipped: Int) -> List<Finding> {
     }
   }
 
+  ceiling = max(min_ceiling, puzzle.draft.limit)
   var found = List<Finding>()
   for skipped in skip_sets(puzzle.draft.stages.size, max_skipped) {
-    found.push(examine(puzzle, skipped))
+    found.push(examine(puzzle, skipped, ceiling))
   }
 
   found
@@ -174,10 +230,34 @@ pub fn findings(puzzle: Puzzle, max_skipped: Int) -> List<Finding> {
 // The rest of this file says what mustn't happen to a setter who acts on the report.
 
 // If a stage that adds nothing is dropped, no solver is sent to the wrong place.
-pub proof fn dropping_a_stage_misleads_nobody(puzzle: Puzzle, finding: Finding, place: Location) {
-  require is_true_of(puzzle, finding)
+pub proof fn dropping_a_stage_misleads_nobody(
+  puzzle: Puzzle,
+  ceiling: Int,
+  finding: Finding,
+  place: Location,
+) {
+  require is_true_of(puzzle, ceiling, finding)
   require verdict(finding.locations, puzzle.draft.limit) == :adds_nothing
   claim is_possible(puzzle.clues(finding.skipped, []), place) == (place == puzzle.true_location)
+}
+
+// If looser clues leave just so many locations, a count of the stricter ones never says more.
+proof fn no_count_overstates(strict: Clues, ceiling: Int, count: Count, loose: Clues, most: Size) {
+  require is_count_of(strict, ceiling, count), leaves(loose, most)
+  require every place: Location {
+    if is_possible(strict, place) { is_possible(loose, place) }
+  }
+
+  claim if count is :exactly(locations) { locations <= most }
+  claim if count is :over(_) { ceiling < most }
+
+  prove every some_places: Set<Location>, all_places: Set<Location> {
+    if every place: Location {
+      if some_places.has(place) { all_places.has(place) }
+    } {
+      some_places.size <= all_places.size
+    }
+  }
 }
 
 // Withdrawing more hints never lowers a count, so it can't open a new shortcut.
@@ -186,12 +266,14 @@ pub proof fn withdrawing_lowers_no_count(
   skipped: [Size],
   fewer: [Size],
   more: [Size],
-  before: Size,
-  after: Size,
+  ceiling: Int,
+  before: Count,
+  after: Count,
 ) {
   require every hint in fewer { more.has(hint) }
-  require leaves(puzzle.clues(skipped, fewer), before), leaves(puzzle.clues(skipped, more), after)
-  claim before <= after
+  require is_count_of(puzzle.clues(skipped, fewer), ceiling, before)
+  require is_count_of(puzzle.clues(skipped, more), ceiling, after)
+  claim if after is :exactly(locations) { is_at_most(before, locations) }
 
   strict = puzzle.clues(skipped, fewer)
   loose = puzzle.clues(skipped, more)
@@ -201,11 +283,15 @@ pub proof fn withdrawing_lowers_no_count(
   } by {
     prove is_in_ranges(guess, loose.ranges)
   }
+
+  if after is :exactly(locations) {
+    no_count_overstates(strict, ceiling, before, loose, locations)
+  }
 }
 
 // Nobody is told to withdraw more than one hint unless there's more than one.
-pub proof fn overlap_takes_two_hints(puzzle: Puzzle, finding: Finding) {
-  require is_true_of(puzzle, finding)
+pub proof fn overlap_takes_two_hints(puzzle: Puzzle, ceiling: Int, finding: Finding) {
+  require is_true_of(puzzle, ceiling, finding)
   require finding.cause(puzzle.draft.limit) is some(:overlapping_hints)
   claim puzzle.draft.hints.size >= 2
 
@@ -217,6 +303,7 @@ pub proof fn overlap_takes_two_hints(puzzle: Puzzle, finding: Finding) {
       finding.skipped,
       all,
       [],
+      ceiling,
       withdrawals.without_any,
       finding.locations,
     )
@@ -226,6 +313,7 @@ pub proof fn overlap_takes_two_hints(puzzle: Puzzle, finding: Finding) {
       finding.skipped,
       all,
       [0],
+      ceiling,
       withdrawals.without_any,
       withdrawals.without_each[0],
     )

@@ -1,9 +1,10 @@
 import ./puzzle_file
 
 test "a count that equals the limit is within it" {
-  expect verdict(1, 1) == :adds_nothing
-  expect verdict(10, 10) == :skippable
-  expect verdict(11, 10) == :needed
+  expect verdict(:exactly(1), 1) == :adds_nothing
+  expect verdict(:exactly(10), 10) == :skippable
+  expect verdict(:exactly(11), 10) == :needed
+  expect verdict(:over(10), 10) == :needed
 }
 
 // Returns the finding for skipping both stages, which leaves 100 locations if there are no hints.
@@ -22,11 +23,12 @@ const checksum = "checksum A + B = 3\n"  // This leaves 4 locations.
 const area = "area N 50 00.000 E 008 00.000 to N 50 00.002 E 008 00.002\n"  // This leaves 9.
 
 test "hints are only withdrawn from a shortcut" {
-  expect skip_both(3, checksum) == Finding { skipped: [0, 1], locations: 4, shortcut: none }
+  expect skip_both(3, checksum)
+    == Finding { skipped: [0, 1], locations: :exactly(4), shortcut: none }
   expect skip_both(3, checksum + area) == Finding {
     skipped: [0, 1],
-    locations: 2,
-    shortcut: Withdrawals { without_each: [9, 4], without_any: 100 },
+    locations: :exactly(2),
+    shortcut: Withdrawals { without_each: [:exactly(9), :exactly(4)], without_any: :exactly(100) },
   }
 }
 

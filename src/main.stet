@@ -14,17 +14,19 @@ type SetSize = Int where it >= 1
 data Options {
   file: cli.FileOrDash,  // the puzzle, or - for standard input
   skip: SetSize = 3,     // try every set of up to N stages
+  exact: Bool,           // count past the ceiling, which is 100,000 or the limit if that's higher
 }
 
-Options is cli.Cli { file as "FILE", skip as "--skip N" }
+Options is cli.Cli { file as "FILE", skip as "--skip N", exact as "--exact" }
 
 fn complain(exit_code: u8, message: Str) -> u8 {
   io.report(exit_code, "skipcheck: {system.unquoted_line(message)}")
 }
 
-fn check(text: Str, max_skipped: Int) -> Text {
+fn check(text: Str, options: Options) -> Text {
+  min_ceiling = if options.exact { audit.no_ceiling } else { audit.usual_ceiling }
   accepted = puzzle.accept(puzzle_file.read(text))
-  report.write(accepted, audit.findings(accepted, max_skipped))
+  report.write(accepted, audit.findings(accepted, options.skip, min_ceiling))
 }
 
 fn main() -> u8 {
@@ -32,7 +34,7 @@ fn main() -> u8 {
   input = io.reader_or_stdin(options.file.path()).read_all() catch e { return complain(2, "{e}") }
   text = input.utf8() else return complain(2, "the puzzle isn't UTF-8 text")
 
-  output = check(text, options.skip) catch e {
+  output = check(text, options) catch e {
     return match e {
       puzzle_file.Mistake(mistake) => complain(2, "{mistake}")
       puzzle.Rejection(rejection) => complain(1, "the puzzle is rejected: {rejection}")

@@ -1,6 +1,6 @@
 // A slow model of the audit and its report, for generated puzzles. It tries every combination of
 // answers, and calls none of the real code.
-import ./audit
+import ./audit { Count }
 import ./puzzle
 import ./puzzle_file
 import ./samples { Attempt, Place, Sample }
@@ -172,7 +172,14 @@ pub fn report(sample: Sample, max_skipped: Int) -> Text? {
     + if hints.is_empty() { "" } else { "\nHints\n{hints_section(shortcuts, hints, limit)}" }
 }
 
-test "every count matches trying all the answers" (sample: Sample) {
+// The samples' counts fall on both sides of these.
+type Ceiling = Int where 0 <= it <= 30
+
+fn shown(locations: Int, ceiling: Int) -> Count {
+  if locations <= ceiling { :exactly(locations) } else { :over(ceiling) }
+}
+
+test "every count matches trying all the answers" (sample: Sample, low_ceiling: Ceiling) {
   if sample.has_too_wide_area() {
     expect puzzle_file.read(sample.file()) fails :at(_, _, _)
     return
@@ -185,16 +192,18 @@ test "every count matches trying all the answers" (sample: Sample) {
     return
   }
 
-  findings = audit.findings(puzzle.accept(puzzle_file.read(sample.file())), 4)
+  min_ceiling = each(Int(low_ceiling), audit.no_ceiling)
+  ceiling = max(min_ceiling, sample.limit)
+  findings = audit.findings(puzzle.accept(puzzle_file.read(sample.file())), 4, min_ceiling)
   expect findings.size == 2.pow(sample.stages().size) - 1
   for finding in findings {
     expected = counts(sample, truth, finding.skipped)
-    expect finding.locations == expected.locations
+    expect finding.locations == shown(expected.locations, ceiling)
     expect (finding.shortcut is not none) == (expected.locations <= sample.limit)
 
     withdrawals = finding.shortcut else continue
-    expect withdrawals.without_each.map(count => Int(count)) == expected.without_each
-    expect withdrawals.without_any == expected.without_any
+    expect withdrawals.without_each == expected.without_each.map(count => shown(count, ceiling))
+    expect withdrawals.without_any == shown(expected.without_any, ceiling)
   }
 }
 
@@ -205,7 +214,7 @@ test "skipping a stage that nothing uses changes no count" (sample: Sample, high
   text = "stage Decoy: Y in 0..{high} = 7, Z in 7..{high} = 7\n{sample.file()}"
   for finding in audit.findings(puzzle.accept(puzzle_file.read(text)), 2) {
     others: List<Size> = finding.skipped.filter_map(stage => Size.of(stage - 1))
-    expect finding.locations == counts(sample, truth, others).locations
+    expect finding.locations == :exactly(counts(sample, truth, others).locations)
   }
 }
 
@@ -223,7 +232,7 @@ test "no stage adds anything to a formula with no letter" (
 
   for finding in audit.findings(puzzle.accept(puzzle_file.read(lines.join("\n"))), 5) {
     withdrawals = finding.shortcut else panic("expected a shortcut")
-    expect finding.locations == 1 and withdrawals.without_any == 1
-    expect withdrawals.without_each.all(locations => locations == 1)
+    expect finding.locations == :exactly(1) and withdrawals.without_any == :exactly(1)
+    expect withdrawals.without_each.all(locations => locations == :exactly(1))
   }
 }

@@ -1,6 +1,6 @@
 // Puts an audit's findings into words and tables.
 import unicode { Align }
-import ./audit { Finding, Withdrawals }
+import ./audit { Count, Finding, Withdrawals }
 import ./puzzle { Draft, Puzzle }
 
 pub fn write(puzzle: Puzzle, findings: [Finding]) -> Text {
@@ -28,10 +28,17 @@ fn names(draft: Draft, skipped: [Size]) -> Text {
   skipped.map(stage => draft.stages[stage]).join(" + ")
 }
 
+fn figure(count: Count) -> Text {
+  match count {
+    :exactly(locations) => locations.with_commas()
+    :over(ceiling) => "over {ceiling.with_commas()}"
+  }
+}
+
 fn counts(draft: Draft, findings: [Finding]) -> Text {
   var rows: List<List<Text>> = [["Skipped", "Locations"]]
   for finding in findings {
-    var row: List<Text> = [names(draft, finding.skipped), finding.locations.with_commas()]
+    var row: List<Text> = [names(draft, finding.skipped), figure(finding.locations)]
     if finding.shortcut is not none { row.push("shortcut") }
     rows.push(row)
   }
@@ -43,7 +50,7 @@ fn stages(draft: Draft, findings: [Finding]) -> Text {
   var lines = ""
   for finding in findings {
     [stage] = finding.skipped else continue
-    locations = finding.locations.with_commas()
+    locations = figure(finding.locations)
     verdict: Text = match audit.verdict(finding.locations, draft.limit) {
       :adds_nothing => "adds nothing: the other clues already leave one location"
       :skippable => "is skippable, in at most {locations} guesses"
@@ -66,9 +73,9 @@ fn shortcuts(draft: Draft, findings: [Finding]) -> Text {
   var rows: List<List<Text>> = [heading + ["Opened by"]]
   for finding in findings {
     withdrawals = finding.shortcut else continue
-    var row: List<Text> = [names(draft, finding.skipped), finding.locations.with_commas()]
-    row.extend(withdrawals.without_each.map(locations => locations.with_commas()))
-    if draft.hints.size > 1 { row.push(withdrawals.without_any.with_commas()) }
+    var row: List<Text> = [names(draft, finding.skipped), figure(finding.locations)]
+    row.extend(withdrawals.without_each.map(figure))
+    if draft.hints.size > 1 { row.push(figure(withdrawals.without_any)) }
     row.push(describe(withdrawals.cause(draft.limit)))
     rows.push(row)
   }

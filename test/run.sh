@@ -14,7 +14,7 @@ stage Three: E in 0..9 = 5, F in 0..9 = 6
 formula N 51 28.ABC W 000 03.DEF
 limit 10
 END
-"$PROGRAM" dense.txt > report
+"$PROGRAM" dense.txt --exact > report
 expect_line '^  One \+ Two \+ Three +1,000,000$'
 
 # There are a million million guesses here, so this only ends if equivalent ones are merged.
@@ -36,7 +36,7 @@ stage Three: D in 0..9 = 3, E in 0..9 = 4, F in 0..9 = 5
 formula N 51 28.(A%10)BC W 000 03.DEF
 limit 10
 END
-timeout 60 "$PROGRAM" wide_and_dense.txt > report
+timeout 60 "$PROGRAM" wide_and_dense.txt --exact > report
 expect_line '^  One \+ Two \+ Three +1,000,000$'
 
 # There are ten thousand million guesses here, so this only ends if the area cuts them short.
@@ -49,7 +49,7 @@ checksum coordinates = 46
 area N 51 27.000 W 000 05.000 to N 51 29.000 W 000 02.000
 limit 10
 END
-timeout 60 "$PROGRAM" minutes.txt > report
+timeout 60 "$PROGRAM" minutes.txt --exact > report
 expect_line '^  One \+ Two \+ Three +328,026$'
 
 code=0
