@@ -319,3 +319,50 @@ pub proof fn overlap_takes_two_hints(puzzle: Puzzle, ceiling: Int, finding: Find
     )
   }
 }
+
+// With --exact, every count is a number.
+pub proof fn no_ceiling_hides_nothing(known: Clues, count: Count) {
+  require is_count_of(known, no_ceiling, count)
+  claim count is :exactly(_)
+}
+
+proof fn counts_agree(known: Clues, limit: GuessLimit, low: Int, a: Count, high: Int, b: Count) {
+  require low >= limit, is_count_of(known, low, a)
+  require high >= limit, is_count_of(known, high, b)
+  claim if is_at_most(a, limit) or is_at_most(b, limit) { a == b }
+
+  if a is :exactly(locations) { no_count_overstates(known, high, b, known, locations) }
+  if b is :exactly(locations) { no_count_overstates(known, low, a, known, locations) }
+}
+
+// Under any two ceilings, a set of stages gets the same verdict, and the same hints are blamed.
+pub proof fn ceiling_changes_no_verdict(
+  puzzle: Puzzle,
+  low: Int,
+  a: Finding,
+  high: Int,
+  b: Finding,
+) {
+  spec limit = puzzle.draft.limit
+
+  require is_true_of(puzzle, low, a), is_true_of(puzzle, high, b), a.skipped == b.skipped
+
+  claim verdict(a.locations, limit) == verdict(b.locations, limit)
+  claim (a.shortcut is none) == (b.shortcut is none)
+  claim if a.shortcut is some(x) and b.shortcut is some(y) {
+    a.locations == b.locations
+      and is_at_most(x.without_any, limit) == is_at_most(y.without_any, limit)
+      and every hint: Size { is_closed_by(hint, x, limit) == is_closed_by(hint, y, limit) }
+  }
+
+  counts_agree(puzzle.clues(a.skipped, []), limit, low, a.locations, high, b.locations)
+  x = a.shortcut else return
+  y = b.shortcut else return
+  no_hints = puzzle.clues(a.skipped, every_hint(puzzle))
+  counts_agree(no_hints, limit, low, x.without_any, high, y.without_any)
+  prove every hint, without in x.without_each {
+    is_at_most(without, limit) == is_at_most(y.without_each[hint], limit)
+  } by {
+    counts_agree(puzzle.clues(a.skipped, [hint]), limit, low, without, high, y.without_each[hint])
+  }
+}

@@ -2,7 +2,7 @@ import ./puzzle_file
 
 // Returns the report from its Shortcuts section on. With no hints, a skipped stage leaves ten
 // locations, and two leave a hundred.
-fn ending(limit: Int, hint_lines: Str) -> Text {
+fn ending(limit: Int, hint_lines: Str, min_ceiling: Int = audit.usual_ceiling) -> Text {
   text = """
     stage One: A in 0..9 = 1
     stage Two: B in 0..9 = 2
@@ -11,7 +11,7 @@ fn ending(limit: Int, hint_lines: Str) -> Text {
     {hint_lines}
     """
   accepted = puzzle.accept(puzzle_file.read(text))
-  (_, rest) = write(accepted, audit.findings(accepted, 2)).cut_text("\nShortcuts\n")
+  (_, rest) = write(accepted, audit.findings(accepted, 2, min_ceiling)).cut_text("\nShortcuts\n")
   rest else panic("there's no Shortcuts section")
 }
 
@@ -85,6 +85,21 @@ test "large numbers have commas, in every section" {
     Hints
       1. checksum A // 1500 = 0: withdrawing it alone closes no shortcut.
       2. checksum B // 1200 = 0: gives away too much. Withdrawing it closes 1 shortcut.
+
+    """
+}
+
+test "the lowest ceiling changes the counts, but not who is blamed" {
+  expect ending(3, checksum + area, min_ceiling: 0) == """
+      Skipped    Guesses  Without hint 1  Without hint 2  Without any  Opened by
+      One              1               3               1       over 3  overlapping hints
+      Two              1               3               1       over 3  overlapping hints
+      One + Two        2          over 3          over 3       over 3  hint 1 with hint 2
+
+    Hints
+      1. checksum A + B = 3: gives away too much. Withdrawing it closes 1 shortcut.
+      2. area: gives away too much. Withdrawing it closes 1 shortcut.
+      The hints overlap: to close 2 shortcuts, withdraw more than one.
 
     """
 }
