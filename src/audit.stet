@@ -1,6 +1,7 @@
 // Counts the locations that each set of skipped stages leaves, and says what the counts mean.
 import ./clues { Clues, is_in_ranges, is_possible }
 import ./coordinates { Location }
+import ./formula { Natural }
 import ./puzzle { GuessLimit, Puzzle }
 import ./search
 import ./stage_sets { is_stage_set, skip_sets }
@@ -150,26 +151,31 @@ spec fn is_true_of(puzzle: Puzzle, ceiling: Int, finding: Finding) -> Bool {
     }
 }
 
-fn remaining(puzzle: Puzzle, skipped: [Size], withdrawn: [Size]) -> Set<Location> {
+fn remaining(
+  puzzle: Puzzle,
+  skipped: [Size],
+  withdrawn: [Size],
+  ceiling: Natural,
+) -> Set<Location> {
   known = puzzle.clues(skipped, withdrawn)
 
   // A formula with no letter can only lead to the true location. The search doesn't know the true
   // answers, so it would try whole ranges to find that out.
   if known.has_constant_digits() { return Set.of([puzzle.true_location]) }
 
-  search.locations(known)
+  search.locations(known, ceiling)
 }
 
-fn count(puzzle: Puzzle, skipped: [Size], withdrawn: [Size], ceiling: Int) -> Count {
+fn count(puzzle: Puzzle, skipped: [Size], withdrawn: [Size], ceiling: Natural) -> Count {
   claim if succeeds {
     is_count_of(puzzle.clues(skipped, withdrawn), ceiling, result)
   }
 
-  places = remaining(puzzle, skipped, withdrawn)
+  places = remaining(puzzle, skipped, withdrawn, ceiling)
   if places.size > ceiling { :over(ceiling) } else { :exactly(places.size) }
 }
 
-fn examine(puzzle: Puzzle, skipped: [Size], ceiling: Int) -> Finding {
+fn examine(puzzle: Puzzle, skipped: [Size], ceiling: Natural) -> Finding {
   require ceiling >= puzzle.draft.limit
   claim if succeeds {
     result.skipped == skipped and is_true_of(puzzle, ceiling, result)

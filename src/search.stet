@@ -10,7 +10,7 @@ import ./clues {
   spells, total_of,
 }
 import ./coordinates { Location }
-import ./formula { value_of }
+import ./formula { Natural, value_of }
 
 part search_proofs
 
@@ -131,11 +131,14 @@ fn search_order(ranges: [Range], terms: [Term]) -> List<Size> {
 
 // `max_remembered` bounds the explored branches that are kept for each unknown. Forgetting them
 // costs time, and changes no answer.
-pub fn locations(clues: Clues, max_remembered: Size = 100_000) -> Set<Location> {
+pub fn locations(clues: Clues, ceiling: Natural, max_remembered: Size = 100_000) -> Set<Location> {
   // Every location that a solver could reach is found, and no other.
   claim if succeeds {
     every place: Location { result.has(place) == is_possible(clues, place) }
   }
+
+  // It keeps no more of them than it takes to show that the ceiling is passed.
+  claim if succeeds { result.size <= ceiling + 1 }
 
   sketch = Sketch { settled: 0, open: clues.digits + clues.hints.filter_map(hint => hint.term()) }
   proof first_sketch(clues, sketch)

@@ -1,3 +1,4 @@
+import ./audit { no_ceiling }
 import ./clues { Hemispheres, Hint }
 import ./coordinates { Rectangle }
 import ./formula { Formula }
@@ -19,7 +20,7 @@ fn clues_of(ranges: List<Range>, formulas: List<Formula>, hints: List<Hint> = []
 }
 
 fn longitudes(clues: Clues) -> List<Int> {
-  locations(clues).map(place => Int(place.longitude)).sorted()
+  locations(clues, no_ceiling).map(place => Int(place.longitude)).sorted()
 }
 
 test "different answers that lead to the same coordinates are one location" {
@@ -58,7 +59,7 @@ test "each kind of hint narrows the locations" {
 test "a billion guesses are quick when few of them differ" {
   wide = Range { low: 0, high: 999 }
   formulas: List<Formula> = List.filled_by(3, at => :digit_sum(:unknown(at)))
-  expect locations(clues_of([wide, wide, wide], formulas)).size == 1000
+  expect locations(clues_of([wide, wide, wide], formulas), no_ceiling).size == 1000
 }
 
 type Modulus = Int where 2 <= it <= 3
@@ -77,7 +78,7 @@ test "equal guesses stay merged when the search has to forget" (
 
   var expected = 1
   for (_, modulus) in letters { expected *= modulus }
-  expect locations(clues_of(ranges, formulas), memory).size == expected
+  expect locations(clues_of(ranges, formulas), no_ceiling, memory).size == expected
 }
 
 type Margin = Int where 0 <= it <= 12
@@ -121,5 +122,33 @@ test "a small area is searched quickly, in any order of the letters" (
   }
 
   ranges = List.filled(15, digit)
-  expect locations(Clues { ranges, hemispheres, digits, hints: [:area(area)] }) == expected
+  expect locations(Clues { ranges, hemispheres, digits, hints: [:area(area)] }, no_ceiling)
+    == expected
+}
+
+type Ceiling = Int where 0 <= it <= 300
+
+// Every digit is a letter, so this only ends if the search stops at the ceiling.
+test "the search stops just past the ceiling, in any order of the letters" (
+  hemispheres: Hemispheres,
+  ceiling: Ceiling,
+  shuffle: [u8; 15],
+) {
+  letters = List.filled_by(15, at => Size(at)).sorted_by(at => shuffle[at])
+  digits = List.filled_by(15, at => {
+    Term { formula: :unknown(letters[at]), allowed: digit, weight: 10.pow(at) }
+  })
+
+  clues = Clues { ranges: List.filled(15, digit), hemispheres, digits, hints: [] }
+  expect locations(clues, ceiling).size == ceiling + 1
+}
+
+test "the ceiling is on different locations, and it ends a wide letter's loop" (ceiling: Ceiling) {
+  step: Formula = :binary(:divide_down, :unknown(0), :number(7))
+  clues = Clues {
+    ..clues_of([Range { low: 0, high: Int.max_value() }], []),
+    digits: [Term { formula: step, allowed: Range { low: 0, high: 999 }, weight: 1 }],
+  }
+
+  expect locations(clues, ceiling).size == ceiling + 1
 }
