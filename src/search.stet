@@ -1,4 +1,4 @@
-// Finds every location that's consistent with a set of clues.
+// Finds the locations that are consistent with a set of clues, and stops once they pass a ceiling.
 //
 // The search fills in one unknown at a time, and simplifies the formulas as it goes. It drops a
 // branch as soon as a term is out of range or the area is out of reach, and it skips one that has
@@ -70,15 +70,19 @@ fn explore(
   clues: Clues,
   sketch: Sketch,
   pending: [Size],
+  ceiling: Natural,
   max_remembered: Size,
   edit explored: List<Set<Sketch>>,
   edit found: Set<Location>,
 ) {
-  proved require covers_all(clues, explored, found)
-  claim if succeeds { covers_all(clues, explored, found) }
+  proved require covers_all(clues, explored, found), found.size <= ceiling
+  claim if succeeds { found.size <= ceiling + 1 }
+  claim if succeeds and found.size <= ceiling { covers_all(clues, explored, found) }
   claim if succeeds {
     every place: Location {
-      found.has(place) == ((old found).has(place) or reaches(clues, sketch, place))
+      if found.has(place) or found.size <= ceiling {
+        found.has(place) == ((old found).has(place) or reaches(clues, sketch, place))
+      }
     }
   }
 
@@ -94,7 +98,7 @@ fn explore(
   unknown = pending.first() else panic("a formula names an unknown that has no range")
   range = clues.ranges[unknown]
   for answer in range.low..=range.high {
-    invariant covers_all(clues, explored, found)
+    invariant covers_all(clues, explored, found) and found.size <= ceiling
     invariant every place: Location {
       found.has(place)
         == ((old found).has(place)
@@ -102,7 +106,11 @@ fn explore(
     }
 
     next = sketch.fill_in(unknown, answer) else continue
-    explore(clues, next, pending[1..], max_remembered, edit explored, edit found)
+    explore(clues, next, pending[1..], ceiling, max_remembered, edit explored, edit found)
+    if found.size > ceiling {
+      proof split_on(clues, sketch, unknown)
+      return
+    }
   }
 
   proof split_on(clues, sketch, unknown)
@@ -132,8 +140,15 @@ fn search_order(ranges: [Range], terms: [Term]) -> List<Size> {
 // `max_remembered` bounds the explored branches that are kept for each unknown. Forgetting them
 // costs time, and changes no answer.
 pub fn locations(clues: Clues, ceiling: Natural, max_remembered: Size = 100_000) -> Set<Location> {
-  // Every location that a solver could reach is found, and no other.
+  // Only locations that a solver could reach are found.
   claim if succeeds {
+    every place: Location {
+      if result.has(place) { is_possible(clues, place) }
+    }
+  }
+
+  // Unless the ceiling is passed, all of them are.
+  claim if succeeds and result.size <= ceiling {
     every place: Location { result.has(place) == is_possible(clues, place) }
   }
 
@@ -144,6 +159,6 @@ pub fn locations(clues: Clues, ceiling: Natural, max_remembered: Size = 100_000)
   proof first_sketch(clues, sketch)
   var explored = List.filled(clues.ranges.size + 1, Set<Sketch>()), found = Set<Location>()
   order = search_order(clues.ranges, sketch.open)
-  explore(clues, sketch, order, max_remembered, edit explored, edit found)
+  explore(clues, sketch, order, ceiling, max_remembered, edit explored, edit found)
   found
 }
