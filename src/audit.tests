@@ -51,3 +51,35 @@ test "a shortcut counts against each hint that's blamed for it" {
   expect blame([both, both], 2, 9) == Blame { by_hint: [0, 0], overlaps: 2 }
   expect blame([both, both], 2, 100) == Blame { by_hint: [0, 0], overlaps: 0 }
 }
+
+type Digit = Int where 0 <= it <= 9
+type Middling = Int where 1 <= it <= 5
+
+// Each of ten digits is a letter plus a shift. The shifts and the checksum rule out long runs of
+// guesses, anywhere in the ranges, so this only ends if the search begins among good ones.
+test "the ceiling is soon passed, wherever the good guesses lie" (
+  digits: [(Middling, Digit); 10],
+  part: clues.Part?,
+) {
+  var letters = List<Text>(), slots = List<Text>()
+  for at, (digit, shift) in digits {
+    letter = "ABCDEFGHIJ"[at..at + 1]
+    letters.push("{letter} in 0..9 = {(digit - shift).floor_mod(10)}")
+    slots.push("(({letter}+{shift})%10)")
+  }
+
+  minutes = [slots[..5], slots[5..]].map(half => "{half[..2].join("")}.{half[2..].join("")}")
+  var text =
+    "stage All: {letters.join(", ")}\nformula N 00 {minutes[0]} W 000 {minutes[1]}\nlimit 1"
+  if part is some(summed) {
+    total = match summed {
+      :coordinates => digits.sum(((digit, _)) => Int(digit))
+      :latitude => digits[..5].sum(((digit, _)) => Int(digit))
+      :longitude => digits[5..].sum(((digit, _)) => Int(digit))
+    }
+
+    text.add("\nchecksum {summed.name} = {total}")
+  }
+
+  expect findings(puzzle.accept(puzzle_file.read(text)), 1, 8)[0].locations == :over(8)
+}
