@@ -159,11 +159,11 @@ fn remaining(
 ) -> Set<Location> {
   known = puzzle.clues(skipped, withdrawn)
 
-  // A formula with no letter can only lead to the true location. The search doesn't know the true
-  // answers, so it would try whole ranges to find that out.
+  // A formula with no letter can only lead to the true location. The search would try whole ranges
+  // to find that out.
   if known.has_constant_digits() { return Set.of([puzzle.true_location]) }
 
-  search.locations(known, ceiling)
+  search.locations(known, puzzle.draft.unknowns.map(unknown => unknown.answer), ceiling)
 }
 
 fn count(puzzle: Puzzle, skipped: [Size], withdrawn: [Size], ceiling: Natural) -> Count {

@@ -63,6 +63,14 @@ fn Sketch.misses_area(self, clues: Clues) -> Bool {
   })
 }
 
+// The answers are tried from `first` up to the top of the range, and then from below it down.
+fn answer_at(step: Int, first: Int, range: Range) -> Int {
+  require range.has(first), 0 <= step <= range.high - range.low
+  claim range.has(result) and step_of(result, first, range) == step
+
+  if step <= range.high - first { first + step } else { range.high - step }
+}
+
 // `pending` lists the unknowns that haven't been filled in. A sketch is only put in `explored` once
 // all of its locations are in `found`. There's a set for each size of `pending`, so that the many
 // cheap sketches near the end can't push out the few costly ones near the start.
@@ -70,6 +78,7 @@ fn explore(
   clues: Clues,
   sketch: Sketch,
   pending: [Size],
+  start: [Int],
   ceiling: Natural,
   max_remembered: Size,
   edit explored: List<Set<Sketch>>,
@@ -97,16 +106,18 @@ fn explore(
 
   unknown = pending.first() else panic("a formula names an unknown that has no range")
   range = clues.ranges[unknown]
-  for answer in range.low..=range.high {
+  first = start[unknown]
+  for step in 0..=range.high - range.low {
     invariant covers_all(clues, explored, found) and found.size <= ceiling
     invariant every place: Location {
       found.has(place)
-        == ((old found).has(place)
-          or any tried in range.low..answer { reaches_with(clues, sketch, unknown, tried, place) })
+        == ((old found).has(place) or reaches_before(clues, sketch, unknown, first, step, place))
     }
 
+    answer = answer_at(step, first, range)
+    proof one_more_step(clues, sketch, unknown, first, step, answer)
     next = sketch.fill_in(unknown, answer) else continue
-    explore(clues, next, pending[1..], ceiling, max_remembered, edit explored, edit found)
+    explore(clues, next, pending[1..], start, ceiling, max_remembered, edit explored, edit found)
     if found.size > ceiling {
       proof split_on(clues, sketch, unknown)
       return
@@ -137,9 +148,17 @@ fn search_order(ranges: [Range], terms: [Term]) -> List<Size> {
   })
 }
 
+// The search works outward from the guess `start`. Any guess in the ranges gives the same count,
+// but from a good one the ceiling is passed without first crossing the guesses that lead nowhere.
+//
 // `max_remembered` bounds the explored branches that are kept for each unknown. Forgetting them
 // costs time, and changes no answer.
-pub fn locations(clues: Clues, ceiling: Natural, max_remembered: Size = 100_000) -> Set<Location> {
+pub fn locations(
+  clues: Clues,
+  start: [Int],
+  ceiling: Natural,
+  max_remembered: Size = 100_000,
+) -> Set<Location> {
   // Only locations that a solver could reach are found.
   claim if succeeds {
     every place: Location {
@@ -159,6 +178,6 @@ pub fn locations(clues: Clues, ceiling: Natural, max_remembered: Size = 100_000)
   proof first_sketch(clues, sketch)
   var explored = List.filled(clues.ranges.size + 1, Set<Sketch>()), found = Set<Location>()
   order = search_order(clues.ranges, sketch.open)
-  explore(clues, sketch, order, ceiling, max_remembered, edit explored, edit found)
+  explore(clues, sketch, order, start, ceiling, max_remembered, edit explored, edit found)
   found
 }

@@ -19,14 +19,25 @@ fn clues_of(ranges: List<Range>, formulas: List<Formula>, hints: List<Hint> = []
   }
 }
 
+// Searches from the bottom of each range.
+fn search(clues: Clues, ceiling: Natural = no_ceiling, memory: Size = 100_000) -> Set<Location> {
+  locations(clues, clues.ranges.map(range => range.low), ceiling, memory)
+}
+
 fn longitudes(clues: Clues) -> List<Int> {
-  locations(clues, no_ceiling).map(place => Int(place.longitude)).sorted()
+  search(clues).map(place => Int(place.longitude)).sorted()
 }
 
 test "different answers that lead to the same coordinates are one location" {
   range = Range { low: 1, high: 3 }
   expect longitudes(clues_of([range, range], [:binary(:add, :unknown(0), :unknown(1))]))
     == [2, 3, 4, 5, 6]
+}
+
+test "every answer is tried, wherever the search starts" {
+  clues = clues_of([Range { low: 2, high: 6 }], [:unknown(0)])
+  found = locations(clues, [each(2..=6)], no_ceiling)
+  expect found.map(place => Int(place.longitude)).sorted() == [2, 3, 4, 5, 6]
 }
 
 test "a guess that doesn't give a digit leads nowhere" {
@@ -59,7 +70,7 @@ test "each kind of hint narrows the locations" {
 test "a billion guesses are quick when few of them differ" {
   wide = Range { low: 0, high: 999 }
   formulas: List<Formula> = List.filled_by(3, at => :digit_sum(:unknown(at)))
-  expect locations(clues_of([wide, wide, wide], formulas), no_ceiling).size == 1000
+  expect search(clues_of([wide, wide, wide], formulas)).size == 1000
 }
 
 type Modulus = Int where 2 <= it <= 3
@@ -78,7 +89,7 @@ test "equal guesses stay merged when the search has to forget" (
 
   var expected = 1
   for (_, modulus) in letters { expected *= modulus }
-  expect locations(clues_of(ranges, formulas), no_ceiling, memory).size == expected
+  expect search(clues_of(ranges, formulas), no_ceiling, memory).size == expected
 }
 
 type Margin = Int where 0 <= it <= 12
@@ -122,8 +133,7 @@ test "a small area is searched quickly, in any order of the letters" (
   }
 
   ranges = List.filled(15, digit)
-  expect locations(Clues { ranges, hemispheres, digits, hints: [:area(area)] }, no_ceiling)
-    == expected
+  expect search(Clues { ranges, hemispheres, digits, hints: [:area(area)] }) == expected
 }
 
 type Ceiling = Int where 0 <= it <= 300
@@ -140,7 +150,7 @@ test "the search stops just past the ceiling, in any order of the letters" (
   })
 
   clues = Clues { ranges: List.filled(15, digit), hemispheres, digits, hints: [] }
-  expect locations(clues, ceiling).size == ceiling + 1
+  expect search(clues, ceiling).size == ceiling + 1
 }
 
 test "the ceiling is on different locations, and it ends a wide letter's loop" (ceiling: Ceiling) {
@@ -150,5 +160,5 @@ test "the ceiling is on different locations, and it ends a wide letter's loop" (
     digits: [Term { formula: step, allowed: Range { low: 0, high: 999 }, weight: 1 }],
   }
 
-  expect locations(clues, ceiling).size == ceiling + 1
+  expect search(clues, ceiling).size == ceiling + 1
 }

@@ -36,6 +36,44 @@ spec fn reaches_with(
   }
 }
 
+// When an answer gets its turn.
+spec fn step_of(answer: Int, first: Int, range: Range) -> Int {
+  if answer >= first { answer - first } else { range.high - answer }
+}
+
+spec fn reaches_before(
+  clues: Clues,
+  sketch: Sketch,
+  unknown: Size,
+  first: Int,
+  step: Int,
+  place: Location,
+) -> Bool {
+  unknown < clues.ranges.size
+    and any tried in clues.ranges[unknown].low..=clues.ranges[unknown].high {
+      step_of(tried, first, clues.ranges[unknown]) < step
+        and reaches_with(clues, sketch, unknown, tried, place)
+    }
+}
+
+proof fn one_more_step(
+  clues: Clues,
+  sketch: Sketch,
+  unknown: Size,
+  first: Int,
+  step: Int,
+  answer: Int,
+) {
+  require unknown < clues.ranges.size
+  require clues.ranges[unknown].has(first), clues.ranges[unknown].has(answer)
+  require step_of(answer, first, clues.ranges[unknown]) == step
+  claim every place: Location {
+    reaches_before(clues, sketch, unknown, first, step + 1, place)
+      == (reaches_before(clues, sketch, unknown, first, step, place)
+        or reaches_with(clues, sketch, unknown, answer, place))
+  }
+}
+
 spec fn covers_all(clues: Clues, explored: [Set<Sketch>], found: Set<Location>) -> Bool {
   every sketches in explored {
     every sketch in sketches {
