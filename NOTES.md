@@ -27,6 +27,7 @@ There are none.
   locations beyond it.
 - A wrong guess that overflows needn't stop the run once its count has passed the ceiling.
 - If the formula has no letter, every stage adds nothing, and that's said at once for any ranges.
+  No guess is tried then, so none can overflow in a checksum.
 - Each longitude at a pole is its own location, for the counts, the area and the cache line.
 - A guess leads nowhere if a formula doesn't fit its digits, divides by zero, leaves a remainder after
   any `/`, or takes the digit sum of a negative number. Nor does one that gives 60 minutes or more,

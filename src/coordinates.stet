@@ -120,9 +120,8 @@ pub spec fn is_inside(place: Location, area: Rectangle) -> Bool {
     and place.latitude <= area.north_east.latitude
 }
 
-// A rectangle can't be read as the rest of the earth. No place between its sides is more than 180°
-// from its west side, and with its sides swapped it's no rectangle, unless they're the same
-// meridian or opposite ones.
+// No place in a rectangle is more than 180° east of its west side. Swapping its sides is always
+// noticed, unless they're written with the same longitude or are on opposite meridians.
 pub proof fn no_rectangle_is_inside_out(area: Rectangle, place: Location) {
   claim if is_inside(place, area) {
     (place.longitude - area.south_west.longitude).floor_mod(360 * 60 * 1000) <= 180 * 60 * 1000
