@@ -118,10 +118,7 @@ fn explore(
     proof one_more_step(clues, sketch, unknown, first, step, answer)
     next = sketch.fill_in(unknown, answer) else continue
     explore(clues, next, pending[1..], start, ceiling, max_remembered, edit explored, edit found)
-    if found.size > ceiling {
-      proof split_on(clues, sketch, unknown)
-      return
-    }
+    if found.size > ceiling { return }
   }
 
   proof split_on(clues, sketch, unknown)
