@@ -1,19 +1,27 @@
 # Notes
 
 ## Open questions about the spec
-There are none.
+- Should a search's coordinates be trusted to the last metre? They're rounded to a thousandth of a
+  minute, as the ticket asks, so a square that's centred exactly on them can miss the search's
+  northernmost or easternmost location by up to 0.93 m. The search itself never spans more than the
+  patch, which is how rule 8 is read for now.
 
 ## Rules that must always hold
 1. A count that's shown as a number is exact: it has every location that a solver could still reach,
    and no other. `over` is shown only when more different locations than the ceiling remain.
 2. Different answers that lead to the same coordinates count as one location.
 3. If my true location fails any clue, my puzzle is rejected. Otherwise it's in every count.
-4. A stage is called skippable only when what's left is within my guessing limit, and no such
-   shortcut among the sets that I asked about goes unreported.
+4. A stage is called skippable only when the locations that are left are within my guessing limit,
+   and no shortcut among the sets that I asked about goes unreported.
 5. A stage is said to add nothing only when the other clues leave just one location.
 6. A hint is blamed only when withdrawing it would close a shortcut.
 7. The ceiling changes no verdict. Shortcuts, skippable stages, stages that add nothing and blamed
    hints are the same with and without `--exact`.
+8. A plan has every remaining location in exactly one search, and no search spans more than the
+   patch. So whoever follows it finds my cache.
+9. A set is a shortcut exactly when its searches are within the limit, with or without `--exact`.
+   With no patch line, each location is its own search.
+10. A patch never hides a shortcut.
 
 ## Other rules
 - A digit-sum check adds up all the coordinates, one half of them, or the answers. The setter says
@@ -22,13 +30,19 @@ There are none.
   away too much" if withdrawing it alone would close a shortcut.
 - A "small set" is up to three stages, unless the setter asks for another number.
 - The true answers are required, and they give the true location.
-- The ceiling is 100,000 different locations, or the guessing limit if that's higher. It holds for
-  every count, with hints or without, and `--exact` lifts it. Time and memory don't grow with the
+- The ceiling is 100,000 different locations, or if that's higher, the guessing limit times the most
+  locations that one search can hold. It holds for every count, with hints or without, and `--exact`
+  lifts it. So does a product that doesn't fit in 64 bits. Time and memory don't grow with the
   locations beyond it.
+- With a patch, withdrawing one hint may close a shortcut that's open again with no hints at all.
+  That hint is still blamed.
+- A formula keeps to one side of the earth, so no search crosses 180°. W 180 is the westernmost
+  longitude, and E 180 the easternmost.
 - A wrong guess that overflows needn't stop the run once its count has passed the ceiling.
 - If the formula has no letter, every stage adds nothing, and that's said at once for any ranges.
   No guess is tried then, so none can overflow in a checksum.
-- Each longitude at a pole is its own location, for the counts, the area and the cache line.
+- Each longitude at a pole is its own location, for the counts, the searches, the area and the cache
+  line.
 - A guess leads nowhere if a formula doesn't fit its digits, divides by zero, leaves a remainder after
   any `/`, or takes the digit sum of a negative number. Nor does one that gives 60 minutes or more,
   or goes past 90° or 180°.
