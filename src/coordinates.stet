@@ -54,6 +54,13 @@ pub Location is Shown {
   }
 }
 
+pub fn Location.along(self, axis: Axis) -> Angle {
+  match axis {
+    :latitude => @latitude
+    :longitude => @longitude
+  }
+}
+
 // E 180 and W 180 are the same meridian, so a place there has two names.
 fn Location.is_on_180(self) -> Bool { @longitude.abs() == 180 * per_degree }
 

@@ -1,0 +1,46 @@
+test "a patch is measured at the given latitude, north or south, up to 80 degrees" {
+  (minutes, side, height, width): (Int, Side, Size, Size) = each(
+    (0, 1, 0, 0),
+    (0, 2, 1, 1),
+    (0, 100, 53, 53),
+    (51 * 60 + 28, 100, 53, 86),
+    (60 * 60, 13, 7, 14),
+    (79 * 60 + 58, 100, 53, 309),
+    (80 * 60, 100, 53, 310),
+    (85 * 60, 20, 10, 62),
+    (90 * 60, 100, 53, 310),
+  )
+  expect Patch.at(each(-1000, 1000) * minutes, side) == Patch { height, width }
+}
+
+// These are the closest calls among all sides and latitudes, worked out to 50 digits.
+test "a width that's a hair from a whole number is rounded the right way" {
+  expect Patch.at(4_740_413, 95).width == 268
+  expect Patch.at(2_728_393, 100).width == 77
+  expect Patch.at(43_483, 50).width == 27
+}
+
+expect Patch.at(51 * 60_000 + 28_000, 100).capacity() == 54 * 87
+
+// Each pair is a latitude and a longitude. A search's own are put in order.
+fn grouped(pairs: [(Angle, Angle)], height: Size, width: Size) -> List<List<(Angle, Angle)>> {
+  places = pairs.map(((latitude, longitude)) => Location { latitude, longitude })
+  searches(places, Patch { height, width }).map(search => {
+    search.places.map(place => (place.latitude, place.longitude)).sorted()
+  })
+}
+
+expect grouped([], 1, 1).is_empty()
+
+test "a search includes its edges" {
+  expect grouped([(3, 0), (0, 4), (2, 3), (0, 0)], 2, 3) == [[(0, 0), (2, 3)], [(0, 4)], [(3, 0)]]
+}
+
+test "a strip's first search starts at its westernmost location, and not its southernmost" {
+  expect grouped([(0, 2), (1, 0), (1, 3)], 1, 2) == [[(0, 2), (1, 0)], [(1, 3)]]
+}
+
+test "one more location can save a search" {
+  expect grouped([(1, 0), (2, 5), (2, 9), (3, 5), (3, 9)], 1, 0).size == 5
+  expect grouped([(0, 0), (1, 0), (2, 5), (2, 9), (3, 5), (3, 9)], 1, 0).size == 3
+}
