@@ -271,6 +271,19 @@ test "an area may span exactly 180 degrees, across the 180th meridian" with scen
   })
 }
 
+test "a patch of over 100 metres is refused" with scenarios {
+  text = """
+    stage Gate: A in 0..9 = 7
+    formula N 51 28.43A W 000 03.265
+    limit 5
+    patch 101
+    """
+  with_tool(() => {
+    expect run_command("-", input: text)
+      == refusal(2, "line 4, column 1: a patch has to be from 1 to 100 metres")
+  })
+}
+
 test "input that can't be used exits with 2" with scenarios {
   with_tool(() => {
     expect run_command("none.txt") == refusal(2, "\"none.txt\": no such file or folder")

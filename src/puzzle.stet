@@ -5,6 +5,7 @@ import ./clues {
 }
 import ./coordinates { Location, is_same_place }
 import ./formula { Formula }
+import ./ground { Patch, Side }
 
 pub type GuessLimit = Int where it >= 1
 
@@ -22,6 +23,7 @@ pub data Draft {
   hints: List<Written<Hint>>,
   cache: Location?,  // Where the setter says that the container is.
   limit: GuessLimit,
+  patch_side: Side? = none,
 } where unknowns.size > 0
 
 pub type Rejection =
@@ -65,7 +67,11 @@ pub spec fn survives(draft: Draft, place: Location) -> Bool {
     and every hint in draft.hints { agrees_with(hint.value, true_answers(draft), place) }
 }
 
-pub type Puzzle { pub readonly draft: Draft, pub readonly true_location: Location }
+pub type Puzzle {
+  pub readonly draft: Draft,
+  pub readonly true_location: Location,
+  pub readonly patch: Patch?,  // It's measured at the true location.
+}
   claim survives(@draft, @true_location)
 
 pub fn accept(draft: Draft) -> Puzzle fails Rejection | TrueOverflow {
@@ -86,7 +92,8 @@ pub fn accept(draft: Draft) -> Puzzle fails Rejection | TrueOverflow {
 
   for hint in draft.hints { check_hint(hint, answers, place) }
 
-  Puzzle { draft, true_location: place }
+  patch = draft.patch_side.map(side => Patch.at(place.latitude, side))
+  Puzzle { draft, true_location: place, patch }
 }
 
 fn true_value(formula: Formula, text: Str, answers: [Int]) -> Int {

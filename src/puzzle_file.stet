@@ -2,6 +2,7 @@
 import scan { Scanner }
 import ./clues { Hemispheres, Hint, Part, Range, Term }
 import ./coordinates { Location, Rectangle }
+import ./ground { Side }
 import ./notation { alphabet, read_number }
 import ./puzzle { Draft, GuessLimit, Unknown, Written }
 
@@ -16,7 +17,7 @@ pub Mistake is Shown {
   }
 }
 
-pub type Keyword = stage | formula | checksum | area | cache | limit
+pub type Keyword = stage | formula | checksum | area | cache | limit | patch
 
 // What the lines have said so far.
 data Reading {
@@ -26,6 +27,7 @@ data Reading {
   hints: List<Written<Hint>> = [],
   cache: Location? = none,
   limit: GuessLimit? = none,
+  patch_side: Side? = none,
 }
 
 // An editor may show any of these as the end of a line, so a comment mustn't run past one. CR LF
@@ -59,8 +61,8 @@ pub fn read(text: Str) -> Draft {
 
   (hemispheres, digits) = reading.formula else fail Mistake.missing(:formula)
   limit = reading.limit else fail Mistake.missing(:limit)
-  Reading { stages, unknowns, hints, cache, .. } = reading
-  Draft { stages, unknowns, hemispheres, digits, hints, cache, limit }
+  Reading { stages, unknowns, hints, cache, patch_side, .. } = reading
+  Draft { stages, unknowns, hemispheres, digits, hints, cache, limit, patch_side }
 }
 
 fn Reading.add_line(edit self, line: Str, is_stage_pass: Bool) {
@@ -68,8 +70,10 @@ fn Reading.add_line(edit self, line: Str, is_stage_pass: Bool) {
   if input.skip_to_token() is none { return }
 
   start = input.offset()
-  keyword = Keyword.from_name(input.eat_word(alphabet))
-    else fail input.error_at(start, "expected stage, formula, checksum, area, cache or limit")
+  keyword = Keyword.from_name(input.eat_word(alphabet)) else fail input.error_at(
+    start,
+    "expected stage, formula, checksum, area, cache, limit or patch",
+  )
   if (keyword == :stage) != is_stage_pass { return }
   if @forbids_another(keyword) {
     fail input.error_at(start, "there can only be one {keyword.name} line")
@@ -87,6 +91,8 @@ fn Reading.add_line(edit self, line: Str, is_stage_pass: Bool) {
     :cache => @cache = notation.read_location(edit input, letters)
     :limit => @limit = GuessLimit.of(read_number(edit input))
       else fail input.error_at(start, "the limit has to be at least 1")
+    :patch => @patch_side = Side.of(read_number(edit input))
+      else fail input.error_at(start, "a patch has to be from 1 to 100 metres")
   }
 
   input.expect_end()
@@ -99,6 +105,7 @@ fn Reading.forbids_another(self, keyword: Keyword) -> Bool {
     :area => @hints.any(hint => hint.value is :area(_))
     :cache => @cache is not none
     :limit => @limit is not none
+    :patch => @patch_side is not none
   }
 }
 

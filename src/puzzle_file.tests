@@ -59,7 +59,7 @@ fn complaint(text: Str) -> Text {
 
 test "a mistake is reported where it is" {
   (line, expected) = each(
-    ("stag X: D in 0..9 = 1", "1: expected stage, formula, checksum, area, cache or limit"),
+    ("stag X: D in 0..9 = 1", "1: expected stage, formula, checksum, area, cache, limit or patch"),
     ("stage D in 0..9 = 1", "6: expected the stage's name and a colon"),
     ("stage Café: D in 0..9 = 1", "6: there's already a stage called Café"),
     ("stage \u{1b}[2J: D in 0..9 = 1", "6: this name has a control character"),
@@ -71,6 +71,19 @@ test "a mistake is reported where it is" {
     ("limit 6", "1: there can only be one limit line"),
   )
   expect complaint("{sample}\n{line}") == "line 11, column {expected}"
+}
+
+test "a patch line is optional, and isn't a hint" {
+  side = each(1, 20, 100)
+  expect read(sample).patch_side is none
+  expect read("patch {side}  # metres\n{sample}") == Draft { ..read(sample), patch_side: side }
+}
+
+test "a patch is one whole number from 1 to 100, and is only given once" {
+  wrong = each("0", "101", "-5", "2.5", "20 m", "20 20", "A", "", "99999999999999999999")
+  expect read("{sample}\npatch {wrong}") fails :at(11, _, _)
+  expect complaint("patch 20\n{sample}\npatch 20")
+    == "line 12, column 1: there can only be one patch line"
 }
 
 // The west side is on a multiple of 90°, or just beside one, and so is the width.
