@@ -1,43 +1,45 @@
-// Counts the locations that each set of skipped stages leaves, and says what the counts mean.
+// Counts the locations that each set of skipped stages leaves, and the guesses that they take, and
+// says what the counts mean. A guess is one search if there's a patch, and otherwise one location.
 import ./clues { Clues, is_in_ranges, is_possible }
 import ./coordinates { Location }
 import ./formula { Natural }
+import ./ground
 import ./puzzle { GuessLimit, Puzzle }
 import ./search
 import ./stage_sets { is_stage_set, skip_sets }
 
-// Counts stop here, or at the guessing limit if that's higher.
+// Counts stop here, unless the guessing limit calls for more.
 pub const usual_ceiling = 100_000
 
 // No count can pass this.
 pub const no_ceiling = Int.max_value()
 
-// How many different locations remain.
-pub type Count = exactly(Size) | over(ceiling: Int)
+// How many different locations remain, or how many guesses they take.
+pub type Count = exactly(Size) | over(bound: Int)
 
-// The ceiling is never below the limit, so a count that's over it is over the limit too.
-fn Count.is_within(self, limit: GuessLimit) -> Bool {
-  self is :exactly(locations) and locations <= limit
-}
+// A count's bound is never below the limit, so one that's over it is over the limit too.
+fn Count.is_within(self, limit: GuessLimit) -> Bool { self is :exactly(number) and number <= limit }
 
 spec fn is_at_most(count: Count, limit: Int) -> Bool {
   match count {
-    :exactly(locations) => locations <= limit
+    :exactly(number) => number <= limit
     :over(_) => false
   }
 }
 
-pub type Verdict = adds_nothing | skippable | needed
+pub type Verdict = adds_nothing | skippable | can_be_swept | needed
 
-pub fn verdict(locations: Count, limit: GuessLimit) -> Verdict {
-  claim (result != :needed) == is_at_most(locations, limit)
+pub fn verdict(locations: Count, guesses: Count, limit: GuessLimit) -> Verdict {
+  claim (result is :adds_nothing | :skippable) == is_at_most(locations, limit)
+  claim (result != :needed) == (is_at_most(locations, limit) or is_at_most(guesses, limit))
   claim (result == :adds_nothing) == (locations is :exactly(1))
 
   if locations is :exactly(1) { return :adds_nothing }
-  if locations.is_within(limit) { :skippable } else { :needed }
+  if locations.is_within(limit) { return :skippable }
+  if guesses.is_within(limit) { :can_be_swept } else { :needed }
 }
 
-// How many locations a shortcut would leave if the setter published less.
+// How many guesses a shortcut would take if the setter published less.
 pub data Withdrawals { without_each: List<Count>, without_any: Count }
 
 pub type Cause =
@@ -50,7 +52,7 @@ spec fn is_closed_by(hint: Size, withdrawals: Withdrawals, limit: Int) -> Bool {
 }
 
 spec fn survives_each(withdrawals: Withdrawals, limit: Int) -> Bool {
-  every locations in withdrawals.without_each { is_at_most(locations, limit) }
+  every guesses in withdrawals.without_each { is_at_most(guesses, limit) }
 }
 
 pub fn Withdrawals.cause(self, limit: GuessLimit) -> Cause {
@@ -64,8 +66,8 @@ pub fn Withdrawals.cause(self, limit: GuessLimit) -> Cause {
     == (survives_each(self, limit) and not is_at_most(@without_any, limit))
 
   var blamed = List<Size>()
-  for hint, locations in @without_each {
-    if not locations.is_within(limit) { blamed.push(hint) }
+  for hint, guesses in @without_each {
+    if not guesses.is_within(limit) { blamed.push(hint) }
   }
 
   if not blamed.is_empty() { return :hints(blamed) }
@@ -75,7 +77,8 @@ pub fn Withdrawals.cause(self, limit: GuessLimit) -> Cause {
 pub data Finding {
   skipped: List<Size>,
   locations: Count,
-  shortcut: Withdrawals?,  // This is none unless the locations are within the guessing limit.
+  guesses: Count,
+  shortcut: Withdrawals?,  // This is none unless the guesses are within the guessing limit.
 }
 
 fn Finding.cause(self, limit: GuessLimit) -> Cause? { @shortcut?.cause(limit) }
@@ -137,7 +140,7 @@ fn every_hint(puzzle: Puzzle) -> List<Size> {
 }
 
 spec fn is_true_of(puzzle: Puzzle, ceiling: Int, finding: Finding) -> Bool {
-  Finding { skipped, locations, shortcut } = finding
+  Finding { skipped, locations, shortcut, .. } = finding
   ceiling >= puzzle.draft.limit
     and is_count_of(puzzle.clues(skipped, []), ceiling, locations)
     and match shortcut {
@@ -166,13 +169,21 @@ fn remaining(
   search.locations(known, puzzle.draft.unknowns.map(unknown => unknown.answer), ceiling)
 }
 
-fn count(puzzle: Puzzle, skipped: [Size], withdrawn: [Size], ceiling: Natural) -> Count {
+data Counts { locations: Count, guesses: Count }
+
+fn count(puzzle: Puzzle, skipped: [Size], withdrawn: [Size], ceiling: Natural) -> Counts {
   claim if succeeds {
-    is_count_of(puzzle.clues(skipped, withdrawn), ceiling, result)
+    is_count_of(puzzle.clues(skipped, withdrawn), ceiling, result.locations)
   }
 
   places = remaining(puzzle, skipped, withdrawn, ceiling)
-  if places.size > ceiling { :over(ceiling) } else { :exactly(places.size) }
+  locations: Count = if places.size > ceiling { :over(ceiling) } else { :exactly(places.size) }
+  patch = puzzle.patch else return Counts { locations, guesses: locations }
+  if locations is :over(_) {
+    return Counts { locations, guesses: :over(puzzle.draft.limit) }
+  }
+
+  Counts { locations, guesses: :exactly(ground.searches(places.keys(), patch).size) }
 }
 
 fn examine(puzzle: Puzzle, skipped: [Size], ceiling: Natural) -> Finding {
@@ -181,25 +192,32 @@ fn examine(puzzle: Puzzle, skipped: [Size], ceiling: Natural) -> Finding {
     result.skipped == skipped and is_true_of(puzzle, ceiling, result)
   }
 
-  locations = count(puzzle, skipped, [], ceiling)
-  if verdict(locations, puzzle.draft.limit) == :needed {
-    return Finding { skipped, locations, shortcut: none }
+  Counts { locations, guesses } = count(puzzle, skipped, [], ceiling)
+  if not guesses.is_within(puzzle.draft.limit) {
+    return Finding { skipped, locations, guesses, shortcut: none }
   }
 
   var without_each = List<Count>()
   for hint in 0..puzzle.draft.hints.size {
-    without_each.push(count(puzzle, skipped, [hint], ceiling))
+    without_each.push(count(puzzle, skipped, [hint], ceiling).guesses)
   }
 
   withdrawals = Withdrawals {
     without_each,
-    without_any: count(puzzle, skipped, every_hint(puzzle), ceiling),
+    without_any: count(puzzle, skipped, every_hint(puzzle), ceiling).guesses,
   }
 
-  Finding { skipped, locations, shortcut: withdrawals }
+  Finding { skipped, locations, guesses, shortcut: withdrawals }
 }
 
-// The counts' ceiling is `min_ceiling`, or the guessing limit if that's higher.
+// The most locations that the guessing limit's worth of guesses can cover.
+fn most_covered(puzzle: Puzzle) -> Int {
+  patch = puzzle.patch else return puzzle.draft.limit
+  puzzle.draft.limit.checked_mul(patch.capacity()) else no_ceiling
+}
+
+// The counts' ceiling is `min_ceiling`, or higher if a shortcut could have more locations than
+// that.
 pub fn findings(
   puzzle: Puzzle,
   max_skipped: Int,
@@ -224,7 +242,7 @@ pub fn findings(
     }
   }
 
-  ceiling = max(min_ceiling, puzzle.draft.limit)
+  ceiling = max(min_ceiling, most_covered(puzzle))
   var found = List<Finding>()
   for skipped in skip_sets(puzzle.draft.stages.size, max_skipped) {
     found.push(examine(puzzle, skipped, ceiling))
@@ -243,7 +261,7 @@ pub proof fn dropping_a_stage_misleads_nobody(
   place: Location,
 ) {
   require is_true_of(puzzle, ceiling, finding)
-  require verdict(finding.locations, puzzle.draft.limit) == :adds_nothing
+  require verdict(finding.locations, finding.guesses, puzzle.draft.limit) == :adds_nothing
   claim is_possible(puzzle.clues(finding.skipped, []), place) == (place == puzzle.true_location)
 }
 
@@ -353,7 +371,7 @@ pub proof fn ceiling_changes_no_verdict(
 
   require is_true_of(puzzle, low, a), is_true_of(puzzle, high, b), a.skipped == b.skipped
 
-  claim verdict(a.locations, limit) == verdict(b.locations, limit)
+  claim verdict(a.locations, a.guesses, limit) == verdict(b.locations, b.guesses, limit)
   claim (a.shortcut is none) == (b.shortcut is none)
   claim if a.shortcut is some(x) and b.shortcut is some(y) {
     a.locations == b.locations

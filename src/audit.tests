@@ -1,10 +1,17 @@
 import ./puzzle_file
 
 test "a count that equals the limit is within it" {
-  expect verdict(:exactly(1), 1) == :adds_nothing
-  expect verdict(:exactly(10), 10) == :skippable
-  expect verdict(:exactly(11), 10) == :needed
-  expect verdict(:over(10), 10) == :needed
+  expect verdict(:exactly(1), :exactly(1), 1) == :adds_nothing
+  expect verdict(:exactly(10), :exactly(10), 10) == :skippable
+  expect verdict(:exactly(11), :exactly(11), 10) == :needed
+  expect verdict(:over(10), :over(10), 10) == :needed
+}
+
+test "a stage is only skippable by its locations, and can be swept by its searches" {
+  expect verdict(:exactly(10), :exactly(1), 10) == :skippable
+  expect verdict(:exactly(11), :exactly(10), 10) == :can_be_swept
+  expect verdict(:exactly(11), :exactly(1), 10) == :can_be_swept
+  expect verdict(:over(100_000), :over(10), 10) == :needed
 }
 
 // Returns the finding for skipping both stages, which leaves 100 locations if there are no hints.
@@ -24,10 +31,11 @@ const area = "area N 50 00.000 E 008 00.000 to N 50 00.002 E 008 00.002\n"  // T
 
 test "hints are only withdrawn from a shortcut" {
   expect skip_both(3, checksum)
-    == Finding { skipped: [0, 1], locations: :exactly(4), shortcut: none }
+    == Finding { skipped: [0, 1], locations: :exactly(4), guesses: :exactly(4), shortcut: none }
   expect skip_both(3, checksum + area) == Finding {
     skipped: [0, 1],
     locations: :exactly(2),
+    guesses: :exactly(2),
     shortcut: Withdrawals { without_each: [:exactly(9), :exactly(4)], without_any: :exactly(100) },
   }
 }
@@ -50,6 +58,26 @@ test "a shortcut counts against each hint that's blamed for it" {
   expect blame([both, both], 2, 4) == Blame { by_hint: [2, 0], overlaps: 0 }
   expect blame([both, both], 2, 9) == Blame { by_hint: [0, 0], overlaps: 2 }
   expect blame([both, both], 2, 100) == Blame { by_hint: [0, 0], overlaps: 0 }
+}
+
+test "a limit too large to multiply by a patch's locations lifts the ceiling" {
+  finding = skip_both(each(Int.max_value() / 2, Int.max_value()), "patch 100")
+  expect finding.locations == :exactly(100) and finding.guesses == :exactly(1)
+}
+
+// A search holds 2 by 2 locations here, so three full ones reach the ceiling.
+test "a shortcut whose searches are all full isn't lost to the ceiling" {
+  (high, locations, guesses): (Int, Count, Count) =
+    each((11, :exactly(12), :exactly(3)), (12, :over(12), :over(3)))
+  text = """
+    stage One: A in 0..{high} = 0
+    formula N 00 00.00(A%2) E 000 00.00(A//2)
+    limit 3
+    patch 2
+    """
+  finding = findings(puzzle.accept(puzzle_file.read(text)), 1, 0)[0]
+  expect finding.locations == locations and finding.guesses == guesses
+  expect (finding.shortcut is not none) == (high == 11)
 }
 
 type Digit = Int where 0 <= it <= 9

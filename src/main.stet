@@ -14,7 +14,7 @@ type SetSize = Int where it >= 1
 data Options {
   file: cli.FileOrDash,  // the puzzle, or - for standard input
   skip: SetSize = 3,     // try every set of up to N stages
-  exact: Bool,           // count past the ceiling, which is 100,000 or the limit if that's higher
+  exact: Bool,           // count past the ceiling, which is 100,000 unless the limit needs more
 }
 
 Options is cli.Cli { file as "FILE", skip as "--skip N", exact as "--exact" }

@@ -271,6 +271,107 @@ test "an area may span exactly 180 degrees, across the 180th meridian" with scen
   })
 }
 
+test "with a patch, a guess is a search" with scenarios {
+  text = """
+    stage Gate: A in 0..9 = 4
+    stage Well: B in 0..9 = 3
+    stage Oak: C in 0..9 = 7
+    stage Pier: D in 0..9 = 2
+    stage Mill: E in 0..9 = 6
+    stage Bell: F in 0..9 = 5
+    formula N 51 28.ABC W 000 03.DEF
+    limit 5
+    patch 20
+    """
+  expected = """
+    The true location, N 51 28.437 W 000 03.265, survives every clue.
+    The guessing limit is 5.
+    One search covers 20 m by 20 m.
+
+    Locations that remain
+      Skipped      Locations  Searches
+      Gate                10        10
+      Well                10         5  shortcut
+      Oak                 10         1  shortcut
+      Pier                10        10
+      Mill                10         5  shortcut
+      Bell                10         1  shortcut
+      Gate + Well        100        50
+      Gate + Oak         100        10
+      Gate + Pier        100       100
+      Gate + Mill        100        50
+      Gate + Bell        100        10
+      Well + Oak         100        10
+      Well + Pier        100        50
+      Well + Mill        100        25
+      Well + Bell        100         5  shortcut
+      Oak + Pier         100        10
+      Oak + Mill         100         5  shortcut
+      Oak + Bell         100         1  shortcut
+      Pier + Mill        100        50
+      Pier + Bell        100        10
+      Mill + Bell        100         6
+
+    Stages
+      Gate is needed: skipping it leaves 10 locations.
+      Well can be swept: 10 locations in 5 searches.
+      Oak can be swept: 10 locations in 1 search.
+      Pier is needed: skipping it leaves 10 locations.
+      Mill can be swept: 10 locations in 5 searches.
+      Bell can be swept: 10 locations in 1 search.
+
+    Shortcuts
+      Skipped      Guesses  Opened by
+      Well               5  the formula alone
+      Oak                1  the formula alone
+      Mill               5  the formula alone
+      Bell               1  the formula alone
+      Well + Bell        5  the formula alone
+      Oak + Mill         5  the formula alone
+      Oak + Bell         1  the formula alone
+
+    """
+  with_tool(() => {
+    expect run_command("- --skip 2", input: text) == CommandResult { stdout: expected }
+  })
+}
+
+test "a patch raises the ceiling to what the limit's searches can hold" with scenarios {
+  text = """
+    stage Wide: A in 0..399 = 0, B in 0..434 = 0
+    stage Wider: C in 0..399 = 0, D in 0..599 = 0
+    formula N 51 28.(A+C:3) W 000 03.(B+D:3)
+    area N 51 28.000 W 000 04.000 to N 51 28.269 W 000 03.000
+    patch 100
+    limit 30
+    """
+  expected = """
+    The true location, N 51 28.000 W 000 03.000, survives every clue.
+    The guessing limit is 30.
+    One search covers 100 m by 100 m.
+
+    Locations that remain
+      Skipped     Locations  Searches
+      Wide          117,450        25  shortcut
+      Wider    over 140,940   over 30
+
+    Stages
+      Wide can be swept: 117,450 locations in 25 searches.
+      Wider is needed: skipping it leaves over 140,940 locations.
+
+    Shortcuts
+      Skipped  Guesses  Without hint 1  Opened by
+      Wide          25         over 30  hint 1
+
+    Hints
+      1. area: gives away too much. Withdrawing it closes 1 shortcut.
+
+    """
+  with_tool(() => {
+    expect run_command("- --skip 1", input: text) == CommandResult { stdout: expected }
+  })
+}
+
 test "a patch of over 100 metres is refused" with scenarios {
   text = """
     stage Gate: A in 0..9 = 7

@@ -5,8 +5,12 @@ import ./puzzle { Draft, Puzzle }
 
 pub fn write(puzzle: Puzzle, findings: [Finding]) -> Text {
   draft = puzzle.draft
-  introduction = "The true location, {puzzle.true_location}, survives every clue.\n"
+  var introduction = "The true location, {puzzle.true_location}, survives every clue.\n"
     + "The guessing limit is {draft.limit.with_commas()}.\n"
+  if draft.patch_side is some(side) {
+    introduction.add("One search covers {side} m by {side} m.\n")
+  }
+
   sections = [
     introduction,
     counts(draft, findings),
@@ -30,20 +34,34 @@ fn names(draft: Draft, skipped: [Size]) -> Text {
 
 fn figure(count: Count) -> Text {
   match count {
-    :exactly(locations) => locations.with_commas()
-    :over(ceiling) => "over {ceiling.with_commas()}"
+    :exactly(number) => number.with_commas()
+    :over(bound) => "over {bound.with_commas()}"
   }
 }
 
+fn figure_with_noun(count: Count, singular: Str, plural: Str) -> Text {
+  "{figure(count)} {if count is :exactly(1) { singular } else { plural }}"
+}
+
+fn name_and_figures(columns: Size) -> List<Align> {
+  List.filled_by(columns, column => if column == 0 { Align.left } else { Align.right })
+}
+
 fn counts(draft: Draft, findings: [Finding]) -> Text {
-  var rows: List<List<Text>> = [["Skipped", "Locations"]]
+  has_patch = draft.patch_side is not none
+  var heading: List<Text> = ["Skipped", "Locations"]
+  if has_patch { heading.push("Searches") }
+
+  alignments = name_and_figures(heading.size)
+  var rows: List<List<Text>> = [heading]
   for finding in findings {
     var row: List<Text> = [names(draft, finding.skipped), figure(finding.locations)]
+    if has_patch { row.push(figure(finding.guesses)) }
     if finding.shortcut is not none { row.push("shortcut") }
     rows.push(row)
   }
 
-  section("Locations that remain", unicode.format_table(rows, [:left, :right]))
+  section("Locations that remain", unicode.format_table(rows, alignments))
 }
 
 fn stages(draft: Draft, findings: [Finding]) -> Text {
@@ -51,9 +69,12 @@ fn stages(draft: Draft, findings: [Finding]) -> Text {
   for finding in findings {
     [stage] = finding.skipped else continue
     locations = figure(finding.locations)
-    verdict: Text = match audit.verdict(finding.locations, draft.limit) {
+    verdict: Text = match audit.verdict(finding.locations, finding.guesses, draft.limit) {
       :adds_nothing => "adds nothing: the other clues already leave one location"
-      :skippable => "is skippable, in at most {locations} guesses"
+      :skippable =>
+        "is skippable, in at most {figure_with_noun(finding.guesses, "guess", "guesses")}"
+      :can_be_swept => "can be swept: {locations} locations in "
+        + figure_with_noun(finding.guesses, "search", "searches")
       :needed => "is needed: skipping it leaves {locations} locations"
     }
 
@@ -68,12 +89,11 @@ fn shortcuts(draft: Draft, findings: [Finding]) -> Text {
   for hint in 0..draft.hints.size { heading.push("Without hint {hint + 1}") }
   if draft.hints.size > 1 { heading.push("Without any") }
 
-  var alignments = List.filled(heading.size, Align.right)
-  alignments[0] = :left
+  alignments = name_and_figures(heading.size)
   var rows: List<List<Text>> = [heading + ["Opened by"]]
   for finding in findings {
     withdrawals = finding.shortcut else continue
-    var row: List<Text> = [names(draft, finding.skipped), figure(finding.locations)]
+    var row: List<Text> = [names(draft, finding.skipped), figure(finding.guesses)]
     row.extend(withdrawals.without_each.map(figure))
     if draft.hints.size > 1 { row.push(figure(withdrawals.without_any)) }
     row.push(describe(withdrawals.cause(draft.limit)))

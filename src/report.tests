@@ -103,3 +103,27 @@ test "the lowest ceiling changes the counts, but not who is blamed" {
 
     """
 }
+
+// The checksum rules out two locations to the south. The area rules out just the first of them, and
+// then the second starts a strip that splits the others.
+test "a hint is blamed even if the shortcut is open again with no hints" {
+  text = """
+    stage One: A in 0..5 = 2
+    formula N 00 00.00(A//2+1-(5-A)//5) E 000 00.0((A+2)//4*(A%2+1))0
+    checksum (A+2)//4 = 1
+    area N 00 00.001 E 000 00.000 to N 00 01.000 E 000 01.000
+    limit 3
+    patch 2
+    """
+  accepted = puzzle.accept(puzzle_file.read(text))
+  (_, rest) = write(accepted, audit.findings(accepted, 1)).cut_text("\nShortcuts\n")
+  expect rest == """
+      Skipped  Guesses  Without hint 1  Without hint 2  Without any  Opened by
+      One            2               5               2            3  hint 1
+
+    Hints
+      1. checksum (A+2)//4 = 1: gives away too much. Withdrawing it closes 1 shortcut.
+      2. area: withdrawing it alone closes no shortcut.
+
+    """
+}
