@@ -3,7 +3,7 @@
 import ./clues { Clues, is_in_ranges, is_possible }
 import ./coordinates { Location }
 import ./formula { Natural }
-import ./ground
+import ./ground { Search }
 import ./puzzle { GuessLimit, Puzzle }
 import ./search
 import ./stage_sets { is_stage_set, skip_sets }
@@ -249,6 +249,13 @@ pub fn findings(
   }
 
   found
+}
+
+// Returns the searches that a solver would make, in order. It has no ceiling, so it's for
+// shortcuts.
+pub fn plan(puzzle: Puzzle, skipped: [Size]) -> List<Search> {
+  places = remaining(puzzle, skipped, [], no_ceiling)
+  ground.searches(places.keys(), puzzle.patch else ground.single_spot)
 }
 
 // The rest of this file says what mustn't happen to a setter who acts on the report.

@@ -7,6 +7,9 @@ pub type Side = Int where 1 <= it <= 100
 // How far apart one search's locations may be, in thousandths of a minute.
 pub data Patch { height: Size, width: Size }
 
+// With no patch line, each location is its own search.
+pub const single_spot = Patch { height: 0, width: 0 }
+
 const millimetres_per_thousandth = 1852
 
 // Nearer a pole, longitudes are taken to be as far apart as they are here.
@@ -28,6 +31,21 @@ pub fn Patch.at(latitude: Angle, side: Side) -> Patch {
 pub fn Patch.capacity(self) -> Int { (@height + 1) * (@width + 1) }
 
 pub data Search { places: List<Location> } where places.size > 0
+
+// Returns the place halfway between the outermost ones, rounded toward the south and the west.
+pub fn Search.middle(self) -> Location {
+  Location { latitude: @halfway(:latitude), longitude: @halfway(:longitude) }
+}
+
+fn Search.halfway(self, axis: Axis) -> Angle {
+  var low = @places[0].along(axis), high = low
+  for place in @places {
+    low = min(low, place.along(axis))
+    high = max(high, place.along(axis))
+  }
+
+  low + (high - low) / 2
+}
 
 // Returns how many of the places, which are in order along the axis, are within reach of the first.
 fn count_in_reach(places: [Location], axis: Axis, reach: Size) -> Size {

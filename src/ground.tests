@@ -44,3 +44,15 @@ test "one more location can save a search" {
   expect grouped([(1, 0), (2, 5), (2, 9), (3, 5), (3, 9)], 1, 0).size == 5
   expect grouped([(0, 0), (1, 0), (2, 5), (2, 9), (3, 5), (3, 9)], 1, 0).size == 3
 }
+
+test "a search's middle is rounded toward the south and the west, in every hemisphere" {
+  (low, high, expected): (Angle, Angle, Angle) =
+    each((4, 4, 4), (2, 6, 4), (2, 5, 3), (-5, -2, -4), (-1, 0, -1))
+  places: List<Location> = [
+    Location { latitude: high, longitude: low },
+    Location { latitude: low, longitude: high },
+    Location { latitude: high, longitude: high },
+  ]
+
+  expect Search { places }.middle() == Location { latitude: expected, longitude: expected }
+}

@@ -15,9 +15,12 @@ data Options {
   file: cli.FileOrDash,  // the puzzle, or - for standard input
   skip: SetSize = 3,     // try every set of up to N stages
   exact: Bool,           // count past the ceiling, which is 100,000 unless the limit needs more
+  plan: Bool,            // list the searches that each shortcut takes
 }
 
-Options is cli.Cli { file as "FILE", skip as "--skip N", exact as "--exact" }
+Options is cli.Cli {
+  file as "FILE", skip as "--skip N", exact as "--exact", plan as "--plan"
+}
 
 fn complain(exit_code: u8, message: Str) -> u8 {
   io.report(exit_code, "skipcheck: {system.unquoted_line(message)}")
@@ -26,7 +29,7 @@ fn complain(exit_code: u8, message: Str) -> u8 {
 fn check(text: Str, options: Options) -> Text {
   min_ceiling = if options.exact { audit.no_ceiling } else { audit.usual_ceiling }
   accepted = puzzle.accept(puzzle_file.read(text))
-  report.write(accepted, audit.findings(accepted, options.skip, min_ceiling))
+  report.write(accepted, audit.findings(accepted, options.skip, min_ceiling), options.plan)
 }
 
 fn main() -> u8 {

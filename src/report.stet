@@ -3,7 +3,7 @@ import unicode { Align }
 import ./audit { Count, Finding, Withdrawals }
 import ./puzzle { Draft, Puzzle }
 
-pub fn write(puzzle: Puzzle, findings: [Finding]) -> Text {
+pub fn write(puzzle: Puzzle, findings: [Finding], with_plans: Bool = false) -> Text {
   draft = puzzle.draft
   var introduction = "The true location, {puzzle.true_location}, survives every clue.\n"
     + "The guessing limit is {draft.limit.with_commas()}.\n"
@@ -17,6 +17,7 @@ pub fn write(puzzle: Puzzle, findings: [Finding]) -> Text {
     stages(draft, findings),
     shortcuts(draft, findings),
     hints(draft, findings),
+    if with_plans { plans(puzzle, findings) } else { "" },
   ]
 
   sections.filter(section => not section.is_empty()).join("\n")
@@ -137,4 +138,21 @@ fn hints(draft: Draft, findings: [Finding]) -> Text {
   }
 
   section("Hints", lines)
+}
+
+fn plans(puzzle: Puzzle, findings: [Finding]) -> Text {
+  var body = ""
+  for finding in findings {
+    if finding.shortcut is none { continue }
+
+    var lines = ""
+    for search in audit.plan(puzzle, finding.skipped) {
+      mark = if search.places.has(puzzle.true_location) { ", with the cache" } else { "" }
+      lines.add("{search.middle()}: {search.places.size.with_noun("location")}{mark}\n")
+    }
+
+    body.add(section(names(puzzle.draft, finding.skipped), lines))
+  }
+
+  section("Plans", if body.is_empty() { "There are none." } else { body })
 }
