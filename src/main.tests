@@ -650,12 +650,18 @@ test "an overflow with the true answers isn't blamed on the ranges" with scenari
 
 type SkipOption = Int where 1 <= it <= 5
 
-test "the whole report matches the slow model's" (sample: Sample, skip: SkipOption?)
-    with scenarios {
+test "the whole report matches the slow model's" (
+  sample: Sample,
+  skip: SkipOption?,
+  side: model.Metres,
+  has_plans: Bool,
+) with scenarios {
+  patch: model.Metres? = each(none, side)
   with_tool(() => {
-    arguments: Text = if skip is some(size) { "- --skip {size}" } else { "-" }
-    outcome = run_command(arguments, input: sample.file())
-    match model.report(sample, skip else 3) {
+    var arguments: Text = if skip is some(size) { "- --skip {size}" } else { "-" }
+    if has_plans { arguments.add(" --plan") }
+    outcome = run_command(arguments, input: sample.file(patch))
+    match model.report(sample, skip else 3, patch, has_plans) {
       some(expected) => expect outcome == CommandResult { stdout: expected }
       none if sample.has_too_wide_area() => {
         line = sample.file().lines().find_where(text => text.starts_with("area"))

@@ -5,10 +5,50 @@ import ./puzzle
 import ./puzzle_file
 import ./samples { Attempt, Place, Sample }
 
-// How many locations are left with every hint, without each in turn, and without any.
-data Counts { locations: Int, without_each: List<Int>, without_any: Int }
+// The side of a patch.
+pub type Metres = Int where 1 <= it <= 100
 
-fn counts(sample: Sample, truth: Attempt, skipped: [Size]) -> Counts {
+fn metres_north(thousandths: Int) -> F64 { F64(thousandths) * 1.852 }
+
+fn metres_east(thousandths: Int, cache: Place) -> F64 {
+  metres_north(thousandths) * min(F64(cache.north.abs()) / 60_000.0, 80.0).to_radians().cos()
+}
+
+fn searches(places: [Place], patch: Metres?, cache: Place) -> List<List<Place>> {
+  side =
+    patch else return places.sorted_by(place => (place.north, place.east)).map(place => [place])
+  var left = copy places, made = List<List<Place>>()
+  while left.map(place => place.north).min() is some(south) {
+    var strip = left.filter(place => metres_north(place.north - south) <= F64(side))
+    left.retain(place => metres_north(place.north - south) > F64(side))
+    while strip.map(place => place.east).min() is some(west) {
+      made.push(strip.filter(place => metres_east(place.east - west, cache) <= F64(side)))
+      strip.retain(place => metres_east(place.east - west, cache) > F64(side))
+    }
+  }
+
+  made
+}
+
+fn most_in_one_search(patch: Metres?, cache: Place) -> Int {
+  side = patch else return 1
+  steps = List.filled_by(1000, step => step)
+  steps.count(step => metres_north(step) <= F64(side))
+    * steps.count(step => metres_east(step, cache) <= F64(side))
+}
+
+data Left { locations: Int, searches: List<List<Place>> }
+
+fn Left.of(places: Set<Place>, patch: Metres?, cache: Place) -> Left {
+  Left { locations: places.size, searches: searches(places.keys(), patch, cache) }
+}
+
+fn Left.guesses(self) -> Int { @searches.size }
+
+// What's left with every hint, without each in turn, and without any.
+data Counts { with_all: Left, without_each: List<Left>, without_any: Left }
+
+fn counts(sample: Sample, truth: Attempt, skipped: [Size], patch: Metres? = none) -> Counts {
   var guesses: List<List<Int>> = [[]]
   for at, span in sample.spans {
     values = if skipped.any(stage => stage == sample.stage_of(at)) {
@@ -36,9 +76,9 @@ fn counts(sample: Sample, truth: Attempt, skipped: [Size]) -> Counts {
   }
 
   Counts {
-    locations: with_all.size,
-    without_each: without_each.map(places => places.size),
-    without_any: without_any.size,
+    with_all: Left.of(with_all, patch, truth.place),
+    without_each: without_each.map(places => Left.of(places, patch, truth.place)),
+    without_any: Left.of(without_any, patch, truth.place),
   }
 }
 
@@ -78,38 +118,47 @@ fn layout(rows: [Row]) -> Text {
 
 data Skip { name: Text, stage_count: Size, counts: Counts }
 
-fn counts_section(skips: [Skip], limit: Int) -> Text {
-  rows = skips.map(skip => Row {
-    name: skip.name,
-    numbers: [skip.counts.locations.with_commas()],
-    remark: if skip.counts.locations > limit { "" } else { "shortcut" },
+fn counts_section(skips: [Skip], limit: Int, patch: Metres?) -> Text {
+  columns = if patch is none { 1 } else { 2 }
+  titles: List<Text> = ["Locations", "Searches"]
+  rows = skips.map(skip => {
+    left = skip.counts.with_all
+    Row {
+      name: skip.name,
+      numbers: [left.locations, left.guesses()][..columns].map(number => number.with_commas()),
+      remark: if left.guesses() > limit { "" } else { "shortcut" },
+    }
   })
 
-  layout([Row { name: "Skipped", numbers: ["Locations"], remark: "" }] + rows)
+  layout([Row { name: "Skipped", numbers: titles[..columns], remark: "" }] + rows)
 }
 
 fn stage_line(skip: Skip, limit: Int) -> Text {
-  left = skip.counts.locations
-  if left > limit {
+  left = skip.counts.with_all.locations
+  guesses = skip.counts.with_all.guesses()
+  plural = if guesses == 1 { "" } else { "es" }
+  if left > limit and guesses <= limit {
+    "  {skip.name} can be swept: {left.with_commas()} locations in {guesses} search{plural}.\n"
+  } else if left > limit {
     "  {skip.name} is needed: skipping it leaves {left.with_commas()} locations.\n"
   } else if left > 1 {
-    "  {skip.name} is skippable, in at most {left} guesses.\n"
+    "  {skip.name} is skippable, in at most {guesses} guess{plural}.\n"
   } else {
     "  {skip.name} adds nothing: the other clues already leave one location.\n"
   }
 }
 
 fn opened_by(left: Counts, limit: Int) -> Text {
-  if left.without_any <= limit { return "the formula alone" }
-
   var text = ""
-  for at, locations in left.without_each {
-    if locations > limit {
+  for at, without in left.without_each {
+    if without.guesses() > limit {
       text.add("{if text.is_empty() { "" } else { " with " }}hint {at + 1}")
     }
   }
 
-  if text.is_empty() { "overlapping hints" } else { text }
+  if not text.is_empty() { return text }
+
+  if left.without_any.guesses() <= limit { "the formula alone" } else { "overlapping hints" }
 }
 
 fn shortcuts_section(shortcuts: [Skip], hint_count: Size, limit: Int) -> Text {
@@ -119,10 +168,10 @@ fn shortcuts_section(shortcuts: [Skip], hint_count: Size, limit: Int) -> Text {
   columns = if hint_count < 2 { hint_count + 1 } else { hint_count + 2 }
   titles = ["Guesses"] + List.filled_by(hint_count, at => "Without hint {at + 1}") + ["Without any"]
   rows = shortcuts.map(skip => {
-    numbers = [skip.counts.locations] + skip.counts.without_each + [skip.counts.without_any]
+    cases = [skip.counts.with_all] + skip.counts.without_each + [skip.counts.without_any]
     Row {
       name: skip.name,
-      numbers: numbers[..columns].map(number => number.with_commas()),
+      numbers: cases[..columns].map(left => left.guesses().with_commas()),
       remark: opened_by(skip.counts, limit),
     }
   })
@@ -138,7 +187,7 @@ fn hints_section(shortcuts: [Skip], lines: [Text], limit: Int) -> Text {
   var text = ""
   for at, line in lines {
     text.add("  {at + 1}. {if line.starts_with("area") { "area" } else { line }}: ")
-    text.add(match shortcuts.count(skip => skip.counts.without_each[at] > limit) {
+    text.add(match shortcuts.count(skip => skip.counts.without_each[at].guesses() > limit) {
       0 => "withdrawing it alone closes no shortcut.\n"
       closed => "gives away too much. Withdrawing it closes {shortcut_count(closed)}.\n"
     })
@@ -150,8 +199,34 @@ fn hints_section(shortcuts: [Skip], lines: [Text], limit: Int) -> Text {
   "{text}  The hints overlap: to close {shortcut_count(overlaps)}, withdraw more than one.\n"
 }
 
+fn halfway(angles: [Int]) -> Int {
+  sorted = angles.sorted()
+  (sorted[0] + sorted[sorted.size - 1]).floor_div(2)
+}
+
+fn plans_section(shortcuts: [Skip], cache: Place) -> Text {
+  if shortcuts.is_empty() { return "  There are none.\n" }
+
+  var text = ""
+  for skip in shortcuts {
+    text.add("  {skip.name}\n")
+    for places in skip.counts.with_all.searches {
+      middle = Place {
+        north: halfway(places.map(place => place.north)),
+        east: halfway(places.map(place => place.east)),
+      }
+
+      text.add("    {middle.text()}: {places.size.with_commas()} location")
+      if places.size > 1 { text.add("s") }
+      text.add(if places.has(cache) { ", with the cache\n" } else { "\n" })
+    }
+  }
+
+  text
+}
+
 // Returns all that the command should print, or none if it should refuse or reject the puzzle.
-pub fn report(sample: Sample, max_skipped: Int) -> Text? {
+pub fn report(sample: Sample, max_skipped: Int, patch: Metres?, has_plans: Bool) -> Text? {
   truth = try accepted_truth(sample)
   limit = sample.limit
   stages = sample.stages()
@@ -159,17 +234,19 @@ pub fn report(sample: Sample, max_skipped: Int) -> Text? {
   skips = sets_of(stages.size, max_skipped).map(set => Skip {
     name: set.map(stage => stages[stage]).join(" + "),
     stage_count: set.size,
-    counts: counts(sample, truth, set),
+    counts: counts(sample, truth, set, patch),
   })
 
-  shortcuts = skips.filter(skip => skip.counts.locations <= limit)
+  shortcuts = skips.filter(skip => skip.counts.with_all.guesses() <= limit)
   verdicts = skips.filter(skip => skip.stage_count == 1).map(skip => stage_line(skip, limit))
   "The true location, {truth.place.text()}, survives every clue.\n"
     + "The guessing limit is {limit}.\n"
-    + "\nLocations that remain\n{counts_section(skips, limit)}"
+    + (if patch is some(side) { "One search covers {side} m by {side} m.\n" } else { "" })
+    + "\nLocations that remain\n{counts_section(skips, limit, patch)}"
     + "\nStages\n{verdicts.join("")}"
     + "\nShortcuts\n{shortcuts_section(shortcuts, hints.size, limit)}"
-    + if hints.is_empty() { "" } else { "\nHints\n{hints_section(shortcuts, hints, limit)}" }
+    + (if hints.is_empty() { "" } else { "\nHints\n{hints_section(shortcuts, hints, limit)}" })
+    + (if has_plans { "\nPlans\n{plans_section(shortcuts, truth.place)}" } else { "" })
 }
 
 // The samples' counts fall on both sides of these.
@@ -179,7 +256,20 @@ fn shown(locations: Int, ceiling: Int) -> Count {
   if locations <= ceiling { :exactly(locations) } else { :over(ceiling) }
 }
 
-test "every count matches trying all the answers" (sample: Sample, low_ceiling: Ceiling) {
+fn shown_guesses(left: Left, ceiling: Int, limit: Int, patch: Metres?) -> Count {
+  if patch is none { return shown(left.locations, ceiling) }
+
+  if left.locations <= ceiling { :exactly(left.guesses()) } else { :over(limit) }
+}
+
+// A larger patch raises the ceiling past nearly all of the samples' counts.
+type SmallPatch = Int where 1 <= it <= 4
+
+test "every count matches trying all the answers" (
+  sample: Sample,
+  low_ceiling: Ceiling,
+  side: SmallPatch,
+) {
   if sample.has_too_wide_area() {
     expect puzzle_file.read(sample.file()) fails :at(_, _, _)
     return
@@ -193,17 +283,21 @@ test "every count matches trying all the answers" (sample: Sample, low_ceiling: 
   }
 
   min_ceiling = each(Int(low_ceiling), audit.no_ceiling)
-  ceiling = max(min_ceiling, sample.limit)
-  findings = audit.findings(puzzle.accept(puzzle_file.read(sample.file())), 4, min_ceiling)
+  patch: Metres? = each(none, side)
+  ceiling = max(min_ceiling, sample.limit * most_in_one_search(patch, truth.place))
+  findings = audit.findings(puzzle.accept(puzzle_file.read(sample.file(patch))), 4, min_ceiling)
   expect findings.size == 2.pow(sample.stages().size) - 1
   for finding in findings {
-    expected = counts(sample, truth, finding.skipped)
-    expect finding.locations == shown(expected.locations, ceiling)
-    expect (finding.shortcut is not none) == (expected.locations <= sample.limit)
+    expected = counts(sample, truth, finding.skipped, patch)
+    expect finding.locations == shown(expected.with_all.locations, ceiling)
+    expect finding.guesses == shown_guesses(expected.with_all, ceiling, sample.limit, patch)
+    expect (finding.shortcut is not none) == (expected.with_all.guesses() <= sample.limit)
 
     withdrawals = finding.shortcut else continue
-    expect withdrawals.without_each == expected.without_each.map(count => shown(count, ceiling))
-    expect withdrawals.without_any == shown(expected.without_any, ceiling)
+    expect withdrawals.without_each
+      == expected.without_each.map(left => shown_guesses(left, ceiling, sample.limit, patch))
+    expect withdrawals.without_any
+      == shown_guesses(expected.without_any, ceiling, sample.limit, patch)
   }
 }
 
@@ -214,7 +308,7 @@ test "skipping a stage that nothing uses changes no count" (sample: Sample, high
   text = "stage Decoy: Y in 0..{high} = 7, Z in 7..{high} = 7\n{sample.file()}"
   for finding in audit.findings(puzzle.accept(puzzle_file.read(text)), 2) {
     others: List<Size> = finding.skipped.filter_map(stage => Size.of(stage - 1))
-    expect finding.locations == :exactly(counts(sample, truth, others).locations)
+    expect finding.locations == :exactly(counts(sample, truth, others).with_all.locations)
   }
 }
 

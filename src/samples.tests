@@ -256,7 +256,7 @@ pub fn Sample.has_too_wide_area(self) -> Bool {
     and @hints().any(hint => hint is :area(area) and area.west.size + area.east.size > 180 * degree)
 }
 
-pub fn Sample.file(self) -> Text {
+pub fn Sample.file(self, patch: Int? = none) -> Text {
   var text = "formula {@pieces().map(piece => piece.text()).join("")}"
   for at, span in @spans {
     text.add(if at == 0 or span.starts_stage { "\nstage {@stages()[@stage_of(at)]}:" } else { "," })
@@ -267,6 +267,8 @@ pub fn Sample.file(self) -> Text {
     for hint in @hints() { text.add("\n{hint.line(truth)}") }
     if @names_cache { text.add("\ncache {truth.place.text()}") }
   }
+
+  if patch is some(metres) { text.add("\npatch {metres}") }
 
   "{text}\nlimit {@limit}\n"
 }
