@@ -1,6 +1,8 @@
 // A slow model of the audit and its report, for generated puzzles. It tries every combination of
 // answers, and calls none of the real code.
 import ./audit { Count }
+import ./coordinates { Location }
+import ./ground { Patch }
 import ./puzzle
 import ./puzzle_file
 import ./samples { Attempt, Place, Sample }
@@ -299,6 +301,29 @@ test "every count matches trying all the answers" (
     expect withdrawals.without_any
       == shown_guesses(expected.without_any, ceiling, sample.limit, patch)
   }
+}
+
+type Latitude = Int where -5_399_000 <= it <= 5_399_000
+type Offset = Int where -40 <= it <= 40
+
+// The samples' locations are seldom near enough to each other to try a search's edges.
+test "searches match the model's on a crowded field" (
+  latitude: Latitude,
+  side: Metres,
+  offsets: [(Offset, Offset); 60],
+) {
+  cache = Place { north: latitude, east: 0 }
+  places =
+    Set.of(offsets[..].map(((north, east)) => Place { north: latitude + north, east })).keys()
+  locations = places.map(place => Location { latitude: place.north, longitude: place.east })
+  patch = Patch.at(latitude, side)
+  expect patch.capacity() == most_in_one_search(side, cache)
+
+  made = ground.searches(locations, patch).map(search => {
+    Set.of(search.places.map(place => Place { north: place.latitude, east: place.longitude }))
+  })
+
+  expect made == searches(places, side, cache).map(search => Set.of(search))
 }
 
 type Huge = Int where it >= 1_000_000_000_000
