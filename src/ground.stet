@@ -1,6 +1,8 @@
 // Groups locations into the searches that a solver would make on the ground.
 import ./coordinates { Angle, Axis, Location, per_degree }
 
+part ground_proofs
+
 // The side of the square that one search covers, in metres.
 pub type Side = Int where 1 <= it <= 100
 
@@ -28,49 +30,102 @@ pub fn Patch.at(latitude: Angle, side: Side) -> Patch {
 }
 
 // The most locations that one search can hold.
-pub fn Patch.capacity(self) -> Int { (@height + 1) * (@width + 1) }
+pub fn Patch.capacity(self) -> Int {
+  claim result == room_in(self)
+
+  (@height + 1) * (@width + 1)
+}
 
 pub data Search { places: List<Location> } where places.size > 0
 
 // Returns the place halfway between the outermost ones, rounded toward the south and the west.
 pub fn Search.middle(self) -> Location {
+  claim is_halfway(result.latitude, @places, :latitude)
+  claim is_halfway(result.longitude, @places, :longitude)
+
   Location { latitude: @halfway(:latitude), longitude: @halfway(:longitude) }
 }
 
 fn Search.halfway(self, axis: Axis) -> Angle {
-  var low = @places[0].along(axis), high = low
-  for place in @places {
-    low = min(low, place.along(axis))
-    high = max(high, place.along(axis))
-  }
+  claim is_halfway(result, @places, axis)
 
+  angles = @places.map(place => place.along(axis))
+  (some(low), some(high)) = (angles.min(), angles.max()) else panic("a search is never empty")
   low + (high - low) / 2
 }
 
 // Returns how many of the places, which are in order along the axis, are within reach of the first.
 fn count_in_reach(places: [Location], axis: Axis, reach: Size) -> Size {
+  proved require not places.is_empty(), is_in_order(places, axis)
+  claim 1 <= result <= places.size and spans_at_most(places[..result], axis, reach)
+  claim has_same_places(places[..result], taken(places, axis, reach))
+  claim has_same_places(places[result..], not_taken(places, axis, reach))
+
   edge = places[0].along(axis) + reach
   places.find_where(place => place.along(axis) > edge) else places.size
 }
 
 // Divides one strip into searches, from west to east.
-fn sweep(take strip: List<Location>, width: Size, edit searches: List<Search>) {
+fn sweep(take strip: List<Location>, patch: Patch, edit made: List<Search>) {
+  proved require spans_at_most(strip, :latitude, patch.height)
+  proved require every search in made { fits(search.places, patch) }
+  claim every search in made { fits(search.places, patch) }
+  claim made.size == old made.size + searches_in_strip(old strip, patch.width)
+  claim every place: Location {
+    times_searched(made, place) == times_searched(old made, place) + (old strip).count_of(place)
+  }
+
   strip.sort_by_int(place => place.longitude)
+  proof order_is_ignored_in_strip(strip, old strip, patch.width)
   var start: Size = 0
   while start < strip.size {
-    end = start + count_in_reach(strip[start..], :longitude, width)
-    searches.push(Search { places: strip[start..end] })
+    invariant start <= strip.size and every search in made { fits(search.places, patch) }
+    invariant made.size + searches_in_strip(strip[start..], patch.width)
+      == old made.size + searches_in_strip(strip, patch.width)
+    invariant every place: Location {
+      times_searched(made, place)
+        == times_searched(old made, place) + strip[..start].count_of(place)
+    }
+
+    end = start + count_in_reach(strip[start..], :longitude, patch.width)
+    proof order_is_ignored_in_strip(
+      strip[end..],
+      not_taken(strip[start..], :longitude, patch.width),
+      patch.width,
+    )
+    made.push(Search { places: strip[start..end] })
     start = end
   }
 }
 
 // Returns the searches as they're made, strip by strip from south to north.
 pub fn searches(take places: List<Location>, patch: Patch) -> List<Search> {
+  claim result.size == search_count(old places, patch)
+  claim every place: Location {
+    times_searched(result, place) == (old places).count_of(place)
+  }
+
+  claim every search in result { fits(search.places, patch) }
+
   places.sort_by_int(place => place.latitude)
+  proof order_is_ignored(places, old places, patch)
   var made = List<Search>(), start: Size = 0
   while start < places.size {
+    invariant start <= places.size and every search in made { fits(search.places, patch) }
+    invariant made.size + search_count(places[start..], patch) == search_count(places, patch)
+    invariant every place: Location {
+      times_searched(made, place) == places[..start].count_of(place)
+    }
+
     end = start + count_in_reach(places[start..], :latitude, patch.height)
-    sweep(places[start..end], patch.width, edit made)
+    spec left = places[start..]
+    proof order_is_ignored_in_strip(
+      places[start..end],
+      taken(left, :latitude, patch.height),
+      patch.width,
+    )
+    proof order_is_ignored(places[end..], not_taken(left, :latitude, patch.height), patch)
+    sweep(places[start..end], patch, edit made)
     start = end
   }
 
