@@ -3,7 +3,7 @@
 import ./clues { Clues, is_in_ranges, is_possible }
 import ./coordinates { Location }
 import ./formula { Natural }
-import ./ground { Search }
+import ./ground { Patch, Search, search_count }
 import ./puzzle { GuessLimit, Puzzle }
 import ./search
 import ./stage_sets { is_stage_set, skip_sets }
@@ -109,12 +109,13 @@ pub fn blame(findings: [Finding], hint_count: Size, limit: GuessLimit) -> Blame 
   }
 }
 
+spec fn is_all_left(known: Clues, places: Set<Location>) -> Bool {
+  every place: Location { places.has(place) == is_possible(known, place) }
+}
+
 // Exactly this many different locations fit the clues.
 spec fn leaves(known: Clues, locations: Size) -> Bool {
-  any places: Set<Location> {
-    places.size == locations
-      and every place: Location { places.has(place) == is_possible(known, place) }
-  }
+  any places: Set<Location> { places.size == locations and is_all_left(known, places) }
 }
 
 // More different locations than this fit the clues.
@@ -133,6 +134,31 @@ spec fn is_count_of(known: Clues, ceiling: Int, count: Count) -> Bool {
   }
 }
 
+spec fn patch_of(puzzle: Puzzle) -> Patch { puzzle.patch else Patch { height: 0, width: 0 } }
+
+spec fn searches_for(puzzle: Puzzle, places: Set<Location>) -> Int {
+  search_count(places.keys(), patch_of(puzzle))
+}
+
+spec fn is_guess_count_of(puzzle: Puzzle, known: Clues, ceiling: Int, guesses: Count) -> Bool {
+  if puzzle.patch is none { return is_count_of(known, ceiling, guesses) }
+
+  match guesses {
+    :exactly(searches) => any places: Set<Location> {
+      is_all_left(known, places)
+        and places.size <= ceiling
+        and searches == searches_for(puzzle, places)
+    }
+    :over(passed) => passed == puzzle.draft.limit and leaves_over(known, ceiling)
+  }
+}
+
+spec fn lowest_ceiling(puzzle: Puzzle) -> Int {
+  claim result >= puzzle.draft.limit
+
+  min(puzzle.draft.limit * ground.room_in(patch_of(puzzle)), no_ceiling)
+}
+
 fn every_hint(puzzle: Puzzle) -> List<Size> {
   claim every hint: Size { result.has(hint) == (hint < puzzle.draft.hints.size) }
 
@@ -140,16 +166,18 @@ fn every_hint(puzzle: Puzzle) -> List<Size> {
 }
 
 spec fn is_true_of(puzzle: Puzzle, ceiling: Int, finding: Finding) -> Bool {
-  Finding { skipped, locations, shortcut, .. } = finding
-  ceiling >= puzzle.draft.limit
+  Finding { skipped, locations, guesses, shortcut } = finding
+  no_hints = puzzle.clues(skipped, every_hint(puzzle))
+  ceiling >= lowest_ceiling(puzzle)
     and is_count_of(puzzle.clues(skipped, []), ceiling, locations)
+    and is_guess_count_of(puzzle, puzzle.clues(skipped, []), ceiling, guesses)
     and match shortcut {
-      none => not is_at_most(locations, puzzle.draft.limit)
-      some(withdrawals) => is_at_most(locations, puzzle.draft.limit)
-        and is_count_of(puzzle.clues(skipped, every_hint(puzzle)), ceiling, withdrawals.without_any)
+      none => not is_at_most(guesses, puzzle.draft.limit)
+      some(withdrawals) => is_at_most(guesses, puzzle.draft.limit)
+        and is_guess_count_of(puzzle, no_hints, ceiling, withdrawals.without_any)
         and withdrawals.without_each.size == puzzle.draft.hints.size
         and every hint, without in withdrawals.without_each {
-          is_count_of(puzzle.clues(skipped, [hint]), ceiling, without)
+          is_guess_count_of(puzzle, puzzle.clues(skipped, [hint]), ceiling, without)
         }
     }
 }
@@ -174,6 +202,7 @@ data Counts { locations: Count, guesses: Count }
 fn count(puzzle: Puzzle, skipped: [Size], withdrawn: [Size], ceiling: Natural) -> Counts {
   claim if succeeds {
     is_count_of(puzzle.clues(skipped, withdrawn), ceiling, result.locations)
+      and is_guess_count_of(puzzle, puzzle.clues(skipped, withdrawn), ceiling, result.guesses)
   }
 
   places = remaining(puzzle, skipped, withdrawn, ceiling)
@@ -187,7 +216,7 @@ fn count(puzzle: Puzzle, skipped: [Size], withdrawn: [Size], ceiling: Natural) -
 }
 
 fn examine(puzzle: Puzzle, skipped: [Size], ceiling: Natural) -> Finding {
-  require ceiling >= puzzle.draft.limit
+  proved require ceiling >= lowest_ceiling(puzzle)
   claim if succeeds {
     result.skipped == skipped and is_true_of(puzzle, ceiling, result)
   }
@@ -212,6 +241,8 @@ fn examine(puzzle: Puzzle, skipped: [Size], ceiling: Natural) -> Finding {
 
 // The most locations that the guessing limit's worth of guesses can cover.
 fn most_covered(puzzle: Puzzle) -> Int {
+  claim result == lowest_ceiling(puzzle)
+
   patch = puzzle.patch else return puzzle.draft.limit
   puzzle.draft.limit.checked_mul(patch.capacity()) else no_ceiling
 }
@@ -225,7 +256,7 @@ pub fn findings(
 ) -> List<Finding> {
   claim if succeeds {
     every finding in result {
-      is_true_of(puzzle, max(min_ceiling, puzzle.draft.limit), finding)
+      is_true_of(puzzle, max(min_ceiling, lowest_ceiling(puzzle)), finding)
     }
   }
 
@@ -254,6 +285,31 @@ pub fn findings(
 // Returns the searches that a solver would make, in order. It has no ceiling, so it's for
 // shortcuts.
 pub fn plan(puzzle: Puzzle, skipped: [Size]) -> List<Search> {
+  spec known = puzzle.clues(skipped, [])
+
+  // Each location that remains is in exactly one search, and no other is in any.
+  claim if succeeds {
+    every place: Location {
+      ground.times_searched(result, place) == if is_possible(known, place) { 1 } else { 0 }
+    }
+  }
+
+  claim if succeeds {
+    every search in result { ground.fits(search.places, patch_of(puzzle)) }
+  }
+
+  // Whoever follows it finds the cache.
+  claim if succeeds {
+    result.count(search => search.places.has(puzzle.true_location)) == 1
+  }
+
+  // It has as many searches as the report says.
+  claim if succeeds {
+    any places: Set<Location> {
+      is_all_left(known, places) and result.size == searches_for(puzzle, places)
+    }
+  }
+
   places = remaining(puzzle, skipped, [], no_ceiling)
   ground.searches(places.keys(), puzzle.patch else ground.single_spot)
 }
@@ -291,7 +347,30 @@ proof fn no_count_overstates(strict: Clues, ceiling: Int, count: Count, loose: C
   }
 }
 
-// Withdrawing more hints never lowers a count, so it can't open a new shortcut.
+proof fn withdrawing_loses_no_location(
+  puzzle: Puzzle,
+  skipped: [Size],
+  fewer: [Size],
+  more: [Size],
+) {
+  spec strict = puzzle.clues(skipped, fewer)
+  spec loose = puzzle.clues(skipped, more)
+
+  require every hint in fewer { more.has(hint) }
+
+  claim every place: Location {
+    if is_possible(strict, place) { is_possible(loose, place) }
+  }
+
+  prove every hint in loose.hints { strict.hints.has(hint) }
+  prove every place: Location, guess: List<Int> {
+    if clues.leads_to(strict, guess, place) { clues.leads_to(loose, guess, place) }
+  } by {
+    prove is_in_ranges(guess, loose.ranges)
+  }
+}
+
+// Withdrawing more hints never lowers a count of locations. It can lower their searches.
 pub proof fn withdrawing_lowers_no_count(
   puzzle: Puzzle,
   skipped: [Size],
@@ -306,17 +385,110 @@ pub proof fn withdrawing_lowers_no_count(
   require is_count_of(puzzle.clues(skipped, more), ceiling, after)
   claim if after is :exactly(locations) { is_at_most(before, locations) }
 
-  strict = puzzle.clues(skipped, fewer)
-  loose = puzzle.clues(skipped, more)
-  prove every hint in loose.hints { strict.hints.has(hint) }
-  prove every place: Location, guess: List<Int> {
-    if clues.leads_to(strict, guess, place) { clues.leads_to(loose, guess, place) }
+  withdrawing_loses_no_location(puzzle, skipped, fewer, more)
+  if after is :exactly(locations) {
+    no_count_overstates(
+      puzzle.clues(skipped, fewer),
+      ceiling,
+      before,
+      puzzle.clues(skipped, more),
+      locations,
+    )
+  }
+}
+
+proof fn same_places_same_searches(puzzle: Puzzle, known: Clues, places: Set<Location>) {
+  require is_all_left(known, places)
+  claim every others: Set<Location> {
+    if is_all_left(known, others) { searches_for(puzzle, others) == searches_for(puzzle, places) }
   } by {
-    prove is_in_ranges(guess, loose.ranges)
+    ground.order_is_ignored(others.keys(), places.keys(), patch_of(puzzle))
+  }
+}
+
+proof fn no_patch_groups_nothing(puzzle: Puzzle) {
+  require puzzle.patch is none
+  claim every places: Set<Location> { searches_for(puzzle, places) == places.size } by {
+    ground.searches_have_limited_room(places.keys(), patch_of(puzzle))
+  }
+}
+
+// Guesses are only `over` when the searches that were never counted are over the limit.
+proof fn guesses_are_searches(
+  puzzle: Puzzle,
+  known: Clues,
+  ceiling: Int,
+  guesses: Count,
+  places: Set<Location>,
+) {
+  require ceiling >= lowest_ceiling(puzzle), is_guess_count_of(puzzle, known, ceiling, guesses)
+  require is_all_left(known, places)
+  claim if guesses is :exactly(number) { number == searches_for(puzzle, places) }
+  claim if guesses is :over(_) { searches_for(puzzle, places) > puzzle.draft.limit }
+
+  if puzzle.patch is none { no_patch_groups_nothing(puzzle) }
+  same_places_same_searches(puzzle, known, places)
+  ground.searches_have_limited_room(places.keys(), patch_of(puzzle))
+  if guesses is :over(_) {
+    no_count_overstates(known, ceiling, :over(ceiling), known, places.size)
+  }
+}
+
+// Under any ceiling, a set is a shortcut exactly when its searches are within the limit.
+pub proof fn shortcuts_go_by_searches(
+  puzzle: Puzzle,
+  ceiling: Int,
+  finding: Finding,
+  places: Set<Location>,
+) {
+  require is_true_of(puzzle, ceiling, finding)
+  require is_all_left(puzzle.clues(finding.skipped, []), places)
+  claim (finding.shortcut is not none) == (searches_for(puzzle, places) <= puzzle.draft.limit)
+  claim if finding.guesses is :exactly(number) { number == searches_for(puzzle, places) }
+
+  guesses_are_searches(puzzle, puzzle.clues(finding.skipped, []), ceiling, finding.guesses, places)
+}
+
+// What's a shortcut with no patch is one with any patch, and takes no more guesses.
+pub proof fn patch_hides_no_shortcut(puzzle: Puzzle, ceiling: Int, finding: Finding) {
+  require is_true_of(puzzle, ceiling, finding)
+  claim if finding.locations is :exactly(locations) and locations <= puzzle.draft.limit {
+    finding.shortcut is not none and is_at_most(finding.guesses, locations)
   }
 
-  if after is :exactly(locations) {
-    no_count_overstates(strict, ceiling, before, loose, locations)
+  prove every places: Set<Location> {
+    if is_all_left(puzzle.clues(finding.skipped, []), places)
+        and places.size <= puzzle.draft.limit {
+      is_at_most(finding.guesses, places.size)
+    }
+  } by {
+    shortcuts_go_by_searches(puzzle, ceiling, finding, places)
+  }
+}
+
+// If two lots of clues leave the same locations, a shortcut by one is the same shortcut by the
+// other.
+proof fn guesses_agree(
+  puzzle: Puzzle,
+  x: Clues,
+  low: Int,
+  a: Count,
+  y: Clues,
+  high: Int,
+  b: Count,
+) {
+  require every place: Location { is_possible(x, place) == is_possible(y, place) }
+  require low >= lowest_ceiling(puzzle), is_guess_count_of(puzzle, x, low, a)
+  require high >= lowest_ceiling(puzzle), is_guess_count_of(puzzle, y, high, b)
+  claim if is_at_most(a, puzzle.draft.limit) or is_at_most(b, puzzle.draft.limit) { a == b }
+
+  prove every places: Set<Location> {
+    if is_all_left(x, places) or is_all_left(y, places) {
+      if is_at_most(a, puzzle.draft.limit) or is_at_most(b, puzzle.draft.limit) { a == b }
+    }
+  } by {
+    guesses_are_searches(puzzle, x, low, a, places)
+    guesses_are_searches(puzzle, y, high, b, places)
   }
 }
 
@@ -328,42 +500,54 @@ pub proof fn overlap_takes_two_hints(puzzle: Puzzle, ceiling: Int, finding: Find
 
   withdrawals = finding.shortcut else return
   all = every_hint(puzzle)
-  if puzzle.draft.hints.size == 0 {
-    withdrawing_lowers_no_count(
-      puzzle,
-      finding.skipped,
-      all,
-      [],
-      ceiling,
-      withdrawals.without_any,
-      finding.locations,
-    )
-  } else if puzzle.draft.hints.size == 1 {
-    withdrawing_lowers_no_count(
-      puzzle,
-      finding.skipped,
-      all,
-      [0],
-      ceiling,
-      withdrawals.without_any,
-      withdrawals.without_each[0],
-    )
-  }
+  if puzzle.draft.hints.size >= 2 { return }
+
+  // Withdrawing them all is then the same as withdrawing none, or the only one.
+  withdrawn: List<Size> = if puzzle.draft.hints.is_empty() { [] } else { [0] }
+  guesses = withdrawals.without_each.first() else finding.guesses
+  withdrawing_loses_no_location(puzzle, finding.skipped, all, withdrawn)
+  withdrawing_loses_no_location(puzzle, finding.skipped, withdrawn, all)
+  guesses_agree(
+    puzzle,
+    puzzle.clues(finding.skipped, all),
+    ceiling,
+    withdrawals.without_any,
+    puzzle.clues(finding.skipped, withdrawn),
+    ceiling,
+    guesses,
+  )
 }
 
 // With --exact, every count is a number.
-pub proof fn no_ceiling_hides_nothing(known: Clues, count: Count) {
+pub proof fn no_ceiling_hides_nothing(puzzle: Puzzle, known: Clues, count: Count) {
   require is_count_of(known, no_ceiling, count)
+    or is_guess_count_of(puzzle, known, no_ceiling, count)
   claim count is :exactly(_)
 }
 
-proof fn counts_agree(known: Clues, limit: GuessLimit, low: Int, a: Count, high: Int, b: Count) {
-  require low >= limit, is_count_of(known, low, a)
-  require high >= limit, is_count_of(known, high, b)
-  claim if is_at_most(a, limit) or is_at_most(b, limit) { a == b }
+proof fn counts_agree(known: Clues, low: Int, a: Count, high: Int, b: Count) {
+  require is_count_of(known, low, a), is_count_of(known, high, b)
+  claim if is_at_most(a, high) or is_at_most(b, low) { a == b }
 
   if a is :exactly(locations) { no_count_overstates(known, high, b, known, locations) }
   if b is :exactly(locations) { no_count_overstates(known, low, a, known, locations) }
+}
+
+// A shortcut's locations are counted in full, even under the lowest ceiling.
+proof fn shortcut_is_under_ceiling(puzzle: Puzzle, ceiling: Int, finding: Finding) {
+  require is_true_of(puzzle, ceiling, finding)
+  claim if finding.shortcut is not none { is_at_most(finding.locations, lowest_ceiling(puzzle)) }
+
+  known = puzzle.clues(finding.skipped, [])
+  prove every places: Set<Location> {
+    if is_all_left(known, places) and finding.shortcut is not none {
+      is_at_most(finding.locations, lowest_ceiling(puzzle))
+    }
+  } by {
+    shortcuts_go_by_searches(puzzle, ceiling, finding, places)
+    ground.searches_have_limited_room(places.keys(), patch_of(puzzle))
+    no_count_overstates(known, ceiling, finding.locations, known, places.size)
+  }
 }
 
 // Under any two ceilings, a set of stages gets the same verdict, and the same hints are blamed.
@@ -382,18 +566,23 @@ pub proof fn ceiling_changes_no_verdict(
   claim (a.shortcut is none) == (b.shortcut is none)
   claim if a.shortcut is some(x) and b.shortcut is some(y) {
     a.locations == b.locations
+      and a.guesses == b.guesses
       and is_at_most(x.without_any, limit) == is_at_most(y.without_any, limit)
       and every hint: Size { is_closed_by(hint, x, limit) == is_closed_by(hint, y, limit) }
   }
 
-  counts_agree(puzzle.clues(a.skipped, []), limit, low, a.locations, high, b.locations)
+  known = puzzle.clues(a.skipped, [])
+  shortcut_is_under_ceiling(puzzle, low, a)
+  counts_agree(known, low, a.locations, high, b.locations)
+  guesses_agree(puzzle, known, low, a.guesses, known, high, b.guesses)
   x = a.shortcut else return
   y = b.shortcut else return
   no_hints = puzzle.clues(a.skipped, every_hint(puzzle))
-  counts_agree(no_hints, limit, low, x.without_any, high, y.without_any)
+  guesses_agree(puzzle, no_hints, low, x.without_any, no_hints, high, y.without_any)
   prove every hint, without in x.without_each {
     is_at_most(without, limit) == is_at_most(y.without_each[hint], limit)
   } by {
-    counts_agree(puzzle.clues(a.skipped, [hint]), limit, low, without, high, y.without_each[hint])
+    fewer = puzzle.clues(a.skipped, [hint])
+    guesses_agree(puzzle, fewer, low, without, fewer, high, y.without_each[hint])
   }
 }
