@@ -502,7 +502,8 @@ pub proof fn overlap_takes_two_hints(puzzle: Puzzle, ceiling: Int, finding: Find
   all = every_hint(puzzle)
   if puzzle.draft.hints.size >= 2 { return }
 
-  // Withdrawing them all is then the same as withdrawing none, or the only one.
+  // Withdrawing them all is then the same as withdrawing none, or the only one. Each way of putting
+  // it leaves all the locations that the other does.
   withdrawn: List<Size> = if puzzle.draft.hints.is_empty() { [] } else { [0] }
   guesses = withdrawals.without_each.first() else finding.guesses
   withdrawing_loses_no_location(puzzle, finding.skipped, all, withdrawn)

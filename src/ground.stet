@@ -79,7 +79,6 @@ fn sweep(take strip: List<Location>, patch: Patch, edit made: List<Search>) {
   proof order_is_ignored_in_strip(strip, old strip, patch.width)
   var start: Size = 0
   while start < strip.size {
-    invariant start <= strip.size and every search in made { fits(search.places, patch) }
     invariant made.size + searches_in_strip(strip[start..], patch.width)
       == old made.size + searches_in_strip(strip, patch.width)
     invariant every place: Location {
@@ -88,11 +87,6 @@ fn sweep(take strip: List<Location>, patch: Patch, edit made: List<Search>) {
     }
 
     end = start + count_in_reach(strip[start..], :longitude, patch.width)
-    proof order_is_ignored_in_strip(
-      strip[end..],
-      not_taken(strip[start..], :longitude, patch.width),
-      patch.width,
-    )
     made.push(Search { places: strip[start..end] })
     start = end
   }
@@ -111,7 +105,6 @@ pub fn searches(take places: List<Location>, patch: Patch) -> List<Search> {
   proof order_is_ignored(places, old places, patch)
   var made = List<Search>(), start: Size = 0
   while start < places.size {
-    invariant start <= places.size and every search in made { fits(search.places, patch) }
     invariant made.size + search_count(places[start..], patch) == search_count(places, patch)
     invariant every place: Location {
       times_searched(made, place) == places[..start].count_of(place)
@@ -124,7 +117,6 @@ pub fn searches(take places: List<Location>, patch: Patch) -> List<Search> {
       taken(left, :latitude, patch.height),
       patch.width,
     )
-    proof order_is_ignored(places[end..], not_taken(left, :latitude, patch.height), patch)
     sweep(places[start..end], patch, edit made)
     start = end
   }

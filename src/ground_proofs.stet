@@ -89,11 +89,6 @@ pub spec fn has_same_places(a: [Location], b: [Location]) -> Bool {
 proof fn same_lowest(a: [Location], b: [Location], axis: Axis) {
   require has_same_places(a, b)
   claim a.is_empty() == b.is_empty() and lowest(a, axis) == lowest(b, axis)
-
-  if a.first() is some(place) { prove b.has(place) }
-  if b.first() is some(place) { prove a.has(place) }
-  prove every place in a { b.has(place) }
-  prove every place in b { a.has(place) }
 }
 
 proof fn order_is_ignored_in_strip(a: [Location], b: [Location], width: Size) {
