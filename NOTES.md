@@ -1,10 +1,11 @@
 # Notes
 
 ## Open questions about the spec
-- Should a search's coordinates be trusted to the last metre? They're rounded to a thousandth of a
-  minute, as the ticket asks, so a square that's centred exactly on them can miss the search's
-  northernmost or easternmost location by up to 0.93 m. The search itself never spans more than the
-  patch, which is how rule 8 is read for now.
+- Should `--brief` leave out a set that's a shortcut itself? The ticket leaves out each set that
+  contains a smaller one that isn't a shortcut. But with a patch, more locations can take fewer
+  searches, so Gate may take 6 and Gate + Well only 4. Leaving that row out would break rule 4, and
+  could clear a hint that's to blame. So for now a shortcut is always shown. With no patch, this
+  never comes up.
 
 ## Rules that must always hold
 1. A count that's shown as a number is exact: it has every location that a solver could still reach,
@@ -22,6 +23,8 @@
 9. A set is a shortcut exactly when its searches are within the limit, with or without `--exact`.
    With no patch line, each location is its own search.
 10. A patch never hides a shortcut.
+11. Each row that `--brief` shows has the same figures as it has without `--brief`.
+12. The first table's rows and the number that are left out add up to the rows of the full table.
 
 ## Other rules
 - A digit-sum check adds up all the coordinates, one half of them, or the answers. The setter says
@@ -34,6 +37,8 @@
   locations that one search can hold. It holds for every count, with hints or without, and `--exact`
   lifts it. So does a product that doesn't fit in 64 bits. Time and memory don't grow with the
   locations beyond it.
+- `--brief` leaves out each set that contains a smaller set that isn't a shortcut, unless it's a
+  shortcut itself. A wrong guess that overflows only in a set that's left out needn't stop the run.
 - With a patch, withdrawing one hint may close a shortcut that's open again with no hints at all.
   That hint is still blamed.
 - A formula keeps to one side of the earth, so no search crosses 180°. W 180 is the westernmost
