@@ -30,6 +30,22 @@ pub fn skip_sets(stage_count: Size, max_size: Int) -> List<List<Size>> {
   all
 }
 
+// Returns how many sets `skip_sets` would list. There can be far too many to list.
+pub fn set_count(stage_count: Size, max_size: Int) -> Int {
+  if max_size < 1 { return 0 }
+
+  // For each size, this is how many sets of the stages so far are no larger, with the empty one.
+  largest = min(max_size, stage_count)
+  var up_to = List.filled(largest + 1, 1)
+  for _ in 0..stage_count {
+    up_to = List.filled_by(up_to.size, size => {
+      if size == 0 { 1 } else { up_to[size] + up_to[size - 1] }
+    })
+  }
+
+  up_to[largest] - 1
+}
+
 spec fn once_if(condition: Bool) -> Int {
   if condition { 1 } else { 0 }
 }
