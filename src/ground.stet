@@ -123,3 +123,32 @@ pub fn searches(take places: List<Location>, patch: Patch) -> List<Search> {
 
   made
 }
+
+// Returns some of the places, no two of which fit in one search. So however many other locations
+// join them, they take a search each. That can't be said of `searches`, whose strips may shift.
+pub fn scattered(take places: List<Location>, patch: Patch) -> List<Location> {
+  // Any order would be right, but this one picks the most from a row or a column.
+  places.sort_by_int(place => place.longitude)
+  places.sort_by_int(place => place.latitude)
+
+  // The ground is divided into patches, and a place can only clash in its own or the eight around.
+  var picked = Map<(Int, Int), Location>()
+  for place in places {
+    (row, column) = patch.cell_of(place)
+    clashes = [0, -1, 1].any(north => [0, -1, 1].any(east => {
+      picked.get((row + north, column + east)) is some(other) and patch.holds_both(place, other)
+    }))
+
+    if not clashes { picked[(row, column)] = place }
+  }
+
+  picked.values()
+}
+
+fn Patch.cell_of(self, place: Location) -> (Int, Int) {
+  (Int(place.latitude).floor_div(@height + 1), Int(place.longitude).floor_div(@width + 1))
+}
+
+fn Patch.holds_both(self, a: Location, b: Location) -> Bool {
+  (a.latitude - b.latitude).abs() <= @height and (a.longitude - b.longitude).abs() <= @width
+}

@@ -56,3 +56,35 @@ test "a search's middle is rounded toward the south and the west, in every hemis
 
   expect Search { places }.middle() == Location { latitude: expected, longitude: expected }
 }
+
+type Offset = Int where -9 <= it <= 9
+type Reach = Int where 0 <= it <= 4
+
+fn places_at(pairs: [(Offset, Offset)]) -> List<Location> {
+  pairs.map(((latitude, longitude)) => Location { latitude, longitude })
+}
+
+test "scattered locations are more than a patch apart, one way or the other" {
+  places = places_at([(3, 0), (2, -3), (0, 4), (2, 3), (0, 0), (-1, 1)])
+  expect scattered(places, Patch { height: 2, width: 3 }) == places_at([(-1, 1), (2, -3), (2, 3)])
+}
+
+test "a row or a column has a scattered location for each of its searches" (
+  offsets: List<Offset>,
+  height: Reach,
+  width: Reach,
+) {
+  places = places_at(each(offsets.map(at => (at, 0)), offsets.map(at => (0, at))))
+  patch = Patch { height, width }
+  expect scattered(places, patch).size == searches(places, patch).size
+}
+
+test "no other locations bring the searches below the scattered ones" (
+  pairs: List<(Offset, Offset)>,
+  others: List<(Offset, Offset)>,
+  height: Reach,
+  width: Reach,
+) {
+  patch = Patch { height, width }
+  expect scattered(places_at(pairs), patch).size <= searches(places_at(pairs + others), patch).size
+}
