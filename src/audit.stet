@@ -6,7 +6,9 @@ import ./formula { Natural }
 import ./ground { Patch, Search, search_count }
 import ./puzzle { GuessLimit, Puzzle }
 import ./search
-import ./stage_sets { is_stage_set, skip_sets }
+import ./stage_sets { is_stage_set, one_larger, one_smaller, set_count, skip_sets }
+
+part audit_brief
 
 // Counts stop here, unless the guessing limit calls for more.
 pub const usual_ceiling = 100_000

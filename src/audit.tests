@@ -111,3 +111,74 @@ test "the ceiling is soon passed, wherever the good guesses lie" (
 
   expect findings(puzzle.accept(puzzle_file.read(text)), 1, 8)[0].locations == :over(8)
 }
+
+// With a patch, Gate takes 6 searches and Gate + Well just 4, since Well shifts the strips.
+const shifting_strips = """
+  stage Gate: A in 0..6 = 0
+  stage Well: B in 0..1 = 1
+  stage Decoy: C in 0..1 = 0
+  formula N 00 00.00((A+5)//6*(2+A%2)+(6-A)//6*B) E 000 00.0(A//2%3)0
+  patch 2
+  """
+
+test "a brief audit leaves out no shortcut, even one that contains a set that isn't one" {
+  (limit, shown, left_out) = each(
+    (3, "[[0], [1], [2], [1, 2]]", 3),
+    (4, "[[0], [1], [2], [0, 1], [1, 2], [0, 1, 2]]", 1),
+    (6, "[[0], [1], [2], [0, 1], [0, 2], [1, 2], [0, 1, 2]]", 0),
+  )
+  short = brief(puzzle.accept(puzzle_file.read("{shifting_strips}\nlimit {limit}")), 3)
+  expect "{short.findings.map(finding => finding.skipped)}" == shown
+  expect short.left_out == left_out
+}
+
+// Gate + Well + Oak has only shortcuts for pairs, but Gate isn't one.
+test "a brief audit looks at smaller sets of every size" {
+  text = """
+    stage Gate: A in 0..6 = 0
+    stage Well: B in 0..1 = 1
+    stage Oak: C in 0..1 = 1
+    formula N 00 00.00((A+5)//6*(2+A%2)+(6-A)//6*B*C) E 000 00.((1-B)*(1-C))(A//2%3)0
+    patch 2
+    limit 4
+    """
+  accepted = puzzle.accept(puzzle_file.read(text))
+  full = findings(accepted, 3)
+  expect full.map(finding => finding.shortcut is not none)
+    == [false, true, true, true, true, true, false]
+  expect brief(accepted, 3) == Brief { findings: full[..6], left_out: 1 }
+}
+
+type Factor = Int where 0 <= it <= 2
+
+// Gate is as above. The other stages move its southernmost location, so they often shift the
+// strips.
+test "a brief audit is the full one, less the sets that it should leave out" (
+  north: [Factor; 4],
+  east: [Factor; 4],
+  skip: Middling,
+) {
+  moves = [north, east].map(by => "(6-A)//6*(({by[0]}*B+{by[1]}*C+{by[2]}*D+{by[3]}*B*C)%3)")
+  text = """
+    stage Well: B in 0..1 = 0
+    stage Gate: A in 0..6 = 0
+    stage Oak: C in 0..1 = 0
+    stage Pier: D in 0..2 = 0
+    formula N 00 00.00((A+5)//6*(1+A%2)+1-{moves[0]}%2) W 000 00.0(A//2%3)({moves[1]})
+    limit {each(1..9)}
+    {each("", "patch 2", "patch 4")}
+    """
+  accepted = puzzle.accept(puzzle_file.read(text))
+  min_ceiling = each(0, no_ceiling)
+  full = findings(accepted, skip, min_ceiling)
+  shown = full.filter(row => {
+    row.shortcut is not none or full.all(other => {
+      other.shortcut is not none
+        or other.skipped.size >= row.skipped.size
+        or other.skipped.any(stage => not row.skipped.has(stage))
+    })
+  })
+
+  expect brief(accepted, skip, min_ceiling)
+    == Brief { findings: shown, left_out: full.size - shown.size }
+}

@@ -57,7 +57,7 @@ proof fn no_set_outnumbers_the_stages(stage_count: Size) {
 }
 
 // Returns each way to add a later stage to one of the sets.
-fn one_larger(sets: [List<Size>], stage_count: Size) -> List<List<Size>> {
+pub fn one_larger(sets: [List<Size>], stage_count: Size) -> List<List<Size>> {
   claim every set: List<Size> { result.count_of(set) == ways_to_make(set, sets, stage_count) }
 
   var larger = List<List<Size>>()
@@ -79,6 +79,11 @@ fn one_larger(sets: [List<Size>], stage_count: Size) -> List<List<Size>> {
   }
 
   larger
+}
+
+// Returns each way to take one stage out of the set.
+pub fn one_smaller(set: [Size]) -> List<List<Size>> {
+  List.filled_by(set.size, at => set[..at] + set[at + 1..])
 }
 
 // How many of `starts` become this set when a later stage, which is below `end`, is added.

@@ -11,3 +11,5 @@ test "sets are counted without being listed" {
 
 // Each stage gives a letter of its own, so there are at most 52.
 expect set_count(52, Int.max_value()) == 2.pow(52) - 1
+
+expect "{one_smaller([0, 2, 5])}" == "[[2, 5], [0, 5], [0, 2]]"
