@@ -16,10 +16,11 @@ data Options {
   skip: SetSize = 3,     // try every set of up to N stages
   exact: Bool,           // count past the ceiling, which is 100,000 unless the limit needs more
   plan: Bool,            // list the searches that each shortcut takes
+  brief: Bool,           // leave out the sets that contain a smaller one that isn't a shortcut
 }
 
 Options is cli.Cli {
-  file as "FILE", skip as "--skip N", exact as "--exact", plan as "--plan"
+  file as "FILE", skip as "--skip N", exact as "--exact", plan as "--plan", brief as "--brief"
 }
 
 fn complain(exit_code: u8, message: Str) -> u8 {
@@ -29,6 +30,11 @@ fn complain(exit_code: u8, message: Str) -> u8 {
 fn check(text: Str, options: Options) -> Text {
   min_ceiling = if options.exact { audit.no_ceiling } else { audit.usual_ceiling }
   accepted = puzzle.accept(puzzle_file.read(text))
+  if options.brief {
+    brief = audit.brief(accepted, options.skip, min_ceiling)
+    return report.write(accepted, brief.findings, options.plan, brief.left_out)
+  }
+
   report.write(accepted, audit.findings(accepted, options.skip, min_ceiling), options.plan)
 }
 

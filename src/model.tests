@@ -118,7 +118,22 @@ fn layout(rows: [Row]) -> Text {
   text
 }
 
-data Skip { name: Text, stage_count: Size, counts: Counts }
+data Skip { name: Text, stages: Set<Size>, counts: Counts }
+
+fn Skip.is_shortcut(self, limit: Int) -> Bool { @counts.with_all.guesses() <= limit }
+
+fn Skip.is_left_out(self, all: [Skip], limit: Int) -> Bool {
+  smaller = all.filter(other => other.stages != @stages and @stages.has_all(other.stages))
+  smaller.any(other => not other.is_shortcut(limit)) and not @is_shortcut(limit)
+}
+
+fn left_out_line(count: Int) -> Text {
+  match count {
+    0 => ""
+    1 => "  1 larger set is left out.\n"
+    else => "  {count.with_commas()} larger sets are left out.\n"
+  }
+}
 
 fn counts_section(skips: [Skip], limit: Int, patch: Metres?) -> Text {
   columns = if patch is none { 1 } else { 2 }
@@ -228,23 +243,31 @@ fn plans_section(shortcuts: [Skip], cache: Place) -> Text {
 }
 
 // Returns all that the command should print, or none if it should refuse or reject the puzzle.
-pub fn report(sample: Sample, max_skipped: Int, patch: Metres?, has_plans: Bool) -> Text? {
+pub fn report(
+  sample: Sample,
+  max_skipped: Int,
+  patch: Metres?,
+  has_plans: Bool,
+  is_brief: Bool,
+) -> Text? {
   truth = try accepted_truth(sample)
   limit = sample.limit
   stages = sample.stages()
   hints = sample.hints().map(hint => hint.line(truth))
-  skips = sets_of(stages.size, max_skipped).map(set => Skip {
+  all = sets_of(stages.size, max_skipped).map(set => Skip {
     name: set.map(stage => stages[stage]).join(" + "),
-    stage_count: set.size,
+    stages: Set.of(set),
     counts: counts(sample, truth, set, patch),
   })
 
-  shortcuts = skips.filter(skip => skip.counts.with_all.guesses() <= limit)
-  verdicts = skips.filter(skip => skip.stage_count == 1).map(skip => stage_line(skip, limit))
+  skips = all.filter(skip => not (is_brief and skip.is_left_out(all, limit)))
+  shortcuts = all.filter(skip => skip.is_shortcut(limit))
+  verdicts = skips.filter(skip => skip.stages.size == 1).map(skip => stage_line(skip, limit))
   "The true location, {truth.place.text()}, survives every clue.\n"
     + "The guessing limit is {limit}.\n"
     + (if patch is some(side) { "One search covers {side} m by {side} m.\n" } else { "" })
     + "\nLocations that remain\n{counts_section(skips, limit, patch)}"
+    + left_out_line(all.size - skips.size)
     + "\nStages\n{verdicts.join("")}"
     + "\nShortcuts\n{shortcuts_section(shortcuts, hints.size, limit)}"
     + (if hints.is_empty() { "" } else { "\nHints\n{hints_section(shortcuts, hints, limit)}" })

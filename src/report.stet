@@ -3,7 +3,12 @@ import unicode { Align }
 import ./audit { Count, Finding, Withdrawals }
 import ./puzzle { Draft, Puzzle }
 
-pub fn write(puzzle: Puzzle, findings: [Finding], with_plans: Bool = false) -> Text {
+pub fn write(
+  puzzle: Puzzle,
+  findings: [Finding],
+  with_plans: Bool = false,
+  left_out: Int = 0,
+) -> Text {
   draft = puzzle.draft
   var introduction = "The true location, {puzzle.true_location}, survives every clue.\n"
     + "The guessing limit is {draft.limit.with_commas()}.\n"
@@ -13,7 +18,7 @@ pub fn write(puzzle: Puzzle, findings: [Finding], with_plans: Bool = false) -> T
 
   sections = [
     introduction,
-    counts(draft, findings),
+    counts(draft, findings, left_out),
     stages(draft, findings),
     shortcuts(draft, findings),
     hints(draft, findings),
@@ -48,7 +53,7 @@ fn name_and_figures(columns: Size) -> List<Align> {
   List.filled_by(columns, column => if column == 0 { Align.left } else { Align.right })
 }
 
-fn counts(draft: Draft, findings: [Finding]) -> Text {
+fn counts(draft: Draft, findings: [Finding], left_out: Int) -> Text {
   has_patch = draft.patch_side is not none
   var heading: List<Text> = ["Skipped", "Locations"]
   if has_patch { heading.push("Searches") }
@@ -62,7 +67,12 @@ fn counts(draft: Draft, findings: [Finding]) -> Text {
     rows.push(row)
   }
 
-  section("Locations that remain", unicode.format_table(rows, alignments))
+  var body = unicode.format_table(rows, alignments)
+  if left_out > 0 {
+    body.add("{left_out.with_noun("larger set is", "larger sets are")} left out.\n")
+  }
+
+  section("Locations that remain", body)
 }
 
 fn stages(draft: Draft, findings: [Finding]) -> Text {
