@@ -6,9 +6,11 @@ import ./formula { Natural }
 import ./ground { Patch, Search, search_count }
 import ./puzzle { GuessLimit, Puzzle }
 import ./search
-import ./stage_sets { is_stage_set, one_larger, one_smaller, set_count, skip_sets }
+import ./stage_sets {
+  contains, is_stage_set, once_if, one_larger, one_smaller, set_count, skip_sets, without,
+}
 
-part audit_brief
+part audit_brief, audit_brief_proofs
 
 // Counts stop here, unless the guessing limit calls for more.
 pub const usual_ceiling = 100_000

@@ -11,26 +11,64 @@ type Outlook =
   | hopeless  // Neither it nor any set that contains it is a shortcut.
 
 fn outlook(puzzle: Puzzle, skipped: [Size]) -> Outlook {
+  claim if succeeds { (result == :shortcut) == is_shortcut(puzzle, skipped) }
+  claim if succeeds and result == :hopeless { is_hopeless(puzzle, skipped) }
+
   ceiling = most_covered(puzzle)
-  places = remaining(puzzle, skipped, [], ceiling).keys()
+  left = remaining(puzzle, skipped, [], ceiling)
+  places = left.keys()
+  proof too_many_are_hopeless(puzzle, skipped, left)
+  proof searches_decide(puzzle, skipped, left)
   if places.size > ceiling { return :hopeless }
 
   patch = puzzle.patch else return :shortcut
   if ground.searches(places, patch).size <= puzzle.draft.limit { return :shortcut }
-  if ground.scattered(places, patch).size <= puzzle.draft.limit { :doubtful } else { :hopeless }
+
+  apart = ground.scattered(places, patch)
+  proof too_scattered_are_hopeless(puzzle, skipped, apart)
+  if apart.size <= puzzle.draft.limit { :doubtful } else { :hopeless }
 }
 
 // What's known about the sets of one size.
 data Level {
+  size: Size,
   hopeful: Set<List<Size>> = Set(),  // All the others are hopeless.
   easy: Set<List<Size>> = Set(),     // These are shortcuts, and so is each set within them.
 }
 
 // Adds the next size's sets to `shown`, apart from those that are left out.
 fn Level.next(self, puzzle: Puzzle, is_last: Bool, edit shown: List<List<Size>>) -> Level {
-  var next = Level {}
-  for skipped in one_larger(@hopeful.keys(), puzzle.draft.stages.size) {
+  proved require is_sound(self, puzzle)
+  claim if succeeds and not is_last { result.size == @size + 1 and is_sound(result, puzzle) }
+  claim if succeeds {
+    every set: List<Size> {
+      shown.count_of(set)
+        == (old shown).count_of(set)
+          + once_if(has_size(set, @size + 1, puzzle) and is_shown(puzzle, set))
+    }
+  }
+
+  var next = Level { size: @size + 1 }
+  candidates = one_larger(@hopeful.keys(), puzzle.draft.stages.size)
+  proof only_hopeless_are_missed(self, puzzle, candidates)
+  for at, skipped in candidates {
+    invariant next.size == @size + 1
+    invariant every set: List<Size> {
+      shown.count_of(set)
+        == (old shown).count_of(set)
+          + if is_shown(puzzle, set) { candidates[..at].count_of(set) } else { 0 }
+    }
+
+    invariant is_last or every set: List<Size> {
+      if candidates[..at].has(set) {
+        is_right_about(next, puzzle, set)
+      } else {
+        not next.hopeful.has(set) and not next.easy.has(set)
+      }
+    }
+
     parts = one_smaller(skipped)
+    proof parts_decide(self, puzzle, skipped, parts)
     if not parts.all(part => @hopeful.has(part)) { continue }
 
     has_easy_parts = parts.all(part => @easy.has(part))
@@ -50,16 +88,50 @@ fn Level.next(self, puzzle: Puzzle, is_last: Bool, edit shown: List<List<Size>>)
 
 // The sets that contain a hopeless one are never listed, since there can be 2^52 of them.
 fn sets_to_show(puzzle: Puzzle, max_skipped: Int) -> List<List<Size>> {
+  claim if succeeds {
+    every set: List<Size> {
+      result.count_of(set)
+        == once_if(is_asked_for(set, max_skipped, puzzle) and is_shown(puzzle, set))
+    }
+  }
+
   largest = min(max_skipped, puzzle.draft.stages.size)
   only_empty = Set.of([List<Size>()])
-  var shown = List<List<Size>>(), level = Level { hopeful: only_empty, easy: only_empty }
-  for size in 0..largest { level = level.next(puzzle, size + 1 == largest, edit shown) }
+  var shown = List<List<Size>>(), level = Level { size: 0, hopeful: only_empty, easy: only_empty }
+  for size in 0..largest {
+    invariant size == largest or (level.size == size and is_sound(level, puzzle))
+    invariant every set: List<Size> {
+      shown.count_of(set) == once_if(is_asked_for(set, size, puzzle) and is_shown(puzzle, set))
+    }
 
+    level = level.next(puzzle, size + 1 == largest, edit shown)
+  }
+
+  proof stage_sets.no_set_outnumbers_the_stages(puzzle.draft.stages.size)
   shown
 }
 
 // Returns those of `findings` that --brief shows, in the same order.
 pub fn brief(puzzle: Puzzle, max_skipped: Int, min_ceiling: Int = usual_ceiling) -> Brief {
+  claim if succeeds {
+    every finding in result.findings {
+      is_true_of(puzzle, max(min_ceiling, lowest_ceiling(puzzle)), finding)
+    }
+  }
+
+  // A set has one row if it's a shortcut, or if all the smaller sets within it are. No other has
+  // any.
+  claim if succeeds {
+    every set: List<Size> {
+      result.findings.map(finding => finding.skipped).count_of(set)
+        == once_if(is_asked_for(set, max_skipped, puzzle) and is_shown(puzzle, set))
+    }
+  }
+
+  claim if succeeds {
+    result.findings.size + result.left_out == skip_sets(puzzle.draft.stages.size, max_skipped).size
+  }
+
   ceiling = max(min_ceiling, most_covered(puzzle))
   var found = List<Finding>()
   for skipped in sets_to_show(puzzle, max_skipped) { found.push(examine(puzzle, skipped, ceiling)) }

@@ -127,6 +127,9 @@ pub fn searches(take places: List<Location>, patch: Patch) -> List<Search> {
 // Returns some of the places, no two of which fit in one search. So however many other locations
 // join them, they take a search each. That can't be said of `searches`, whose strips may shift.
 pub fn scattered(take places: List<Location>, patch: Patch) -> List<Location> {
+  claim every place in result { (old places).has(place) }
+  claim is_scattered(result, patch)
+
   // Any order would be right, but this one picks the most from a row or a column.
   places.sort_by_int(place => place.longitude)
   places.sort_by_int(place => place.latitude)
@@ -134,6 +137,12 @@ pub fn scattered(take places: List<Location>, patch: Patch) -> List<Location> {
   // The ground is divided into patches, and a place can only clash in its own or the eight around.
   var picked = Map<(Int, Int), Location>()
   for place in places {
+    invariant every cell, other in picked { cell == patch.cell_of(other) and places.has(other) }
+    invariant every a_cell, a in picked {
+      every b_cell, b in picked { a_cell == b_cell or not are_close(a, b, patch) }
+    }
+
+    proof close_places_are_in_adjacent_cells(place, patch)
     (row, column) = patch.cell_of(place)
     clashes = [0, -1, 1].any(north => [0, -1, 1].any(east => {
       picked.get((row + north, column + east)) is some(other) and patch.holds_both(place, other)

@@ -162,3 +162,72 @@ pub proof fn searches_have_limited_room(places: [Location], patch: Patch) {
   one_strip_is_bounded(taken(places, :latitude, patch.height), patch)
   searches_have_limited_room(not_taken(places, :latitude, patch.height), patch)
 }
+
+spec fn are_close(a: Location, b: Location, patch: Patch) -> Bool {
+  -patch.height <= a.latitude - b.latitude <= patch.height
+    and -patch.width <= a.longitude - b.longitude <= patch.width
+}
+
+pub spec fn is_scattered(places: [Location], patch: Patch) -> Bool {
+  has_no_repeats(places) and every a in places {
+    every b in places { a == b or not are_close(a, b, patch) }
+  }
+}
+
+proof fn close_angles_are_in_adjacent_cells(a: Int, b: Int, reach: Size) {
+  claim if -reach <= a - b <= reach { -1 <= a.floor_div(reach + 1) - b.floor_div(reach + 1) <= 1 }
+}
+
+proof fn close_places_are_in_adjacent_cells(a: Location, patch: Patch) {
+  claim every b: Location {
+    if are_close(a, b, patch) {
+      -1 <= patch.cell_of(a).0 - patch.cell_of(b).0 <= 1
+        and -1 <= patch.cell_of(a).1 - patch.cell_of(b).1 <= 1
+    }
+  } by {
+    close_angles_are_in_adjacent_cells(a.latitude, b.latitude, patch.height)
+    close_angles_are_in_adjacent_cells(a.longitude, b.longitude, patch.width)
+  }
+}
+
+spec fn how_many_in(picked: [Location], places: [Location]) -> Int {
+  picked.count(place => places.has(place))
+}
+
+proof fn split_picked(picked: [Location], places: [Location], axis: Axis, reach: Size) {
+  claim how_many_in(picked, places)
+    == how_many_in(picked, taken(places, axis, reach))
+      + how_many_in(picked, not_taken(places, axis, reach))
+}
+
+proof fn one_search_has_one_picked(picked: [Location], places: [Location], patch: Patch) {
+  require is_scattered(picked, patch), fits(places, patch)
+  claim how_many_in(picked, places) <= 1
+
+  pigeonhole_in_range(picked.filter(place => places.has(place)), _ => 0, 0, 1)
+}
+
+proof fn scattered_in_strip(picked: [Location], strip: [Location], patch: Patch) {
+  require is_scattered(picked, patch), spans_at_most(strip, :latitude, patch.height)
+  decreases strip.size
+  claim how_many_in(picked, strip) <= searches_in_strip(strip, patch.width)
+
+  if strip.is_empty() { return }
+
+  split_picked(picked, strip, :longitude, patch.width)
+  one_search_has_one_picked(picked, taken(strip, :longitude, patch.width), patch)
+  scattered_in_strip(picked, not_taken(strip, :longitude, patch.width), patch)
+}
+
+// Wherever the strips fall, each scattered place takes a search of its own.
+pub proof fn scattered_take_a_search_each(picked: [Location], places: [Location], patch: Patch) {
+  require is_scattered(picked, patch)
+  decreases places.size
+  claim how_many_in(picked, places) <= search_count(places, patch)
+
+  if places.is_empty() { return }
+
+  split_picked(picked, places, :latitude, patch.height)
+  scattered_in_strip(picked, taken(places, :latitude, patch.height), patch)
+  scattered_take_a_search_each(picked, not_taken(places, :latitude, patch.height), patch)
+}
