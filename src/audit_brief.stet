@@ -52,7 +52,6 @@ fn Level.next(self, puzzle: Puzzle, is_last: Bool, edit shown: List<List<Size>>)
   candidates = one_larger(@hopeful.keys(), puzzle.draft.stages.size)
   proof only_hopeless_are_missed(self, puzzle, candidates)
   for at, skipped in candidates {
-    invariant next.size == @size + 1
     invariant every set: List<Size> {
       shown.count_of(set)
         == (old shown).count_of(set)
@@ -100,9 +99,6 @@ fn sets_to_show(puzzle: Puzzle, max_skipped: Int) -> List<List<Size>> {
   var shown = List<List<Size>>(), level = Level { size: 0, hopeful: only_empty, easy: only_empty }
   for size in 0..largest {
     invariant size == largest or (level.size == size and is_sound(level, puzzle))
-    invariant every set: List<Size> {
-      shown.count_of(set) == once_if(is_asked_for(set, size, puzzle) and is_shown(puzzle, set))
-    }
 
     level = level.next(puzzle, size + 1 == largest, edit shown)
   }

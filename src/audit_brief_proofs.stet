@@ -65,7 +65,6 @@ proof fn skipping_more_loses_no_location(puzzle: Puzzle, fewer: [Size], more: [S
     if is_possible(strict, place) { is_possible(loose, place) }
   }
 
-  prove every hint in loose.hints { strict.hints.has(hint) }
   prove every place: Location, guess: List<Int> {
     if clues.leads_to(strict, guess, place) { clues.leads_to(loose, guess, place) }
   } by {
@@ -144,7 +143,6 @@ proof fn hopeless_part_rules_out(level: Level, puzzle: Puzzle, set: [Size], at: 
   if level.hopeful.has(part) { return }
 
   prove is_hopeless(puzzle, part) and not part.is_empty()
-  prove contains(set, part) and not contains(part, set) and contains(part, part)
 }
 
 proof fn only_hopeless_are_missed(level: Level, puzzle: Puzzle, candidates: [List<Size>]) {

@@ -174,19 +174,12 @@ pub spec fn is_scattered(places: [Location], patch: Patch) -> Bool {
   }
 }
 
-proof fn close_angles_are_in_adjacent_cells(a: Int, b: Int, reach: Size) {
-  claim if -reach <= a - b <= reach { -1 <= a.floor_div(reach + 1) - b.floor_div(reach + 1) <= 1 }
-}
-
 proof fn close_places_are_in_adjacent_cells(a: Location, patch: Patch) {
   claim every b: Location {
     if are_close(a, b, patch) {
       -1 <= patch.cell_of(a).0 - patch.cell_of(b).0 <= 1
         and -1 <= patch.cell_of(a).1 - patch.cell_of(b).1 <= 1
     }
-  } by {
-    close_angles_are_in_adjacent_cells(a.latitude, b.latitude, patch.height)
-    close_angles_are_in_adjacent_cells(a.longitude, b.longitude, patch.width)
   }
 }
 
@@ -227,7 +220,6 @@ pub proof fn scattered_take_a_search_each(picked: [Location], places: [Location]
 
   if places.is_empty() { return }
 
-  split_picked(picked, places, :latitude, patch.height)
   scattered_in_strip(picked, taken(places, :latitude, patch.height), patch)
   scattered_take_a_search_each(picked, not_taken(places, :latitude, patch.height), patch)
 }

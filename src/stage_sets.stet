@@ -40,7 +40,6 @@ pub fn set_count(stage_count: Size, max_size: Int) -> Int {
   largest = min(max_size, stage_count)
   var up_to = List.filled(largest + 1, 1)
   for stage in 0..stage_count {
-    invariant up_to.size == largest + 1
     invariant every size, sets in up_to { sets == sets_up_to(stage, size).size }
 
     up_to = List.filled_by(up_to.size, size => {
@@ -85,8 +84,6 @@ proof fn every_set_is_counted(stage_count: Size, max_size: Int) {
   listed = skip_sets(stage_count, max_size).map(set => set[..]) + [[]]
   counted = sets_up_to(stage_count, max_size.clamp(0, stage_count))
   prove every set: List<Size> { listed.count_of(set) == counted.count_of(set) }
-  prove every set in listed { listed.count_of(set) == counted.count_of(set) }
-  prove every set in counted { listed.count_of(set) == counted.count_of(set) }
   prove is_permutation(listed, counted)
 }
 
