@@ -11,6 +11,7 @@ import ./clues {
 }
 import ./coordinates { Location }
 import ./formula { Natural, value_of }
+import ./sums
 
 part search_proofs
 
@@ -51,6 +52,17 @@ fn Sketch.fill_in(self, unknown: Size, answer: Int) -> Sketch? {
   }
 
   Sketch { settled, open }
+}
+
+fn Sketch.rearranged(self, order: [Size], ranges: [Range]) -> Sketch {
+  claim every guess: List<Int> { digits_from(result, guess) == digits_from(self, guess) }
+
+  var open = List<Term>()
+  for term in @open {
+    open.push(Term { ..term, formula: sums.rearranged(term.formula, order, ranges) })
+  }
+
+  Sketch { settled: @settled, open }
 }
 
 fn Sketch.misses_area(self, clues: Clues) -> Bool {
@@ -175,6 +187,7 @@ pub fn locations(
   proof first_sketch(clues, sketch)
   var explored = List.filled(clues.ranges.size + 1, Set<Sketch>()), found = Set<Location>()
   order = search_order(clues.ranges, sketch.open)
-  explore(clues, sketch, order, start, ceiling, max_remembered, edit explored, edit found)
+  arranged = sketch.rearranged(order, clues.ranges)
+  explore(clues, arranged, order, start, ceiling, max_remembered, edit explored, edit found)
   found
 }

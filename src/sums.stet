@@ -1,0 +1,93 @@
+// Rearranges sums to suit the order in which their unknowns are filled in. Whatever is known of a
+// sum is then one number at its front, so guesses with the same total so far look the same.
+import ./clues { Range }
+import ./extents { extent_of, magnitude }
+import ./formula { Formula, value_of }
+
+// `turn` is how many unknowns have to be filled in before the formula is a number.
+data Addend { formula: Formula, is_subtracted: Bool, turn: Int }
+
+spec fn signed_value(addend: Addend, guess: [Int]) -> Int {
+  value = value_of(addend.formula, guess) else 0
+  if addend.is_subtracted { -value } else { value }
+}
+
+spec fn sum_of(addends: [Addend], guess: [Int]) -> Int? {
+  if addends.count(addend => value_of(addend.formula, guess) is none) > 0 { return none }
+
+  addends.sum(addend => signed_value(addend, guess))
+}
+
+fn turn_of(formula: Formula, order: [Size]) -> Int {
+  match formula {
+    :number(_) => 0
+    :unknown(unknown) => 1 + (order.find(unknown) else panic("an unknown has no turn"))
+    :digit_sum(inner) => turn_of(inner, order)
+    :binary(_, left, right) => max(turn_of(left, order), turn_of(right, order))
+  }
+}
+
+// Takes a sum apart, and rearranges each of its parts.
+fn addends_of(formula: Formula, order: [Size], ranges: [Range]) -> List<Addend> {
+  claim every guess: List<Int> { sum_of(result, guess) == value_of(formula, guess) }
+
+  match formula {
+    :binary(:add, left, right) => addends_of(left, order, ranges) + addends_of(right, order, ranges)
+    :binary(:subtract, left, right) =>
+      addends_of(left, order, ranges) + negated(addends_of(right, order, ranges))
+    else => {
+      turn = turn_of(formula, order)
+      [Addend { formula: rearranged(formula, order, ranges), is_subtracted: false, turn }]
+    }
+  }
+}
+
+fn negated(addends: [Addend]) -> List<Addend> {
+  addends.map(addend => Addend { ..addend, is_subtracted: not addend.is_subtracted })
+}
+
+fn add_up(addends: [Addend]) -> Formula {
+  claim every guess: List<Int> { value_of(result, guess) == sum_of(addends, guess) }
+
+  var total: Formula = :number(0)
+  for Addend { formula, is_subtracted, .. } in addends {
+    total = if is_subtracted {
+      :binary(:subtract, total, formula)
+    } else if total is :number(0) {
+      formula
+    } else {
+      :binary(:add, total, formula)
+    }
+  }
+
+  total
+}
+
+fn fit_in_any_order(addends: [Addend], ranges: [Range]) -> Bool {
+  var most = 0
+  for addend in addends {
+    extent = extent_of(addend.formula, ranges) else return false
+    most = Int.of(magnitude(extent) + most) else return false
+  }
+
+  true
+}
+
+// A sum that might overflow is left as it's written, since that order may be one that doesn't.
+pub fn rearranged(formula: Formula, order: [Size], ranges: [Range]) -> Formula {
+  claim every guess: List<Int> { value_of(result, guess) == value_of(formula, guess) }
+
+  match formula {
+    :number(_) | :unknown(_) => formula
+    :digit_sum(inner) => :digit_sum(rearranged(inner, order, ranges))
+    :binary(:add | :subtract, _, _) => {
+      var addends = addends_of(formula, order, ranges)
+      if not fit_in_any_order(addends, ranges) { return formula }
+
+      addends.sort_by(addend => addend.turn)
+      add_up(addends)
+    }
+    :binary(operator, left, right) =>
+      :binary(operator, rearranged(left, order, ranges), rearranged(right, order, ranges))
+  }
+}
