@@ -43,3 +43,79 @@ limit 10
 END
 timeout 10 "$PROGRAM" backward.txt > report
 grep -q 'Sign is needed: skipping it leaves 201 locations' report
+
+# Each half of the coordinates has a checksum.
+cat > halves.txt <<'END'
+stage Gate: A in 0..9 = 3, B in 0..9 = 0, C in 0..9 = 3, D in 0..9 = 1
+stage Well: E in 0..9 = 2, F in 0..9 = 4, G in 0..9 = 4
+stage Oak: H in 0..9 = 0, I in 0..9 = 1, J in 0..9 = 7
+formula N 51 AB.CDE W 002 FG.HIJ
+checksum latitude = 15
+checksum longitude = 18
+limit 5
+END
+cat > halves.report <<'END'
+The true location, N 51 30.312 W 002 44.017, survives every clue.
+The guessing limit is 5.
+
+Locations that remain
+  Skipped               Locations
+  Gate                        116
+  Well                          6
+  Oak                          45
+  Gate + Well               4,080
+  Gate + Oak                5,220
+  Well + Oak                3,008
+  Gate + Well + Oak  over 100,000
+
+Stages
+  Gate is needed: skipping it leaves 116 locations.
+  Well is needed: skipping it leaves 6 locations.
+  Oak is needed: skipping it leaves 45 locations.
+
+Shortcuts
+  There are none.
+
+Hints
+  1. checksum latitude = 15: withdrawing it alone closes no shortcut.
+  2. checksum longitude = 18: withdrawing it alone closes no shortcut.
+END
+expect_report halves.txt < halves.report
+
+# So it has here, where all fifteen digits are letters.
+cat > fifteen.txt <<'END'
+stage Gate: A in 0..9 = 5, B in 0..9 = 4, C in 0..9 = 1, D in 0..9 = 0, E in 0..9 = 1
+stage Well: F in 0..9 = 0, G in 0..9 = 1, H in 0..9 = 0, I in 0..9 = 0, J in 0..9 = 2
+stage Oak: K in 0..9 = 1, L in 0..9 = 5, M in 0..9 = 0, N in 0..9 = 5, O in 0..9 = 0
+formula N AB CD.EFG W HIJ KL.MNO
+checksum latitude = 12
+checksum longitude = 13
+limit 5
+END
+cat > fifteen.report <<'END'
+The true location, N 54 10.101 W 002 15.050, survives every clue.
+The guessing limit is 5.
+
+Locations that remain
+  Skipped               Locations
+  Gate                      1,209
+  Well                         10
+  Oak                       1,219
+  Gate + Well              87,080
+  Gate + Oak         over 100,000
+  Well + Oak               84,404
+  Gate + Well + Oak  over 100,000
+
+Stages
+  Gate is needed: skipping it leaves 1,209 locations.
+  Well is needed: skipping it leaves 10 locations.
+  Oak is needed: skipping it leaves 1,219 locations.
+
+Shortcuts
+  There are none.
+
+Hints
+  1. checksum latitude = 12: withdrawing it alone closes no shortcut.
+  2. checksum longitude = 13: withdrawing it alone closes no shortcut.
+END
+expect_report fifteen.txt < fifteen.report
