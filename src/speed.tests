@@ -42,3 +42,84 @@ test "a sum is quick in any order of its letters" (
   expect count(shuffled(letters, given), "formula N 51 28.{decimals} W 000 03.265")
     == :exactly(if is_last_digit { 10 } else { totals })
 }
+
+// A real ceiling would take too long to reach in every run of a test.
+const low_ceiling = 150
+
+fn capped(locations: Int) -> Count {
+  if locations <= low_ceiling { :exactly(locations) } else { :over(low_ceiling) }
+}
+
+// For each total, the number of ways to make it by adding one number from each list.
+fn ways_to_total(choices: [List<Int>]) -> Map<Int, Int> {
+  var ways = Map.of_pairs([(0, 1)])
+  for numbers in choices {
+    var next = Map<Int, Int>()
+    for total, count in ways {
+      for number in numbers { next.get_or_insert(total + number, 0) += count }
+    }
+
+    ways = next
+  }
+
+  ways
+}
+
+fn digit_sums_below(end: Size) -> List<Int> {
+  List.filled_by(end, number => number / 100 + number / 10 % 10 + number % 10)
+}
+
+// For each digit sum, how many angles have it.
+fn angles_by_checksum(max_degrees: Size) -> Map<Int, Int> {
+  var ways = ways_to_total([max_degrees, 6, 10, 10, 10, 10].map(end => digit_sums_below(end)))
+  ways.increment(9)  // This is 90 or 180 degrees exactly.
+  ways
+}
+
+const latitudes = angles_by_checksum(90)
+const longitudes = angles_by_checksum(180)
+
+type Position = Int where 0 <= it < 15
+
+// Few places share the checksums of one whose digits are nearly all as low or as high as can be.
+data RarePlace { is_latitude_high: Bool, is_longitude_high: Bool, nudged: [Position; 4] }
+
+fn RarePlace.digits(self) -> List<Int> {
+  highest = [8, 9, 5, 9, 9, 9, 9, 1, 7, 9, 5, 9, 9, 9, 9]
+  List.filled_by(15, at => {
+    nudge = Int(@nudged.any(position => position == at))
+    is_high = if at < 7 { @is_latitude_high } else { @is_longitude_high }
+    if is_high { highest[at] - nudge } else { nudge }
+  })
+}
+
+fn RarePlace.letters(self) -> List<Letter> {
+  digits = @digits()
+  List.filled_by(15, at => letter(at, 0, 9, digits[at]))
+}
+
+const all_letters = "formula N AB CD.EFG W HIJ KL.MNO"
+
+fn places_with(north: Int, west: Int) -> Int {
+  (latitudes.get(north) else 0) * (longitudes.get(west) else 0)
+}
+
+fn places_with_total(total: Int) -> Int {
+  latitudes.keys().sum(north => places_with(north, total - north))
+}
+
+test "checksums of the coordinates are quick, however few places meet them" (
+  place: RarePlace,
+  given: [u8; 15],
+  is_by_halves: Bool,
+) {
+  (north, west) = (place.digits()[..7].sum(), place.digits()[7..].sum())
+  (hints, expected): (Text, Int) = if is_by_halves {
+    ("checksum latitude = {north}\nchecksum longitude = {west}", places_with(north, west))
+  } else {
+    ("checksum coordinates = {north + west}", places_with_total(north + west))
+  }
+
+  expect count(shuffled(place.letters(), given), "{all_letters}\n{hints}", low_ceiling)
+    == capped(expected)
+}
