@@ -1,33 +1,35 @@
-// Tells when digits that are only partly known can no longer spell a place in the area.
-import ./clues { Hemispheres, Range, Term, latitude_weight, spells, total_of }
+// Tells when digits that are only partly known can no longer spell a place that the hints allow.
+import ./clues { Clues, Hemispheres, Part, Range, Term, latitude_weight, spells, total_of }
 import ./coordinates { Axis, Location, Rectangle, is_inside, per_degree, reads_as }
+import ./extents { digit_sums }
+import ./formula { Natural, digit_sum }
 
-// The terms add from `least` to `most` to the digits. Of what they add beyond `least`, at most
-// `longitude_slack` goes to the longitude.
-data Spread { least: Int, most: Int, longitude_slack: Int }
+// One coordinate's digits, read as a number, are from `least` to `most`. Their distance from either
+// end has a digit sum of at most `slack`.
+data Spread { least: Int, most: Int, slack: Int }
 
-spec fn is_within(total: Int, spread: Spread) -> Bool {
-  spread.least <= total <= spread.most
-    and (total - spread.least) % latitude_weight <= spread.longitude_slack
+fn Spread.only(digits: Int) -> Spread { Spread { least: digits, most: digits, slack: 0 } }
+
+fn Spread.plus(self, values: Range, weight: Natural) -> Spread {
+  if weight == 0 { return self }
+
+  Spread {
+    least: @least + values.low * weight,
+    most: @most + values.high * weight,
+    slack: @slack + digit_sums(0, values.high - values.low).high * digit_sum(weight),
+  }
 }
 
-fn spread_of(terms: [Term]) -> Spread {
-  claim every guess: List<Int> {
-    if total_of(terms, guess) is some(total) { is_within(total, result) }
+fn Spread.lowest_checksum(self) -> Int { digit_sum(@most) - @slack }
+fn Spread.highest_checksum(self) -> Int { digit_sum(@least) + @slack }
+
+fn may_add_up(part: Part, total: Int, latitude: Spread, longitude: Spread) -> Bool {
+  match part {
+    :latitude => latitude.lowest_checksum() <= total <= latitude.highest_checksum()
+    :longitude => longitude.lowest_checksum() <= total <= longitude.highest_checksum()
+    :coordinates => latitude.lowest_checksum() + longitude.lowest_checksum() <= total
+      and total <= latitude.highest_checksum() + longitude.highest_checksum()
   }
-
-  var spread = Spread { least: 0, most: 0, longitude_slack: 0 }
-  for at, Term { allowed, weight, .. } in terms {
-    invariant every guess: List<Int> {
-      if total_of(terms[..at], guess) is some(total) { is_within(total, spread) }
-    }
-
-    spread.least += allowed.low * weight
-    spread.most += allowed.high * weight
-    spread.longitude_slack += (allowed.high - allowed.low) * (weight % latitude_weight)
-  }
-
-  spread
 }
 
 // Returns bounds on the angles that the digits from `least` to `most` spell, if they spell any.
@@ -73,32 +75,33 @@ fn overlaps(area: Rectangle, latitudes: Range, longitudes: Range) -> Bool {
 }
 
 // `settled` is the total of the digits that are known, and `open` has the terms for the rest.
-pub fn may_reach(area: Rectangle, hemispheres: Hemispheres, settled: Int, open: [Term]) -> Bool {
+pub fn may_reach(clues: Clues, settled: Int, open: [Term]) -> Bool {
   // It never rules out a place that some guess leads to.
   claim every guess: List<Int>, place: Location {
     if total_of(open, guess) is some(rest)
-        and spells(hemispheres, settled + rest, place)
-        and is_inside(place, area) {
+        and spells(clues.hemispheres, settled + rest, place)
+        and every hint in clues.hints { hint.allows(place) } {
       result
     }
   }
 
-  spread = spread_of(open)
-  least = settled + spread.least
-  most = settled + spread.most
-  latitudes = angles(
-    :latitude,
-    least / latitude_weight,
-    most / latitude_weight,
-    hemispheres.is_south,
-  ) else return false
+  var latitude = Spread.only(settled / latitude_weight)
+  var longitude = Spread.only(settled % latitude_weight)
+  for term in open {
+    latitude = latitude.plus(term.allowed, term.weight / latitude_weight)
+    longitude = longitude.plus(term.allowed, term.weight % latitude_weight)
+  }
 
-  // If the longitude could carry into the latitude, its bounds wouldn't hold. The terms of a
-  // formula line never do.
-  lowest = least.floor_mod(latitude_weight)
-  highest = lowest + spread.longitude_slack
-  if highest >= latitude_weight { return true }
+  // If the longitude could carry into the latitude, or borrow from it, their bounds wouldn't hold.
+  // The terms of a formula line never do, and are never negative.
+  if latitude.least < 0 or longitude.least < 0 or longitude.most >= latitude_weight { return true }
 
-  longitudes = angles(:longitude, lowest, highest, hemispheres.is_west) else return false
-  overlaps(area, latitudes, longitudes)
+  Hemispheres { is_south, is_west } = clues.hemispheres
+  latitudes = angles(:latitude, latitude.least, latitude.most, is_south) else return false
+  longitudes = angles(:longitude, longitude.least, longitude.most, is_west) else return false
+  clues.hints.all(hint => match hint {
+    :area(area) => overlaps(area, latitudes, longitudes)
+    :place_checksum(part, total) => may_add_up(part, total, latitude, longitude)
+    :answer_checksum(_, _) => true
+  })
 }

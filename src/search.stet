@@ -1,7 +1,7 @@
 // Finds the locations that are consistent with a set of clues, and stops once they pass a ceiling.
 //
 // The search fills in one unknown at a time, and simplifies the formulas as it goes. It drops a
-// branch as soon as a term is out of range or the area is out of reach, and it skips one that has
+// branch as soon as a term is out of range or a hint is out of reach, and it skips one that has
 // simplified to something that it has already explored. So a year that only matters for its digit
 // sum costs about as much as the few sums that it can have.
 import ./bounds
@@ -65,14 +65,12 @@ fn Sketch.rearranged(self, order: [Size], ranges: [Range]) -> Sketch {
   Sketch { settled: @settled, open }
 }
 
-fn Sketch.misses_area(self, clues: Clues) -> Bool {
+fn Sketch.leads_nowhere(self, clues: Clues) -> Bool {
   claim if result {
     every place: Location { not reaches(clues, self, place) }
   }
 
-  clues.hints.any(hint => {
-    hint is :area(area) and not bounds.may_reach(area, clues.hemispheres, @settled, @open)
-  })
+  not bounds.may_reach(clues, @settled, @open)
 }
 
 // The answers are tried from `first` up to the top of the range, and then from below it down.
@@ -114,7 +112,7 @@ fn explore(
     return
   }
 
-  if sketch.misses_area(clues) or explored[pending.size].has(sketch) { return }
+  if sketch.leads_nowhere(clues) or explored[pending.size].has(sketch) { return }
 
   unknown = pending.first() else panic("a formula names an unknown that has no range")
   range = clues.ranges[unknown]
