@@ -1,6 +1,7 @@
 // Each test draws puzzles of one ordinary kind, and works out their counts in a way of its own.
 // They have far too many guesses to try them all, so a search that does so runs out of time.
 import ./audit { Count }
+import ./coordinates { Location }
 import ./puzzle
 import ./puzzle_file
 
@@ -122,4 +123,48 @@ test "checksums of the coordinates are quick, however few places meet them" (
 
   expect count(shuffled(place.letters(), given), "{all_letters}\n{hints}", low_ceiling)
     == capped(expected)
+}
+
+type Degrees = Int where 1 <= it <= 88
+type Minutes = Int where 0 <= it <= 59
+type Offset = Int where -3 <= it <= 3
+type Margin = Int where 0 <= it <= 4
+
+// One side of an area. It lies near a whole minute, so it often crosses that, or a whole degree.
+data Side { degrees: Degrees, minutes: Minutes, offset: Offset, before: Margin, after: Margin }
+
+fn Side.truth(self) -> Int { @degrees * 60_000 + @minutes * 1000 + @offset }
+
+fn Side.angles(self) -> List<Int> {
+  List.filled_by(@before + @after + 1, step => @truth() - @before + step)
+}
+
+fn fields_of(angle: Int) -> List<Int> { [angle / 60_000, angle / 1000 % 60, angle % 1000] }
+
+test "a small area is quick, whatever the ranges of the degrees, minutes and decimals" (
+  north: Side,
+  east: Side,
+  is_widened: [Bool; 6],
+  given: [u8; 6],
+  has_checksum: Bool,
+) {
+  answers = fields_of(north.truth()) + fields_of(east.truth())
+  highest = [90, 59, 999, 180, 59, 999]
+  letters = List.filled_by(6, at => {
+    letter(at, 0, if is_widened[at] { 999 } else { highest[at] }, answers[at])
+  })
+
+  from = Location { latitude: north.truth() - north.before, longitude: east.truth() - east.before }
+  to = Location { latitude: north.truth() + north.after, longitude: east.truth() + east.after }
+  var lines = "formula N (A:2) (B:2).(C:3) E (D:3) (E:2).(F:3)\narea {from} to {to}"
+  var totals = north.angles().flat_map(latitude => {
+    east.angles().map(longitude => fields_of(latitude).sum() + fields_of(longitude).sum())
+  })
+
+  if has_checksum {
+    lines.add("\nchecksum A+B+C+D+E+F = {answers.sum()}")
+    totals.retain(total => total == answers.sum())
+  }
+
+  expect count(shuffled(letters, given), lines) == :exactly(totals.size)
 }
