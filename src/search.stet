@@ -4,6 +4,9 @@
 // branch as soon as a term is out of range or a hint is out of reach, and it skips one that has
 // simplified to something that it has already explored. So a year that only matters for its digit
 // sum costs about as much as the few sums that it can have.
+//
+// No one order of the unknowns is quick for every puzzle. So two walks, each with its own order,
+// take turns until either has finished.
 import ./bounds
 import ./clues {
   Clues, Hint, Range, Term, agrees_with, is_in_ranges, is_possible, latitude_weight, leads_to,
@@ -11,6 +14,7 @@ import ./clues {
 }
 import ./coordinates { Location }
 import ./formula { Natural, value_of }
+import ./orders
 import ./sums
 
 part search_proofs
@@ -81,9 +85,26 @@ fn answer_at(step: Int, first: Int, range: Range) -> Int {
   if step <= range.high - first { first + step } else { range.high - step }
 }
 
-// `pending` lists the unknowns that haven't been filled in. A sketch is only put in `explored` once
-// all of its locations are in `found`. There's a set for each size of `pending`, so that the many
-// cheap sketches near the end can't push out the few costly ones near the start.
+// Where a loop over an unknown's answers stopped when its turn ran out.
+data Bookmark { sketch: Sketch, unknown: Size, range: Range, first: Int, step: Int }
+
+data Progress {
+  // A sketch is only put here once all of its locations are found. There's a set for each number of
+  // unknowns that are left, so that the many cheap sketches near the end can't push out the few
+  // costly ones near the start.
+  explored: List<Set<Sketch>>,
+  bookmarks: List<Bookmark> = [],  // The outermost loop's is last.
+  steps_left: Int = 0,
+}
+
+// A step is one answer that's tried. Each new location lengthens the turn, so that a walk that's
+// going well isn't held up.
+type Turn = Int where it >= 1
+
+const steps_per_location = 20
+
+// `pending` lists the unknowns that haven't been filled in. Returns false if it stopped early,
+// because the ceiling was passed or the turn ran out.
 fn explore(
   clues: Clues,
   sketch: Sketch,
@@ -91,80 +112,113 @@ fn explore(
   start: [Int],
   ceiling: Natural,
   max_remembered: Size,
-  edit explored: List<Set<Sketch>>,
+  edit progress: Progress,
   edit found: Set<Location>,
-) {
-  proved require covers_all(clues, explored, found), found.size <= ceiling
-  claim if succeeds { found.size <= ceiling + 1 }
-  claim if succeeds and found.size <= ceiling { covers_all(clues, explored, found) }
-  claim if succeeds {
-    every place: Location {
-      if found.has(place) or found.size <= ceiling {
-        found.has(place) == ((old found).has(place) or reaches(clues, sketch, place))
-      }
+) -> Bool {
+  proved require is_sound(progress, clues, found), found.size <= ceiling
+  claim found.size <= ceiling + 1 and is_sound(progress, clues, found)
+  claim every place: Location {
+    if found.has(place) != (old found).has(place) {
+      found.has(place) and reaches(clues, sketch, place)
     }
   }
 
+  claim if succeeds and result { found.size <= ceiling and covers(found, clues, sketch) }
+
   if sketch.open.is_empty() {
     proof finished_sketch(clues, sketch)
-    place = clues.hemispheres.locate(sketch.settled) else return
-    if clues.hints.all(hint => hint.allows(place)) { found.add(place) }
-    return
+    place = clues.hemispheres.locate(sketch.settled) else return true
+    if clues.hints.all(hint => hint.allows(place)) and found.add(place) {
+      progress.steps_left += steps_per_location
+    }
+
+    return found.size <= ceiling
   }
 
-  if sketch.leads_nowhere(clues) or explored[pending.size].has(sketch) { return }
+  if sketch.leads_nowhere(clues) or progress.explored[pending.size].has(sketch) { return true }
 
   unknown = pending.first() else panic("a formula names an unknown that has no range")
   range = clues.ranges[unknown]
   first = start[unknown]
-  for step in 0..=range.high - range.low {
-    invariant covers_all(clues, explored, found) and found.size <= ceiling
-    invariant every place: Location {
-      found.has(place)
-        == ((old found).has(place) or reaches_before(clues, sketch, unknown, first, step, place))
-    }
-
+  for step in progress.resume(sketch, unknown, range, first)..=range.high - range.low {
     answer = answer_at(step, first, range)
     proof one_more_step(clues, sketch, unknown, first, step, answer)
-    next = sketch.fill_in(unknown, answer) else continue
-    explore(clues, next, pending[1..], start, ceiling, max_remembered, edit explored, edit found)
-    if found.size > ceiling { return }
+    is_done = progress.steps_left > 0 and match sketch.fill_in(unknown, answer) {
+      none => true
+      some(next) => explore(
+        clues,
+        next,
+        pending[1..],
+        start,
+        ceiling,
+        max_remembered,
+        edit progress,
+        edit found,
+      )
+    }
+
+    if not is_done {
+      progress.bookmarks.push(Bookmark { sketch, unknown, range, first, step })
+      return false
+    }
+
+    progress.steps_left -= 1
   }
 
   proof split_on(clues, sketch, unknown)
-  edit alike = explored[pending.size]
+  edit alike = progress.explored[pending.size]
   if alike.size >= max_remembered { alike.clear() }
   alike.add(sketch)
+  true
 }
 
-// A term's weight within its own coordinate.
-fn place_value(term: Term) -> Int {
-  if term.weight >= latitude_weight { term.weight / latitude_weight } else { term.weight }
+// Returns the step at which this loop should begin.
+fn Progress.resume(edit self, sketch: Sketch, unknown: Size, range: Range, first: Int) -> Int {
+  mark = @bookmarks.pop() else return 0
+  if mark != (Bookmark { sketch, unknown, range, first, step: mark.step }) {
+    panic("a walk didn't come back to where it stopped")
+  }
+
+  mark.step
 }
 
-// Any order finds the same locations. Solved unknowns go first, so that they're filled in only
-// once, and then the widest, whose long loops are repeated least that way. Among equals, those
-// in the leading digits go first, so that the area cuts a branch early. Those that no term mentions
-// go last, where the search never gets to them.
-fn search_order(ranges: [Range], terms: [Term]) -> List<Size> {
-  unknowns: List<Size> = List.filled_by(ranges.size, unknown => unknown)
-  unknowns.sorted_by(unknown => {
-    range = ranges[unknown]
-    heaviest = terms.filter(term => term.formula.mentions(unknown)).map(place_value).max()
-    (range.low != range.high, heaviest is none, range.low - range.high, -(heaviest else 0))
-  })
+// A search that fills in the unknowns in one order, a turn at a time.
+data Walk { order: List<Size>, sketch: Sketch, progress: Progress }
+
+fn Walk.new(clues: Clues, sketch: Sketch, order: [Size]) -> Walk {
+  Walk {
+    order,
+    sketch: sketch.rearranged(order, clues.ranges),
+    progress: Progress { explored: List.filled(order.size + 1, Set<Sketch>()) },
+  }
+}
+
+// Returns true once every location has been found, or the ceiling has been passed.
+fn Walk.take_turn(
+  edit self,
+  clues: Clues,
+  start: [Int],
+  ceiling: Natural,
+  max_remembered: Size,
+  steps: Turn,
+  edit found: Set<Location>,
+) -> Bool {
+  @progress.steps_left = steps
+  explore(clues, @sketch, @order, start, ceiling, max_remembered, edit @progress, edit found)
+    or found.size > ceiling
 }
 
 // The search works outward from the guess `start`. Any guess in the ranges gives the same count,
 // but from a good one the ceiling is passed without first crossing the guesses that lead nowhere.
 //
 // `max_remembered` bounds the explored branches that are kept for each unknown. Forgetting them
-// costs time, and changes no answer.
+// costs time, and changes no answer. Nor does the length of a turn.
 pub fn locations(
   clues: Clues,
   start: [Int],
   ceiling: Natural,
   max_remembered: Size = 100_000,
+  turn: Turn = 2000,
 ) -> Set<Location> {
   // Only locations that a solver could reach are found.
   claim if succeeds {
@@ -183,9 +237,21 @@ pub fn locations(
 
   sketch = Sketch { settled: 0, open: clues.digits + clues.hints.filter_map(hint => hint.term()) }
   proof first_sketch(clues, sketch)
-  var explored = List.filled(clues.ranges.size + 1, Set<Sketch>()), found = Set<Location>()
-  order = search_order(clues.ranges, sketch.open)
-  arranged = sketch.rearranged(order, clues.ranges)
-  explore(clues, arranged, order, start, ceiling, max_remembered, edit explored, edit found)
+  order = orders.widest_first(clues.ranges, sketch.open)
+  var walk = Walk(clues, sketch, order)
+  var rival = Walk(clues, sketch, orders.leading_first(order, clues.ranges, sketch.open))
+  var found = Set<Location>(), has_rival = rival.order != walk.order
+  while not walk.take_turn(clues, start, ceiling, max_remembered, turn, edit found) {
+    if not has_rival { continue }
+
+    // The rival may try a guess that overflows, which the first walk would have ruled out.
+    is_over = rival.take_turn(clues, start, ceiling, max_remembered, turn, edit found) catch _ {
+      has_rival = false
+      continue
+    }
+
+    if is_over { break }
+  }
+
   found
 }

@@ -162,3 +162,31 @@ test "the ceiling is on different locations, and it ends a wide letter's loop" (
 
   expect search(clues, ceiling).size == ceiling + 1
 }
+
+// One walk begins with the wide unknown, and the other with the leading digit's.
+test "turns of any length find the same locations" {
+  ranges = [Range { low: 0, high: 30 }, digit, Range { low: 1, high: 2 }]
+  formulas: List<Formula> = [:binary(:remainder, :unknown(0), :number(3)), :unknown(1), :unknown(2)]
+  clues = clues_of(ranges, formulas, [:place_checksum(:longitude, 5)])
+  found = locations(clues, [17, 4, 2], no_ceiling, turn: each(1..=40))
+  expect found.map(place => Int(place.longitude)).sorted() == [122, 131, 140, 212, 221, 230]
+}
+
+// The last term rules out every guess at the wide unknown but 0, before the product is worked out.
+test "a guess that only the second order would try doesn't overflow the search" {
+  product: Formula = :binary(:multiply, :unknown(0), :unknown(1))
+  clues = Clues {
+    ..clues_of([Range { low: 0, high: 9 }, Range { low: 1 << 62, high: (1 << 62) + 1 }], []),
+    digits: [
+      Term { formula: :binary(:remainder, :unknown(1), :number(2)), allowed: digit, weight: 100 },
+      Term { formula: product, allowed: digit, weight: 10 },
+      Term {
+        formula: :binary(:divide_exactly, :unknown(0), :number(10)),
+        allowed: digit,
+        weight: 1,
+      },
+    ],
+  }
+
+  expect locations(clues, [0, 1 << 62], no_ceiling, turn: 1).size == 2
+}

@@ -74,14 +74,25 @@ proof fn one_more_step(
   }
 }
 
-spec fn covers_all(clues: Clues, explored: [Set<Sketch>], found: Set<Location>) -> Bool {
-  every sketches in explored {
-    every sketch in sketches {
-      every place: Location {
-        if reaches(clues, sketch, place) { found.has(place) }
-      }
+spec fn covers(found: Set<Location>, clues: Clues, sketch: Sketch) -> Bool {
+  every place: Location {
+    if reaches(clues, sketch, place) { found.has(place) }
+  }
+}
+
+spec fn covers_before(found: Set<Location>, clues: Clues, mark: Bookmark) -> Bool {
+  every place: Location {
+    if reaches_before(clues, mark.sketch, mark.unknown, mark.first, mark.step, place) {
+      found.has(place)
     }
   }
+}
+
+// Whatever the walk will skip has had its locations found.
+spec fn is_sound(progress: Progress, clues: Clues, found: Set<Location>) -> Bool {
+  (every sketches in progress.explored {
+    every sketch in sketches { covers(found, clues, sketch) }
+  }) and every mark in progress.bookmarks { covers_before(found, clues, mark) }
 }
 
 proof fn finished_sketch(clues: Clues, sketch: Sketch) {

@@ -1,0 +1,31 @@
+// The orders in which the search fills in the unknowns. Any order finds the same locations. In both
+// of these, solved unknowns go first, so that they're filled in only once, and those that no term
+// mentions go last, where the search never gets to them.
+import ./clues { Range, Term, latitude_weight }
+
+// A term's weight within its own coordinate.
+fn place_value(term: Term) -> Int {
+  if term.weight >= latitude_weight { term.weight / latitude_weight } else { term.weight }
+}
+
+// The widest unknowns' long loops are repeated least this way. Among equals, those in the leading
+// digits go first.
+pub fn widest_first(ranges: [Range], terms: [Term]) -> List<Size> {
+  unknowns: List<Size> = List.filled_by(ranges.size, unknown => unknown)
+  unknowns.sorted_by(unknown => {
+    range = ranges[unknown]
+    heaviest = terms.filter(term => term.formula.mentions(unknown)).map(place_value).max()
+    (range.low != range.high, heaviest is none, range.low - range.high, -(heaviest else 0))
+  })
+}
+
+// Sorts the order to finish one term after another, from the leading digits down, so that a hint
+// cuts a branch early and few terms are half done at any time.
+pub fn leading_first(order: [Size], ranges: [Range], terms: [Term]) -> List<Size> {
+  leading = terms.sorted_by(term => -place_value(term))
+  order.sorted_by(unknown => {
+    if ranges[unknown].low == ranges[unknown].high { return -1 }
+
+    leading.find_where(term => term.formula.mentions(unknown)) else leading.size
+  })
+}
