@@ -170,3 +170,67 @@ for puzzle in narrow.txt wide.txt; do
   timeout 10 "$PROGRAM" $puzzle > report
   grep -qE '^  Gate \+ Well \+ Oak +90,601$' report
 done
+
+# A checksum adds up the letters of a word.
+cat > word.txt <<'END'
+stage Sign: A in 1..26 = 23, B in 1..26 = 9, C in 1..26 = 14, D in 1..26 = 4, E in 1..26 = 13, F in 1..26 = 9, G in 1..26 = 12, H in 1..26 = 12
+formula N 51 28.4((A+E)%10)((B+F)%10) W 000 03.2((C+G)%10)((D+H)%10)
+checksum A+B+C+D+E+F+G+H = 96
+limit 10
+END
+cat > word.report <<'END'
+The true location, N 51 28.468 W 000 03.266, survives every clue.
+The guessing limit is 10.
+
+Locations that remain
+  Skipped  Locations
+  Sign         1,000
+
+Stages
+  Sign is needed: skipping it leaves 1,000 locations.
+
+Shortcuts
+  There are none.
+
+Hints
+  1. checksum A+B+C+D+E+F+G+H = 96: withdrawing it alone closes no shortcut.
+END
+expect_report word.txt < word.report
+
+# A checksum adds up two wide answers.
+cat > two_answers.txt <<'END'
+stage North: A in 0..99999 = 28437
+stage West: B in 0..99999 = 3265
+formula N 51 (A//1000:2).(A%1000:3) W 000 (B//1000:2).(B%1000:3)
+checksum A+B = 31702
+limit 10
+END
+cat > two_answers.report <<'END'
+The true location, N 51 28.437 W 000 03.265, survives every clue.
+The guessing limit is 10.
+
+Locations that remain
+  Skipped       Locations
+  North                 1  shortcut
+  West                  1  shortcut
+  North + West     31,703
+
+Stages
+  North adds nothing: the other clues already leave one location.
+  West adds nothing: the other clues already leave one location.
+
+Shortcuts
+  Skipped  Guesses  Without hint 1  Opened by
+  North          1          60,000  hint 1
+  West           1          60,000  hint 1
+
+Hints
+  1. checksum A+B = 31702: gives away too much. Withdrawing it closes 2 shortcuts.
+END
+expect_report two_answers.txt < two_answers.report
+
+# A checksum of all fifteen letters says the same as one of the coordinates.
+grep -v checksum fifteen.txt > letters.txt
+echo 'checksum coordinates = 25' | cat letters.txt - | timeout 10 "$PROGRAM" - > letters.report
+echo 'checksum A+B+C+D+E+F+G+H+I+J+K+L+M+N+O = 25' >> letters.txt
+sed 's/coordinates =/A+B+C+D+E+F+G+H+I+J+K+L+M+N+O =/' letters.report | expect_report letters.txt
