@@ -168,3 +168,30 @@ test "a small area is quick, whatever the ranges of the degrees, minutes and dec
 
   expect count(shuffled(letters, given), lines) == :exactly(totals.size)
 }
+
+test "a checksum of fifteen letters is quick, however few places meet it" (
+  place: RarePlace,
+  written: [u8; 15],
+  given: [u8; 15],
+) {
+  sum = shuffled(place.letters(), written).map(one => one.name).join("+")
+  total = place.digits().sum()
+  lines = "{all_letters}\nchecksum {sum} = {total}"
+  expect count(shuffled(place.letters(), given), lines, low_ceiling)
+    == capped(places_with_total(total))
+}
+
+type Thousandths = Int where 0 <= it < 60_000
+type Factor = Int where 1 <= it <= 3
+
+test "a checksum of two wide answers is quick" (a: Thousandths, b: Thousandths, factor: Factor) {
+  total = a + factor * b
+  lines = """
+    formula N 51 (A//1000:2).(A%1000:3) W 000 (B//1000:2).(B%1000:3)
+    checksum A+{factor}*B = {total}
+    """
+  lowest_b = max((total - 59_999).ceil_div(factor), 0)
+  highest_b = min(total / factor, 59_999)
+  expect count([letter(0, 0, 999_999, a), letter(1, 0, 999_999, b)], lines, low_ceiling)
+    == capped(highest_b - lowest_b + 1)
+}
