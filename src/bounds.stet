@@ -1,7 +1,9 @@
 // Tells when digits that are only partly known can no longer spell a place that the hints allow.
-import ./clues { Clues, Hemispheres, Part, Range, Term, latitude_weight, spells, total_of }
+import ./clues {
+  Clues, Hemispheres, Part, Range, Term, is_in_ranges, latitude_weight, spells, total_of,
+}
 import ./coordinates { Axis, Location, Rectangle, is_inside, per_degree, reads_as }
-import ./extents { digit_sums }
+import ./extents { digit_sums, extent_of }
 import ./formula { Natural, digit_sum }
 
 // One coordinate's digits, read as a number, are from `least` to `most`. Their distance from either
@@ -74,11 +76,20 @@ fn overlaps(area: Rectangle, latitudes: Range, longitudes: Range) -> Bool {
   }
 }
 
-// `settled` is the total of the digits that are known, and `open` has the terms for the rest.
-pub fn may_reach(clues: Clues, settled: Int, open: [Term]) -> Bool {
+// Returns bounds on the values that the term can have and allows, or none if it can have none.
+fn values_of(term: Term, ranges: [Range]) -> Range? {
+  extent = extent_of(term.formula, ranges) else return term.allowed
+  (low, high) = (max(extent.low, term.allowed.low), min(extent.high, term.allowed.high))
+  if low <= high { Range { low, high } } else { none }
+}
+
+// `settled` is the total of the digits that are known, and `open` has the terms for the rest. Only
+// the guesses in `ranges` are considered.
+pub fn may_reach(clues: Clues, ranges: [Range], settled: Int, open: [Term]) -> Bool {
   // It never rules out a place that some guess leads to.
   claim every guess: List<Int>, place: Location {
-    if total_of(open, guess) is some(rest)
+    if is_in_ranges(guess, ranges)
+        and total_of(open, guess) is some(rest)
         and spells(clues.hemispheres, settled + rest, place)
         and every hint in clues.hints { hint.allows(place) } {
       result
@@ -88,8 +99,9 @@ pub fn may_reach(clues: Clues, settled: Int, open: [Term]) -> Bool {
   var latitude = Spread.only(settled / latitude_weight)
   var longitude = Spread.only(settled % latitude_weight)
   for term in open {
-    latitude = latitude.plus(term.allowed, term.weight / latitude_weight)
-    longitude = longitude.plus(term.allowed, term.weight % latitude_weight)
+    values = values_of(term, ranges) else return false
+    latitude = latitude.plus(values, term.weight / latitude_weight)
+    longitude = longitude.plus(values, term.weight % latitude_weight)
   }
 
   // If the longitude could carry into the latitude, or borrow from it, their bounds wouldn't hold.
@@ -102,6 +114,6 @@ pub fn may_reach(clues: Clues, settled: Int, open: [Term]) -> Bool {
   clues.hints.all(hint => match hint {
     :area(area) => overlaps(area, latitudes, longitudes)
     :place_checksum(part, total) => may_add_up(part, total, latitude, longitude)
-    :answer_checksum(_, _) => true
+    :answer_checksum(_, _) => true  // It's one of the terms.
   })
 }

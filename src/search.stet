@@ -74,7 +74,44 @@ fn Sketch.leads_nowhere(self, clues: Clues) -> Bool {
     every place: Location { not reaches(clues, self, place) }
   }
 
-  not bounds.may_reach(clues, @settled, @open)
+  not bounds.may_reach(clues, clues.ranges, @settled, @open)
+}
+
+fn Sketch.rules_out(self, clues: Clues, unknown: Size, answers: Range) -> Bool {
+  var ranges = copy clues.ranges
+  ranges[unknown] = answers
+  not bounds.may_reach(clues, ranges, @settled, @open)
+}
+
+// Returns the unknown's range, less the answers at either end that are seen to lead nowhere. Those
+// are cut off in ever smaller pieces, so the last letter of a checksum is soon down to one answer.
+fn Sketch.worth_trying(self, clues: Clues, unknown: Size) -> Range {
+  var low = clues.ranges[unknown].low, high = clues.ranges[unknown].high
+  if low < high and @rules_out(clues, unknown, Range.only(low)) {
+    var bound = high
+    while low < bound {
+      middle = low + (bound - low) / 2
+      if @rules_out(clues, unknown, Range { low, high: middle }) {
+        low = middle + 1
+      } else {
+        bound = middle
+      }
+    }
+  }
+
+  if low < high and @rules_out(clues, unknown, Range.only(high)) {
+    var bound = low
+    while bound < high {
+      middle = high - (high - bound) / 2
+      if @rules_out(clues, unknown, Range { low: middle, high }) {
+        high = middle - 1
+      } else {
+        bound = middle
+      }
+    }
+  }
+
+  Range { low, high }
 }
 
 // The answers are tried from `first` up to the top of the range, and then from below it down.
@@ -138,8 +175,8 @@ fn explore(
   if sketch.leads_nowhere(clues) or progress.explored[pending.size].has(sketch) { return true }
 
   unknown = pending.first() else panic("a formula names an unknown that has no range")
-  range = clues.ranges[unknown]
-  first = start[unknown]
+  range = sketch.worth_trying(clues, unknown)
+  first = start[unknown].clamp(range.low, range.high)
   for step in progress.resume(sketch, unknown, range, first)..=range.high - range.low {
     answer = answer_at(step, first, range)
     proof one_more_step(clues, sketch, unknown, first, step, answer)
