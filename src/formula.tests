@@ -38,3 +38,9 @@ test "a negative number has no digit sum" {
   expect formula.substitute(0, 4) is none
   expect formula.evaluate([4]) is none
 }
+
+test "answers that leave the same remainder give the same formula" {
+  formula: Formula = :binary(:remainder, :binary(:add, :unknown(0), :unknown(1)), :number(10))
+  expect formula.substitute(0, each(13, 23)) == formula.substitute(0, 3)
+  expect formula.substitute(0, 23)?.evaluate([0, 9]) == 2
+}
