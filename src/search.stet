@@ -77,6 +77,15 @@ fn Sketch.leads_nowhere(self, clues: Clues) -> Bool {
   not bounds.may_reach(clues, clues.ranges, @settled, @open)
 }
 
+// Once only checksums are open, it takes just one way to meet them.
+fn Sketch.is_already_found(self, clues: Clues, found: Set<Location>) -> Bool {
+  claim if result { covers(found, clues, self) }
+
+  @open.all(term => term.weight == 0)
+    and clues.hemispheres.locate(@settled) is some(place)
+    and found.has(place)
+}
+
 fn Sketch.rules_out(self, clues: Clues, unknown: Size, answers: Range) -> Bool {
   var ranges = copy clues.ranges
   ranges[unknown] = answers
@@ -172,7 +181,8 @@ fn explore(
     return found.size <= ceiling
   }
 
-  if sketch.leads_nowhere(clues) or progress.explored[pending.size].has(sketch) { return true }
+  if sketch.is_already_found(clues, found) or sketch.leads_nowhere(clues) { return true }
+  if progress.explored[pending.size].has(sketch) { return true }
 
   unknown = pending.first() else panic("a formula names an unknown that has no range")
   range = sketch.worth_trying(clues, unknown)
@@ -209,14 +219,11 @@ fn explore(
   true
 }
 
-// Returns the step at which this loop should begin.
+// Returns the step at which this loop should begin. A bookmark is for some other loop if the other
+// walk has since found that one's location.
 fn Progress.resume(edit self, sketch: Sketch, unknown: Size, range: Range, first: Int) -> Int {
   mark = @bookmarks.pop() else return 0
-  if mark != (Bookmark { sketch, unknown, range, first, step: mark.step }) {
-    panic("a walk didn't come back to where it stopped")
-  }
-
-  mark.step
+  if mark == (Bookmark { sketch, unknown, range, first, step: mark.step }) { mark.step } else { 0 }
 }
 
 // A search that fills in the unknowns in one order, a turn at a time.

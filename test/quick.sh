@@ -234,3 +234,9 @@ grep -v checksum fifteen.txt > letters.txt
 echo 'checksum coordinates = 25' | cat letters.txt - | timeout 10 "$PROGRAM" - > letters.report
 echo 'checksum A+B+C+D+E+F+G+H+I+J+K+L+M+N+O = 25' >> letters.txt
 sed 's/coordinates =/A+B+C+D+E+F+G+H+I+J+K+L+M+N+O =/' letters.report | expect_report letters.txt
+
+# Only the checksum uses the word's last two letters.
+grep -v formula word.txt > spare.txt
+echo 'formula N 51 28.(A%10)(B%10)(C%10) W 000 03.(D%10)(E%10)(F%10)' >> spare.txt
+timeout 10 "$PROGRAM" spare.txt > report
+grep -q 'Sign is needed: skipping it leaves over 100,000 locations' report
