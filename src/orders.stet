@@ -1,7 +1,7 @@
 // The orders in which the search fills in the unknowns. Any order finds the same locations. In both
 // of these, solved unknowns go first, so that they're filled in only once, and those that no term
 // mentions go last, where the search never gets to them.
-import ./clues { Range, Term, latitude_weight }
+import ./clues { Clues, Hint, Part, Range, Term, latitude_weight }
 
 // A term's weight within its own coordinate.
 fn place_value(term: Term) -> Int {
@@ -19,12 +19,18 @@ pub fn widest_first(ranges: [Range], terms: [Term]) -> List<Size> {
   })
 }
 
+fn has_own_checksum(term: Term, hints: [Hint]) -> Bool {
+  half: Part = if term.weight >= latitude_weight { :latitude } else { :longitude }
+  term.weight > 0 and hints.any(hint => hint is :place_checksum(part, _) and part == half)
+}
+
 // Sorts the order to finish one term after another, from the leading digits down, so that a hint
-// cuts a branch early and few terms are half done at any time.
-pub fn leading_first(order: [Size], ranges: [Range], terms: [Term]) -> List<Size> {
-  leading = terms.sorted_by(term => -place_value(term))
+// cuts a branch early and few terms are half done at any time. A coordinate that has its own
+// checksum goes first, since that settles how much of a larger total is left for the other.
+pub fn leading_first(order: [Size], clues: Clues, terms: [Term]) -> List<Size> {
+  leading = terms.sorted_by(term => (not has_own_checksum(term, clues.hints), -place_value(term)))
   order.sorted_by(unknown => {
-    if ranges[unknown].low == ranges[unknown].high { return -1 }
+    if clues.ranges[unknown].low == clues.ranges[unknown].high { return -1 }
 
     leading.find_where(term => term.formula.mentions(unknown)) else leading.size
   })

@@ -283,7 +283,7 @@ pub fn locations(
   proof first_sketch(clues, sketch)
   order = orders.widest_first(clues.ranges, sketch.open)
   var walk = Walk(clues, sketch, order)
-  var rival = Walk(clues, sketch, orders.leading_first(order, clues.ranges, sketch.open))
+  var rival = Walk(clues, sketch, orders.leading_first(order, clues, sketch.open))
   var found = Set<Location>(), has_rival = rival.order != walk.order
   while not walk.take_turn(clues, start, ceiling, max_remembered, turn, edit found) {
     if not has_rival { continue }

@@ -240,3 +240,10 @@ grep -v formula word.txt > spare.txt
 echo 'formula N 51 28.(A%10)(B%10)(C%10) W 000 03.(D%10)(E%10)(F%10)' >> spare.txt
 timeout 10 "$PROGRAM" spare.txt > report
 grep -q 'Sign is needed: skipping it leaves over 100,000 locations' report
+
+# The latitude's total is only given as the difference between two others.
+printf 'checksum longitude = 13\nchecksum coordinates = 25\n' > implied.txt
+grep -v checksum fifteen.txt >> implied.txt
+timeout 10 "$PROGRAM" implied.txt > report
+grep -v checksum fifteen.report > expected
+grep -v checksum report | diff expected -
