@@ -994,6 +994,86 @@ test "an overflow in a set that's left out doesn't stop the run" with scenarios 
   })
 }
 
+test "a stage that a larger shortcut skips can be bypassed" with scenarios {
+  text = """
+    stage Gate: A in 0..9 = 5
+    stage Well: B in 0..2 = 2
+    formula N 51 28.4(A*2%10)((A+B)%10) W 000 03.2(A//2)A
+    limit 7
+    patch 30
+    """
+  expected = """
+    The true location, N 51 28.407 W 000 03.225, survives every clue.
+    The guessing limit is 7.
+    One search covers 30 m by 30 m.
+
+    Locations that remain
+      Skipped      Locations  Searches
+      Gate                10         8
+      Well                 3         1  shortcut
+      Gate + Well         30         7  shortcut
+
+    Stages
+      Gate can be bypassed: skipping Gate + Well takes 7 searches.
+      Well is skippable, in at most 1 guess.
+
+    Shortcuts
+      Skipped      Guesses  Opened by
+      Well               1  the formula alone
+      Gate + Well        7  the formula alone
+
+    """
+  with_tool(() => {
+    expect run_command(each("-", "- --brief", "- --exact"), input: text)
+      == CommandResult { stdout: expected }
+    expect run_command("- --skip 1", input: text).stdout
+      .contains("\n  Gate is needed: skipping it leaves 10 locations.\n")
+  })
+}
+
+test "of two shortcuts with as few searches, the first is named" with scenarios {
+  text = """
+    stage Gate: A in 0..6 = 0
+    stage Well: B in 0..1 = 1
+    stage Decoy: C in 0..9 = 7
+    formula N 00 00.00((A+5)//6*(2+A%2)+(6-A)//6*B) E 000 00.0(A//2%3)0
+    patch 2
+    limit 4
+    """
+  expected = """
+    The true location, N 00 00.001 E 000 00.000, survives every clue.
+    The guessing limit is 4.
+    One search covers 2 m by 2 m.
+
+    Locations that remain
+      Skipped              Locations  Searches
+      Gate                         7         6
+      Well                         2         1  shortcut
+      Decoy                        1         1  shortcut
+      Gate + Well                  8         4  shortcut
+      Well + Decoy                 2         1  shortcut
+      Gate + Well + Decoy          8         4  shortcut
+      1 larger set is left out.
+
+    Stages
+      Gate can be bypassed: skipping Gate + Well takes 4 searches.
+      Well is skippable, in at most 1 guess.
+      Decoy adds nothing: the other clues already leave one location.
+
+    Shortcuts
+      Skipped              Guesses  Opened by
+      Well                       1  the formula alone
+      Decoy                      1  the formula alone
+      Gate + Well                4  the formula alone
+      Well + Decoy               1  the formula alone
+      Gate + Well + Decoy        4  the formula alone
+
+    """
+  with_tool(() => {
+    expect run_command("- --brief", input: text) == CommandResult { stdout: expected }
+  })
+}
+
 test "a patch of over 100 metres is refused" with scenarios {
   text = """
     stage Gate: A in 0..9 = 7
