@@ -150,13 +150,21 @@ fn counts_section(skips: [Skip], limit: Int, patch: Metres?) -> Text {
   layout([Row { name: "Skipped", numbers: titles[..columns], remark: "" }] + rows)
 }
 
-fn stage_line(skip: Skip, limit: Int) -> Text {
+fn stage_line(skip: Skip, shortcuts: [Skip], limit: Int) -> Text {
   left = skip.counts.with_all.locations
   guesses = skip.counts.with_all.guesses()
   plural = if guesses == 1 { "" } else { "es" }
   if left > limit and guesses <= limit {
     "  {skip.name} can be swept: {left.with_commas()} locations in {guesses} search{plural}.\n"
   } else if left > limit {
+    for fewest in 1..=limit {
+      for other in shortcuts {
+        if other.stages.has_all(skip.stages) and other.counts.with_all.guesses() == fewest {
+          return "  {skip.name} can be bypassed: skipping {other.name} takes {fewest} searches.\n"
+        }
+      }
+    }
+
     "  {skip.name} is needed: skipping it leaves {left.with_commas()} locations.\n"
   } else if left > 1 {
     "  {skip.name} is skippable, in at most {guesses} guess{plural}.\n"
@@ -262,7 +270,8 @@ pub fn report(
 
   skips = all.filter(skip => not (is_brief and skip.is_left_out(all, limit)))
   shortcuts = all.filter(skip => skip.is_shortcut(limit))
-  verdicts = skips.filter(skip => skip.stages.size == 1).map(skip => stage_line(skip, limit))
+  verdicts =
+    skips.filter(skip => skip.stages.size == 1).map(skip => stage_line(skip, shortcuts, limit))
   "The true location, {truth.place.text()}, survives every clue.\n"
     + "The guessing limit is {limit}.\n"
     + (if patch is some(side) { "One search covers {side} m by {side} m.\n" } else { "" })

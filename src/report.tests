@@ -127,3 +127,33 @@ test "a hint is blamed even if the shortcut is open again with no hints" {
 
     """
 }
+
+type Factor = Int where 0 <= it <= 2
+type SetSize = Int where 1 <= it <= 4
+
+// The other stages move Gate's southernmost location, so a larger set often takes fewer searches.
+test "a stage is called needed exactly when no shortcut skips it" (
+  north: [Factor; 4],
+  east: [Factor; 4],
+  skip: SetSize,
+) {
+  moves = [north, east].map(by => "(6-A)//6*(({by[0]}*B+{by[1]}*C+{by[2]}*D+{by[3]}*B*C)%3)")
+  text = """
+    stage Well: B in 0..1 = 0
+    stage Gate: A in 0..6 = 0
+    stage Oak: C in 0..1 = 0
+    stage Pier: D in 0..2 = 0
+    formula N 00 00.00((A+5)//6*(1+A%2)+1-{moves[0]}%2) W 000 00.0(A//2%3)({moves[1]})
+    limit {each(3..7)}
+    patch 2
+    """
+  accepted = puzzle.accept(puzzle_file.read(text))
+  findings = audit.findings(accepted, skip, 0)
+  verdicts = stages(accepted.draft, findings)
+  for stage, name in accepted.draft.stages {
+    expect verdicts.contains("{name} is needed")
+      == findings.all(row => row.shortcut is none or not row.skipped.has(stage))
+  }
+
+  expect stages(accepted.draft, audit.brief(accepted, skip, audit.no_ceiling).findings) == verdicts
+}
