@@ -1,11 +1,7 @@
 # Notes
 
 ## Open questions about the spec
-- Should `--brief` leave out a set that's a shortcut itself? The ticket leaves out each set that
-  contains a smaller one that isn't a shortcut. But with a patch, more locations can take fewer
-  searches, so Gate may take 6 and Gate + Well only 4. Leaving that row out would break rule 4, and
-  could clear a hint that's to blame. So for now a shortcut is always shown. With no patch, this
-  never comes up.
+There are none.
 
 ## Rules that must always hold
 1. A count that's shown as a number is exact: it has every location that a solver could still reach,
@@ -25,6 +21,7 @@
 10. A patch never hides a shortcut.
 11. Each row that `--brief` shows has the same figures as it has without `--brief`.
 12. The first table's rows and the number that are left out add up to the rows of the full table.
+13. A stage is called needed exactly when no shortcut among the sets that I asked about skips it.
 
 ## Other rules
 - A digit-sum check adds up all the coordinates, one half of them, or the answers. The setter says
@@ -38,12 +35,12 @@
   lifts it. So does a product that doesn't fit in 64 bits. Time and memory don't grow with the
   locations beyond it.
 - `--brief` leaves out each set that contains a smaller set that isn't a shortcut, unless it's a
-  shortcut itself. A wrong guess that overflows only in a set that's left out needn't stop the run.
+  shortcut itself. A shortcut is always shown, even where finding that out takes time.
 - With a patch, withdrawing one hint may close a shortcut that's open again with no hints at all.
   That hint is still blamed.
 - A formula keeps to one side of the earth, so no search crosses 180°. W 180 is the westernmost
   longitude, and E 180 the easternmost.
-- A wrong guess that overflows needn't stop the run once its count has passed the ceiling.
+- A wrong guess that overflows needn't stop the run, so long as every count is still exact.
 - If the formula has no letter, every stage adds nothing, and that's said at once for any ranges.
   No guess is tried then, so none can overflow in a checksum.
 - Each longitude at a pole is its own location, for the counts, the searches, the area and the cache

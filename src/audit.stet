@@ -31,16 +31,25 @@ spec fn is_at_most(count: Count, limit: Int) -> Bool {
   }
 }
 
-pub type Verdict = adds_nothing | skippable | can_be_swept | needed
+// A shortcut that skips a stage, perhaps among others.
+pub data Bypass { skipped: List<Size>, guesses: Size }
 
-pub fn verdict(locations: Count, guesses: Count, limit: GuessLimit) -> Verdict {
+pub type Verdict = adds_nothing | skippable | can_be_swept | can_be_bypassed(Bypass) | needed
+
+// The counts are for skipping the stage alone.
+pub fn verdict(locations: Count, guesses: Count, bypass: Bypass?, limit: GuessLimit) -> Verdict {
+  spec is_easy_alone = is_at_most(locations, limit) or is_at_most(guesses, limit)
+
   claim (result is :adds_nothing | :skippable) == is_at_most(locations, limit)
-  claim (result != :needed) == (is_at_most(locations, limit) or is_at_most(guesses, limit))
-  claim (result == :adds_nothing) == (locations is :exactly(1))
+  claim (result is :adds_nothing | :skippable | :can_be_swept) == is_easy_alone
+  claim (result is :needed) == (not is_easy_alone and bypass is none)
+  claim (result is :adds_nothing) == (locations is :exactly(1))
+  claim if result is :can_be_bypassed(named) { bypass == named }
 
   if locations is :exactly(1) { return :adds_nothing }
   if locations.is_within(limit) { return :skippable }
-  if guesses.is_within(limit) { :can_be_swept } else { :needed }
+  if guesses.is_within(limit) { return :can_be_swept }
+  if bypass is some(way) { :can_be_bypassed(way) } else { :needed }
 }
 
 // How many guesses a shortcut would take if the setter published less.
@@ -86,6 +95,41 @@ pub data Finding {
 }
 
 fn Finding.cause(self, limit: GuessLimit) -> Cause? { @shortcut?.cause(limit) }
+
+spec fn bypasses(finding: Finding, stage: Size) -> Bool {
+  finding.shortcut is not none and finding.guesses is :exactly(_) and finding.skipped.has(stage)
+}
+
+// Of the shortcuts that skip the stage, this one takes the fewest guesses, and is first on a tie.
+spec fn is_easiest(bypass: Bypass, findings: [Finding], stage: Size) -> Bool {
+  any at, named in findings {
+    bypasses(named, stage)
+      and named.skipped == bypass.skipped
+      and named.guesses == :exactly(bypass.guesses)
+      and every other_at, other in findings {
+        if bypasses(other, stage) and other.guesses is :exactly(guesses) {
+          bypass.guesses < guesses or (bypass.guesses == guesses and at <= other_at)
+        }
+      }
+  }
+}
+
+pub fn easiest_bypass(findings: [Finding], stage: Size) -> Bypass? {
+  claim (result is none) == every finding in findings { not bypasses(finding, stage) }
+  claim if result is some(bypass) { is_easiest(bypass, findings, stage) }
+
+  var easiest: Bypass? = none
+  for finding in findings {
+    if finding.shortcut is none or not finding.skipped.has(stage) { continue }
+
+    :exactly(guesses) = finding.guesses else panic("a shortcut's guesses weren't counted")
+    if easiest is some(best) and best.guesses <= guesses { continue }
+
+    easiest = Bypass { skipped: finding.skipped, guesses }
+  }
+
+  easiest
+}
 
 // How many of the shortcuts are down to each hint, and how many to hints that overlap.
 pub data Blame { by_hint: List<Size>, overlaps: Size }
@@ -325,10 +369,11 @@ pub proof fn dropping_a_stage_misleads_nobody(
   puzzle: Puzzle,
   ceiling: Int,
   finding: Finding,
+  bypass: Bypass?,
   place: Location,
 ) {
   require is_true_of(puzzle, ceiling, finding)
-  require verdict(finding.locations, finding.guesses, puzzle.draft.limit) == :adds_nothing
+  require verdict(finding.locations, finding.guesses, bypass, puzzle.draft.limit) is :adds_nothing
   claim is_possible(puzzle.clues(finding.skipped, []), place) == (place == puzzle.true_location)
 }
 
@@ -567,7 +612,10 @@ pub proof fn ceiling_changes_no_verdict(
 
   require is_true_of(puzzle, low, a), is_true_of(puzzle, high, b), a.skipped == b.skipped
 
-  claim verdict(a.locations, a.guesses, limit) == verdict(b.locations, b.guesses, limit)
+  claim every bypass: Bypass? {
+    verdict(a.locations, a.guesses, bypass, limit) == verdict(b.locations, b.guesses, bypass, limit)
+  }
+
   claim (a.shortcut is none) == (b.shortcut is none)
   claim if a.shortcut is some(x) and b.shortcut is some(y) {
     a.locations == b.locations
@@ -589,5 +637,67 @@ pub proof fn ceiling_changes_no_verdict(
   } by {
     fewer = puzzle.clues(a.skipped, [hint])
     guesses_agree(puzzle, fewer, low, without, fewer, high, y.without_each[hint])
+  }
+}
+
+// Nor does the ceiling change which shortcut is named as the way past a stage.
+pub proof fn ceiling_changes_no_bypass(
+  puzzle: Puzzle,
+  low: Int,
+  a: [Finding],
+  high: Int,
+  b: [Finding],
+  stage: Size,
+) {
+  require a.size == b.size
+  require every at, finding in a {
+    is_true_of(puzzle, low, finding)
+      and is_true_of(puzzle, high, b[at])
+      and finding.skipped == b[at].skipped
+  }
+
+  claim easiest_bypass(a, stage) == easiest_bypass(b, stage)
+
+  prove every at, finding in a {
+    bypasses(finding, stage) == bypasses(b[at], stage)
+      and if bypasses(finding, stage) { finding.guesses == b[at].guesses }
+  } by {
+    ceiling_changes_no_verdict(puzzle, low, finding, high, b[at])
+  }
+}
+
+// A stage is called needed exactly when no shortcut among the sets that were asked about skips it.
+// The rows may be those of `findings` or of `brief`.
+pub proof fn nobody_walks_past_a_needed_stage(
+  puzzle: Puzzle,
+  ceiling: Int,
+  max_skipped: Int,
+  rows: [Finding],
+  stage: Size,
+  alone: Finding,
+) {
+  spec bypass = easiest_bypass(rows, stage)
+
+  require rows.has(alone), alone.skipped == [stage]
+  require every row in rows {
+    is_true_of(puzzle, ceiling, row) and is_asked_for(row.skipped, max_skipped, puzzle)
+  }
+
+  require every set: List<Size> {
+    if is_asked_for(set, max_skipped, puzzle) and is_shortcut(puzzle, set) {
+      any row in rows { row.skipped == set }
+    }
+  }
+
+  claim (verdict(alone.locations, alone.guesses, bypass, puzzle.draft.limit) is :needed)
+    == every set: List<Size> {
+      if is_asked_for(set, max_skipped, puzzle) and set.has(stage) { not is_shortcut(puzzle, set) }
+    }
+
+  patch_hides_no_shortcut(puzzle, ceiling, alone)
+  prove every row in rows {
+    bypasses(row, stage) == (is_shortcut(puzzle, row.skipped) and row.skipped.has(stage))
+  } by {
+    marked_rows_are_the_shortcuts(puzzle, ceiling, row)
   }
 }

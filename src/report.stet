@@ -80,12 +80,15 @@ fn stages(draft: Draft, findings: [Finding]) -> Text {
   for finding in findings {
     [stage] = finding.skipped else continue
     locations = figure(finding.locations)
-    verdict: Text = match audit.verdict(finding.locations, finding.guesses, draft.limit) {
+    bypass = audit.easiest_bypass(findings, stage)
+    verdict: Text = match audit.verdict(finding.locations, finding.guesses, bypass, draft.limit) {
       :adds_nothing => "adds nothing: the other clues already leave one location"
       :skippable =>
         "is skippable, in at most {figure_with_noun(finding.guesses, "guess", "guesses")}"
       :can_be_swept => "can be swept: {locations} locations in "
         + figure_with_noun(finding.guesses, "search", "searches")
+      :can_be_bypassed(way) => "can be bypassed: skipping {names(draft, way.skipped)} takes "
+        + figure_with_noun(:exactly(way.guesses), "search", "searches")
       :needed => "is needed: skipping it leaves {locations} locations"
     }
 
