@@ -120,9 +120,8 @@ pub fn easiest_bypass(findings: [Finding], stage: Size) -> Bypass? {
 
   var easiest: Bypass? = none
   for finding in findings {
+    :exactly(guesses) = finding.guesses else continue
     if finding.shortcut is none or not finding.skipped.has(stage) { continue }
-
-    :exactly(guesses) = finding.guesses else panic("a shortcut's guesses weren't counted")
     if easiest is some(best) and best.guesses <= guesses { continue }
 
     easiest = Bypass { skipped: finding.skipped, guesses }

@@ -2,9 +2,11 @@
 import ./clues {
   Clues, Hemispheres, Part, Range, Term, is_in_ranges, latitude_weight, spells, total_of,
 }
-import ./coordinates { Axis, Location, Rectangle, is_inside, per_degree, reads_as }
+import ./coordinates { Axis, Location, Rectangle, digits_of, is_inside, per_degree, reads_as }
 import ./extents { digit_sums, extent_of }
-import ./formula { Natural, digit_sum }
+import ./formula { Natural, digit_sum, sum_of_digits, value_of }
+
+part bounds_proofs
 
 // One coordinate's digits, read as a number, are from `least` to `most`. Their distance from either
 // end has a digit sum of at most `slack`.
@@ -13,6 +15,14 @@ data Spread { least: Int, most: Int, slack: Int }
 fn Spread.only(digits: Int) -> Spread { Spread { least: digits, most: digits, slack: 0 } }
 
 fn Spread.plus(self, values: Range, weight: Natural) -> Spread {
+  claim every digits: Int, value: Int {
+    if is_within(digits, self) and values.has(value) { is_within(digits + value * weight, result) }
+  } by {
+    most = digit_sums(0, values.high - values.low).high
+    one_more_term(digits - @least, value - values.low, weight, most)
+    one_more_term(@most - digits, values.high - value, weight, most)
+  }
+
   if weight == 0 { return self }
 
   Spread {
@@ -26,6 +36,18 @@ fn Spread.lowest_checksum(self) -> Int { digit_sum(@most) - @slack }
 fn Spread.highest_checksum(self) -> Int { digit_sum(@least) + @slack }
 
 fn may_add_up(part: Part, total: Int, latitude: Spread, longitude: Spread) -> Bool {
+  require latitude.least >= 0, longitude.least >= 0
+  claim every place: Location {
+    if is_within(digits_of(place.latitude), latitude)
+        and is_within(digits_of(place.longitude), longitude)
+        and part.checksum(place) == total {
+      result
+    }
+  } by {
+    checksum_is_bounded(digits_of(place.latitude), latitude)
+    checksum_is_bounded(digits_of(place.longitude), longitude)
+  }
+
   match part {
     :latitude => latitude.lowest_checksum() <= total <= latitude.highest_checksum()
     :longitude => longitude.lowest_checksum() <= total <= longitude.highest_checksum()
@@ -78,9 +100,80 @@ fn overlaps(area: Rectangle, latitudes: Range, longitudes: Range) -> Bool {
 
 // Returns bounds on the values that the term can have and allows, or none if it can have none.
 fn values_of(term: Term, ranges: [Range]) -> Range? {
+  claim every guess: List<Int> {
+    if is_in_ranges(guess, ranges)
+        and value_of(term.formula, guess) is some(value)
+        and term.allowed.low <= value <= term.allowed.high {
+      result is some(values) and values.low <= value <= values.high
+    }
+  }
+
   extent = extent_of(term.formula, ranges) else return term.allowed
   (low, high) = (max(extent.low, term.allowed.low), min(extent.high, term.allowed.high))
   if low <= high { Range { low, high } } else { none }
+}
+
+// Returns the latitude's spread and the longitude's, or none if no guess suits every term.
+fn spreads_of(settled: Int, open: [Term], ranges: [Range]) -> (Spread, Spread)? {
+  claim every guess: List<Int> {
+    if is_in_ranges(guess, ranges) and total_of(open, guess) is not none {
+      result is some((latitude, longitude)) and fits(settled, open, guess, latitude, longitude)
+    }
+  }
+
+  var latitude = Spread.only(settled / latitude_weight)
+  var longitude = Spread.only(settled % latitude_weight)
+  for at, term in open {
+    invariant every guess: List<Int> {
+      if is_in_ranges(guess, ranges) and total_of(open[..at], guess) is not none {
+        fits(settled, open[..at], guess, latitude, longitude)
+      }
+    }
+
+    proof clues.one_bad_term_spoils_all(open, at)
+    values = try values_of(term, ranges)
+    spec before = (latitude, longitude)
+    latitude = latitude.plus(values, term.weight / latitude_weight)
+    longitude = longitude.plus(values, term.weight % latitude_weight)
+    prove every guess: List<Int> {
+      if is_in_ranges(guess, ranges) and total_of(open[..at + 1], guess) is not none {
+        fits(settled, open[..at + 1], guess, latitude, longitude)
+      }
+    } by {
+      last_term_adds(settled, open, at)
+      value = value_of(term.formula, guess) else 0
+      north = north_south(settled, open[..at], guess)
+      east = east_west(settled, open[..at], guess)
+      prove values.low <= value <= values.high
+      prove is_within(north, before.0) and is_within(east, before.1)
+      prove is_within(north + value * (term.weight / latitude_weight), latitude)
+      prove is_within(east + value * (term.weight % latitude_weight), longitude)
+    }
+  }
+
+  (latitude, longitude)
+}
+
+fn may_suit_hints(clues: Clues, latitude: Spread, longitude: Spread) -> Bool {
+  claim every digits: Int, place: Location {
+    if spells(clues.hemispheres, digits, place)
+        and is_within(digits / latitude_weight, latitude)
+        and is_within(digits % latitude_weight, longitude)
+        and every hint in clues.hints { hint.allows(place) } {
+      result
+    }
+  } by {
+    spelled_digits(clues.hemispheres, digits, place)
+  }
+
+  Hemispheres { is_south, is_west } = clues.hemispheres
+  latitudes = angles(:latitude, latitude.least, latitude.most, is_south) else return false
+  longitudes = angles(:longitude, longitude.least, longitude.most, is_west) else return false
+  clues.hints.all(hint => match hint {
+    :area(area) => overlaps(area, latitudes, longitudes)
+    :place_checksum(part, total) => may_add_up(part, total, latitude, longitude)
+    :answer_checksum(_, _) => true  // It's one of the terms.
+  })
 }
 
 // `settled` is the total of the digits that are known, and `open` has the terms for the rest. Only
@@ -96,24 +189,20 @@ pub fn may_reach(clues: Clues, ranges: [Range], settled: Int, open: [Term]) -> B
     }
   }
 
-  var latitude = Spread.only(settled / latitude_weight)
-  var longitude = Spread.only(settled % latitude_weight)
-  for term in open {
-    values = values_of(term, ranges) else return false
-    latitude = latitude.plus(values, term.weight / latitude_weight)
-    longitude = longitude.plus(values, term.weight % latitude_weight)
-  }
+  (latitude, longitude) = spreads_of(settled, open, ranges) else return false
 
   // If the longitude could carry into the latitude, or borrow from it, their bounds wouldn't hold.
   // The terms of a formula line never do, and are never negative.
   if latitude.least < 0 or longitude.least < 0 or longitude.most >= latitude_weight { return true }
 
-  Hemispheres { is_south, is_west } = clues.hemispheres
-  latitudes = angles(:latitude, latitude.least, latitude.most, is_south) else return false
-  longitudes = angles(:longitude, longitude.least, longitude.most, is_west) else return false
-  clues.hints.all(hint => match hint {
-    :area(area) => overlaps(area, latitudes, longitudes)
-    :place_checksum(part, total) => may_add_up(part, total, latitude, longitude)
-    :answer_checksum(_, _) => true  // It's one of the terms.
-  })
+  prove every guess: List<Int> {
+    if total_of(open, guess) is some(rest) {
+      settled + rest
+        == north_south(settled, open, guess) * latitude_weight + east_west(settled, open, guess)
+    }
+  } by {
+    halves_add_up(settled, open, guess)
+  }
+
+  may_suit_hints(clues, latitude, longitude)
 }

@@ -22,12 +22,24 @@ pub fn digit_sums(low: Natural, high: Natural) -> Range {
 }
 
 fn products(left: Range, right: Range) -> Range? {
-  (a, b) = (i128(left.low) * right.low, i128(left.low) * right.high)
-  (c, d) = (i128(left.high) * right.low, i128(left.high) * right.high)
-  between(min(min(a, b), min(c, d)), max(max(a, b), max(c, d)))
+  claim if result is some(extent) {
+    every a: Int, b: Int {
+      if left.has(a) and right.has(b) { extent.low <= a * b <= extent.high }
+    }
+  }
+
+  (p, q) = (i128(left.low) * right.low, i128(left.low) * right.high)
+  (r, s) = (i128(left.high) * right.low, i128(left.high) * right.high)
+  between(min(min(p, q), min(r, s)), max(max(p, q), max(r, s)))
 }
 
 fn quotients(left: Range, right: Range) -> Range? {
+  claim if result is some(extent) {
+    every a: Int, b: Int {
+      if left.has(a) and right.has(b) and b != 0 { extent.low <= a.floor_div(b) <= extent.high }
+    }
+  }
+
   if 0 < right.low == right.high {
     return Range { low: left.low.floor_div(right.low), high: left.high.floor_div(right.low) }
   }
@@ -36,6 +48,10 @@ fn quotients(left: Range, right: Range) -> Range? {
 }
 
 fn remainders(left: Range, right: Range) -> Range {
+  claim every a: Int, b: Int {
+    if left.has(a) and right.has(b) and b != 0 { result.low <= a.floor_mod(b) <= result.high }
+  }
+
   divisor = right.low
   if 0 < divisor == right.high and left.low.floor_div(divisor) == left.high.floor_div(divisor) {
     return Range { low: left.low.floor_mod(divisor), high: left.high.floor_mod(divisor) }
@@ -45,6 +61,14 @@ fn remainders(left: Range, right: Range) -> Range {
 }
 
 fn combine(operator: Operator, left: Range, right: Range) -> Range? {
+  claim if result is some(extent) {
+    every a: Int, b: Int {
+      if left.has(a) and right.has(b) and exact_result(operator, a, b) is some(value) {
+        extent.low <= value <= extent.high
+      }
+    }
+  }
+
   match operator {
     :add => between(i128(left.low) + right.low, i128(left.high) + right.high)
     :subtract => between(i128(left.low) - right.high, i128(left.high) - right.low)

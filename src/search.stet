@@ -87,18 +87,32 @@ fn Sketch.is_already_found(self, clues: Clues, found: Set<Location>) -> Bool {
 }
 
 fn Sketch.rules_out(self, clues: Clues, unknown: Size, answers: Range) -> Bool {
+  claim if result {
+    every answer in answers.low..=answers.high { is_dead_end(clues, self, unknown, answer) }
+  }
+
   var ranges = copy clues.ranges
   ranges[unknown] = answers
+  prove every guess: List<Int>, answer: Int {
+    if is_in_ranges(guess, clues.ranges) and answers.has(answer) {
+      is_in_ranges(guess.with_item_at(unknown, answer), ranges)
+    }
+  }
+
   not bounds.may_reach(clues, ranges, @settled, @open)
 }
 
 // Returns the unknown's range, less the answers at either end that are seen to lead nowhere. Those
 // are cut off in ever smaller pieces, so the last letter of a checksum is soon down to one answer.
 fn Sketch.worth_trying(self, clues: Clues, unknown: Size) -> Range {
+  claim loses_nothing(clues, self, unknown, result.low, result.high)
+
   var low = clues.ranges[unknown].low, high = clues.ranges[unknown].high
   if low < high and @rules_out(clues, unknown, Range.only(low)) {
     var bound = high
     while low < bound {
+      invariant low <= bound <= high and loses_nothing(clues, self, unknown, low, high)
+
       middle = low + (bound - low) / 2
       if @rules_out(clues, unknown, Range { low, high: middle }) {
         low = middle + 1
@@ -111,6 +125,8 @@ fn Sketch.worth_trying(self, clues: Clues, unknown: Size) -> Range {
   if low < high and @rules_out(clues, unknown, Range.only(high)) {
     var bound = low
     while bound < high {
+      invariant low <= bound <= high and loses_nothing(clues, self, unknown, low, high)
+
       middle = high - (high - bound) / 2
       if @rules_out(clues, unknown, Range { low: middle, high }) {
         high = middle - 1
@@ -143,10 +159,10 @@ data Progress {
   steps_left: Int = 0,
 }
 
-// A step is one answer that's tried. Each new location lengthens the turn, so that a walk that's
-// going well isn't held up.
+// How many steps a walk takes at a time. A step is one answer that's tried.
 type Turn = Int where it >= 1
 
+// Each new location lengthens the turn, so that a walk that's going well isn't held up.
 const steps_per_location = 20
 
 // `pending` lists the unknowns that haven't been filled in. Returns false if it stopped early,
@@ -163,12 +179,8 @@ fn explore(
 ) -> Bool {
   proved require is_sound(progress, clues, found), found.size <= ceiling
   claim found.size <= ceiling + 1 and is_sound(progress, clues, found)
-  claim every place: Location {
-    if found.has(place) != (old found).has(place) {
-      found.has(place) and reaches(clues, sketch, place)
-    }
-  }
-
+  claim only_adds(old found, found, clues, sketch)
+  claim if fails { found.size <= ceiling }
   claim if succeeds and result { found.size <= ceiling and covers(found, clues, sketch) }
 
   if sketch.open.is_empty() {
@@ -188,8 +200,12 @@ fn explore(
   range = sketch.worth_trying(clues, unknown)
   first = start[unknown].clamp(range.low, range.high)
   for step in progress.resume(sketch, unknown, range, first)..=range.high - range.low {
+    invariant is_sound(progress, clues, found) and found.size <= ceiling
+    invariant only_adds(old found, found, clues, sketch)
+    invariant covers_before(found, clues, sketch, unknown, range, first, step)
+
     answer = answer_at(step, first, range)
-    proof one_more_step(clues, sketch, unknown, first, step, answer)
+    proof one_more_step(clues, sketch, unknown, range, first, step, answer)
     is_done = progress.steps_left > 0 and match sketch.fill_in(unknown, answer) {
       none => true
       some(next) => explore(
@@ -213,6 +229,7 @@ fn explore(
   }
 
   proof split_on(clues, sketch, unknown)
+  prove covers(found, clues, sketch)
   edit alike = progress.explored[pending.size]
   if alike.size >= max_remembered { alike.clear() }
   alike.add(sketch)
@@ -230,6 +247,12 @@ fn Progress.resume(edit self, sketch: Sketch, unknown: Size, range: Range, first
 data Walk { order: List<Size>, sketch: Sketch, progress: Progress }
 
 fn Walk.new(clues: Clues, sketch: Sketch, order: [Size]) -> Walk {
+  claim every place: Location {
+    reaches(clues, result.sketch, place) == reaches(clues, sketch, place)
+  }
+
+  claim every found: Set<Location> { is_sound(result.progress, clues, found) }
+
   Walk {
     order,
     sketch: sketch.rearranged(order, clues.ranges),
@@ -247,6 +270,15 @@ fn Walk.take_turn(
   steps: Turn,
   edit found: Set<Location>,
 ) -> Bool {
+  proved require is_sound(@progress, clues, found), found.size <= ceiling
+  claim found.size <= ceiling + 1 and is_sound(@progress, clues, found)
+  claim @sketch == old @sketch and only_adds(old found, found, clues, @sketch)
+  claim if succeeds and result {
+    found.size > ceiling or covers(found, clues, @sketch)
+  } else {
+    found.size <= ceiling
+  }
+
   @progress.steps_left = steps
   explore(clues, @sketch, @order, start, ceiling, max_remembered, edit @progress, edit found)
     or found.size > ceiling
@@ -286,6 +318,12 @@ pub fn locations(
   var rival = Walk(clues, sketch, orders.leading_first(order, clues, sketch.open))
   var found = Set<Location>(), has_rival = rival.order != walk.order
   while not walk.take_turn(clues, start, ceiling, max_remembered, turn, edit found) {
+    invariant found.size <= ceiling
+    invariant is_on_course(walk, clues, found) and is_on_course(rival, clues, found)
+    invariant every place: Location {
+      if found.has(place) { is_possible(clues, place) }
+    }
+
     if not has_rival { continue }
 
     // The rival may try a guess that overflows, which the first walk would have ruled out.

@@ -45,32 +45,54 @@ spec fn reaches_before(
   clues: Clues,
   sketch: Sketch,
   unknown: Size,
+  range: Range,
   first: Int,
   step: Int,
   place: Location,
 ) -> Bool {
-  unknown < clues.ranges.size
-    and any tried in clues.ranges[unknown].low..=clues.ranges[unknown].high {
-      step_of(tried, first, clues.ranges[unknown]) < step
-        and reaches_with(clues, sketch, unknown, tried, place)
-    }
+  any tried in range.low..=range.high {
+    step_of(tried, first, range) < step and reaches_with(clues, sketch, unknown, tried, place)
+  }
 }
 
 proof fn one_more_step(
   clues: Clues,
   sketch: Sketch,
   unknown: Size,
+  range: Range,
   first: Int,
   step: Int,
   answer: Int,
 ) {
-  require unknown < clues.ranges.size
-  require clues.ranges[unknown].has(first), clues.ranges[unknown].has(answer)
-  require step_of(answer, first, clues.ranges[unknown]) == step
+  require range.has(first), range.has(answer), step_of(answer, first, range) == step
   claim every place: Location {
-    reaches_before(clues, sketch, unknown, first, step + 1, place)
-      == (reaches_before(clues, sketch, unknown, first, step, place)
+    reaches_before(clues, sketch, unknown, range, first, step + 1, place)
+      == (reaches_before(clues, sketch, unknown, range, first, step, place)
         or reaches_with(clues, sketch, unknown, answer, place))
+  }
+}
+
+spec fn is_dead_end(clues: Clues, sketch: Sketch, unknown: Size, answer: Int) -> Bool {
+  every place: Location { not reaches_with(clues, sketch, unknown, answer, place) }
+}
+
+// The answers from `low` to `high` are in the unknown's range, and no others lead anywhere.
+spec fn loses_nothing(clues: Clues, sketch: Sketch, unknown: Size, low: Int, high: Int) -> Bool {
+  whole = clues.ranges.get(unknown) else return false
+  whole.low <= low <= high <= whole.high and every answer in whole.low..=whole.high {
+    low <= answer <= high or is_dead_end(clues, sketch, unknown, answer)
+  }
+}
+
+// No location is lost, and the sketch reaches each one that's new.
+spec fn only_adds(
+  before: Set<Location>,
+  after: Set<Location>,
+  clues: Clues,
+  sketch: Sketch,
+) -> Bool {
+  every place: Location {
+    if after.has(place) != before.has(place) { after.has(place) and reaches(clues, sketch, place) }
   }
 }
 
@@ -80,11 +102,17 @@ spec fn covers(found: Set<Location>, clues: Clues, sketch: Sketch) -> Bool {
   }
 }
 
-spec fn covers_before(found: Set<Location>, clues: Clues, mark: Bookmark) -> Bool {
+spec fn covers_before(
+  found: Set<Location>,
+  clues: Clues,
+  sketch: Sketch,
+  unknown: Size,
+  range: Range,
+  first: Int,
+  step: Int,
+) -> Bool {
   every place: Location {
-    if reaches_before(clues, mark.sketch, mark.unknown, mark.first, mark.step, place) {
-      found.has(place)
-    }
+    if reaches_before(clues, sketch, unknown, range, first, step, place) { found.has(place) }
   }
 }
 
@@ -92,7 +120,16 @@ spec fn covers_before(found: Set<Location>, clues: Clues, mark: Bookmark) -> Boo
 spec fn is_sound(progress: Progress, clues: Clues, found: Set<Location>) -> Bool {
   (every sketches in progress.explored {
     every sketch in sketches { covers(found, clues, sketch) }
-  }) and every mark in progress.bookmarks { covers_before(found, clues, mark) }
+  })
+    and every mark in progress.bookmarks {
+      covers_before(found, clues, mark.sketch, mark.unknown, mark.range, mark.first, mark.step)
+    }
+}
+
+spec fn is_on_course(walk: Walk, clues: Clues, found: Set<Location>) -> Bool {
+  is_sound(walk.progress, clues, found) and every place: Location {
+    reaches(clues, walk.sketch, place) == is_possible(clues, place)
+  }
 }
 
 proof fn finished_sketch(clues: Clues, sketch: Sketch) {
