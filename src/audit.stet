@@ -693,7 +693,6 @@ pub proof fn nobody_walks_past_a_needed_stage(
       if is_asked_for(set, max_skipped, puzzle) and set.has(stage) { not is_shortcut(puzzle, set) }
     }
 
-  patch_hides_no_shortcut(puzzle, ceiling, alone)
   prove every row in rows {
     bypasses(row, stage) == (is_shortcut(puzzle, row.skipped) and row.skipped.has(stage))
   } by {

@@ -132,7 +132,6 @@ fn spreads_of(settled: Int, open: [Term], ranges: [Range]) -> (Spread, Spread)? 
 
     proof clues.one_bad_term_spoils_all(open, at)
     values = try values_of(term, ranges)
-    spec before = (latitude, longitude)
     latitude = latitude.plus(values, term.weight / latitude_weight)
     longitude = longitude.plus(values, term.weight % latitude_weight)
     prove every guess: List<Int> {
@@ -140,12 +139,9 @@ fn spreads_of(settled: Int, open: [Term], ranges: [Range]) -> (Spread, Spread)? 
         fits(settled, open[..at + 1], guess, latitude, longitude)
       }
     } by {
-      last_term_adds(settled, open, at)
       value = value_of(term.formula, guess) else 0
       north = north_south(settled, open[..at], guess)
       east = east_west(settled, open[..at], guess)
-      prove values.low <= value <= values.high
-      prove is_within(north, before.0) and is_within(east, before.1)
       prove is_within(north + value * (term.weight / latitude_weight), latitude)
       prove is_within(east + value * (term.weight % latitude_weight), longitude)
     }

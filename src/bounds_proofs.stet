@@ -31,21 +31,6 @@ spec fn fits(
     and is_within(east_west(settled, terms, guess), longitude)
 }
 
-proof fn last_term_adds(settled: Int, terms: [Term], at: Size) {
-  require at < terms.size
-  claim every guess: List<Int> {
-    if total_of(terms[..at + 1], guess) is not none {
-      total_of(terms[..at], guess) is not none
-        and value_of(terms[at].formula, guess) is some(value)
-        and terms[at].allowed.low <= value <= terms[at].allowed.high
-        and north_south(settled, terms[..at + 1], guess)
-          == north_south(settled, terms[..at], guess) + value * (terms[at].weight / latitude_weight)
-        and east_west(settled, terms[..at + 1], guess)
-          == east_west(settled, terms[..at], guess) + value * (terms[at].weight % latitude_weight)
-    }
-  }
-}
-
 proof fn halves_add_up(settled: Int, terms: [Term], guess: [Int]) {
   claim if total_of(terms, guess) is some(rest) {
     settled + rest
@@ -68,7 +53,6 @@ proof fn one_more_term(before: Int, value: Int, weight: Int, most: Int) {
 
   formula.digits_of_product(value, weight)
   formula.digits_of_sum(before, value * weight, 0)
-  mul_monotonic(sum_of_digits(value), most, sum_of_digits(weight))
 }
 
 proof fn checksum_is_bounded(digits: Int, spread: Spread) {

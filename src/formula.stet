@@ -45,13 +45,9 @@ pub proof fn digits_of_product(a: Int, b: Int) {
   if b == 0 { return }
   if b % 10 == 0 {
     digits_of_product(a, b / 10)
-    prove a * b == a * (b / 10) * 10
-    prove sum_of_digits(a * b) == sum_of_digits(a * (b / 10))
-    prove sum_of_digits(b) == sum_of_digits(b / 10)
   } else {
     digits_of_product(a, b - 1)
     digits_of_sum(a * (b - 1), a, 0)
-    prove sum_of_digits(b) == sum_of_digits(b - 1) + 1
   }
 }
 

@@ -93,12 +93,6 @@ fn Sketch.rules_out(self, clues: Clues, unknown: Size, answers: Range) -> Bool {
 
   var ranges = copy clues.ranges
   ranges[unknown] = answers
-  prove every guess: List<Int>, answer: Int {
-    if is_in_ranges(guess, clues.ranges) and answers.has(answer) {
-      is_in_ranges(guess.with_item_at(unknown, answer), ranges)
-    }
-  }
-
   not bounds.may_reach(clues, ranges, @settled, @open)
 }
 
@@ -205,7 +199,6 @@ fn explore(
     invariant covers_before(found, clues, sketch, unknown, range, first, step)
 
     answer = answer_at(step, first, range)
-    proof one_more_step(clues, sketch, unknown, range, first, step, answer)
     is_done = progress.steps_left > 0 and match sketch.fill_in(unknown, answer) {
       none => true
       some(next) => explore(
@@ -318,7 +311,6 @@ pub fn locations(
   var rival = Walk(clues, sketch, orders.leading_first(order, clues, sketch.open))
   var found = Set<Location>(), has_rival = rival.order != walk.order
   while not walk.take_turn(clues, start, ceiling, max_remembered, turn, edit found) {
-    invariant found.size <= ceiling
     invariant is_on_course(walk, clues, found) and is_on_course(rival, clues, found)
     invariant every place: Location {
       if found.has(place) { is_possible(clues, place) }

@@ -55,23 +55,6 @@ spec fn reaches_before(
   }
 }
 
-proof fn one_more_step(
-  clues: Clues,
-  sketch: Sketch,
-  unknown: Size,
-  range: Range,
-  first: Int,
-  step: Int,
-  answer: Int,
-) {
-  require range.has(first), range.has(answer), step_of(answer, first, range) == step
-  claim every place: Location {
-    reaches_before(clues, sketch, unknown, range, first, step + 1, place)
-      == (reaches_before(clues, sketch, unknown, range, first, step, place)
-        or reaches_with(clues, sketch, unknown, answer, place))
-  }
-}
-
 spec fn is_dead_end(clues: Clues, sketch: Sketch, unknown: Size, answer: Int) -> Bool {
   every place: Location { not reaches_with(clues, sketch, unknown, answer, place) }
 }
