@@ -1,4 +1,4 @@
-import ./puzzle_file
+import ./puzzles { accepted, area, checksum, two_digits }
 
 test "a count that equals the limit is within it" {
   expect verdict(:exactly(1), :exactly(1), none, 1) == :adds_nothing
@@ -14,20 +14,7 @@ test "a stage is only skippable by its locations, and can be swept by its search
   expect verdict(:over(100_000), :over(10), none, 10) == :needed
 }
 
-// Returns the finding for skipping both stages, which leaves 100 locations if there are no hints.
-fn skip_both(limit: Int, hints: Str) -> Finding {
-  text = """
-    stage One: A in 0..9 = 1
-    stage Two: B in 0..9 = 2
-    formula N 50 00.00A E 008 00.00B
-    limit {limit}
-    {hints}
-    """
-  findings(puzzle.accept(puzzle_file.read(text)), 2)[2]
-}
-
-const checksum = "checksum A + B = 3\n"  // This leaves 4 locations.
-const area = "area N 50 00.000 E 008 00.000 to N 50 00.002 E 008 00.002\n"  // This leaves 9.
+fn skip_both(limit: Int, hints: Str) -> Finding { findings(two_digits(limit, hints), 2)[2] }
 
 test "hints are only withdrawn from a shortcut" {
   expect skip_both(3, checksum)
@@ -75,7 +62,7 @@ test "a shortcut whose searches are all full isn't lost to the ceiling" {
     limit 3
     patch 2
     """
-  finding = findings(puzzle.accept(puzzle_file.read(text)), 1, 0)[0]
+  finding = findings(accepted(text), 1, 0)[0]
   expect finding.locations == locations and finding.guesses == guesses
   expect (finding.shortcut is not none) == (high == 11)
 }
@@ -109,7 +96,7 @@ test "the ceiling is soon passed, wherever the good guesses lie" (
     text.add("\nchecksum {summed.name} = {total}")
   }
 
-  expect findings(puzzle.accept(puzzle_file.read(text)), 1, 8)[0].locations == :over(8)
+  expect findings(accepted(text), 1, 8)[0].locations == :over(8)
 }
 
 // With a patch, Gate takes 6 searches and Gate + Well just 4, since Well shifts the strips.
@@ -127,7 +114,7 @@ test "a brief audit leaves out no shortcut, even one that contains a set that is
     (4, "[[0], [1], [2], [0, 1], [1, 2], [0, 1, 2]]", 1),
     (6, "[[0], [1], [2], [0, 1], [0, 2], [1, 2], [0, 1, 2]]", 0),
   )
-  short = brief(puzzle.accept(puzzle_file.read("{shifting_strips}\nlimit {limit}")), 3)
+  short = brief(accepted("{shifting_strips}\nlimit {limit}"), 3)
   expect "{short.findings.map(finding => finding.skipped)}" == shown
   expect short.left_out == left_out
 }
@@ -142,11 +129,11 @@ test "a brief audit looks at smaller sets of every size" {
     patch 2
     limit 4
     """
-  accepted = puzzle.accept(puzzle_file.read(text))
-  full = findings(accepted, 3)
+  puzzle = accepted(text)
+  full = findings(puzzle, 3)
   expect full.map(finding => finding.shortcut is not none)
     == [false, true, true, true, true, true, false]
-  expect brief(accepted, 3) == Brief { findings: full[..6], left_out: 1 }
+  expect brief(puzzle, 3) == Brief { findings: full[..6], left_out: 1 }
 }
 
 type Factor = Int where 0 <= it <= 2
@@ -168,9 +155,9 @@ test "a brief audit is the full one, less the sets that it should leave out" (
     limit {each(1..9)}
     {each("", "patch 2", "patch 4")}
     """
-  accepted = puzzle.accept(puzzle_file.read(text))
+  puzzle = accepted(text)
   min_ceiling = each(0, no_ceiling)
-  full = findings(accepted, skip, min_ceiling)
+  full = findings(puzzle, skip, min_ceiling)
   shown = full.filter(row => {
     row.shortcut is not none or full.all(other => {
       other.shortcut is not none
@@ -179,7 +166,7 @@ test "a brief audit is the full one, less the sets that it should leave out" (
     })
   })
 
-  expect brief(accepted, skip, min_ceiling)
+  expect brief(puzzle, skip, min_ceiling)
     == Brief { findings: shown, left_out: full.size - shown.size }
 }
 

@@ -5,6 +5,7 @@ import ./coordinates { Location }
 import ./ground { Patch }
 import ./puzzle
 import ./puzzle_file
+import ./puzzles { accepted }
 import ./samples { Attempt, Place, Sample }
 
 // The side of a patch.
@@ -310,7 +311,7 @@ test "every count matches trying all the answers" (
   }
 
   truth = accepted_truth(sample) else {
-    expect puzzle.accept(puzzle_file.read(sample.file())) fails puzzle.Rejection(
+    expect accepted(sample.file()) fails puzzle.Rejection(
       :no_value(_) | :not_digits(_, _) | :not_on_earth
     )
     return
@@ -319,7 +320,7 @@ test "every count matches trying all the answers" (
   min_ceiling = each(Int(low_ceiling), audit.no_ceiling)
   patch: Metres? = each(none, side)
   ceiling = max(min_ceiling, sample.limit * most_in_one_search(patch, truth.place))
-  findings = audit.findings(puzzle.accept(puzzle_file.read(sample.file(patch))), 4, min_ceiling)
+  findings = audit.findings(accepted(sample.file(patch)), 4, min_ceiling)
   expect findings.size == 2.pow(sample.stages().size) - 1
   for finding in findings {
     expected = counts(sample, truth, finding.skipped, patch)
@@ -363,7 +364,7 @@ type Huge = Int where it >= 1_000_000_000_000
 test "skipping a stage that nothing uses changes no count" (sample: Sample, high: Huge) {
   truth = accepted_truth(sample) else return
   text = "stage Decoy: Y in 0..{high} = 7, Z in 7..{high} = 7\n{sample.file()}"
-  for finding in audit.findings(puzzle.accept(puzzle_file.read(text)), 2) {
+  for finding in audit.findings(accepted(text), 2) {
     others: List<Size> = finding.skipped.filter_map(stage => Size.of(stage - 1))
     expect finding.locations == :exactly(counts(sample, truth, others).with_all.locations)
   }
@@ -381,7 +382,7 @@ test "no stage adds anything to a formula with no letter" (
   lines.push("stage Phone: P in 0..{high} = {high}")
   if has_checksum { lines.push("checksum P = {high}") }
 
-  for finding in audit.findings(puzzle.accept(puzzle_file.read(lines.join("\n"))), 5) {
+  for finding in audit.findings(accepted(lines.join("\n")), 5) {
     withdrawals = finding.shortcut else panic("expected a shortcut")
     expect finding.locations == :exactly(1) and withdrawals.without_any == :exactly(1)
     expect withdrawals.without_each.all(locations => locations == :exactly(1))

@@ -1,3 +1,5 @@
+import ./puzzles { accepted }
+
 const sample = """
   # A formula may come before the stages.
   formula N 51 28.4AB W 000 00.2(C-10)5
@@ -29,7 +31,7 @@ test "a comment that ends in a lone carriage return doesn't hide the next line" 
 
 test "a small letter and its capital are different unknowns" {
   text = "stage X: a in 0..9 = 1, A in 0..9 = 2\nformula N 51 28.4Aa W 000 00.000\nlimit 5"
-  expect "{puzzle.accept(read(text)).true_location}" == "N 51 28.421 E 000 00.000"
+  expect "{accepted(text).true_location}" == "N 51 28.421 E 000 00.000"
 }
 
 // These are all the ways that Unicode has to end a line.
@@ -125,5 +127,5 @@ test "a damaged file is read or refused, without a panic" (position: u16, new_by
   var damaged = copy sample.bytes
   at = Int(position) % damaged.size
   if new_byte is some(byte) { damaged[at] = byte } else { _ = damaged.remove(at) }
-  _ = puzzle.accept(read(damaged.utf8_lossy())) catch _ { return }
+  _ = accepted(damaged.utf8_lossy()) catch _ { return }
 }

@@ -1,25 +1,13 @@
-import ./puzzle_file
+import ./puzzles { accepted, area, checksum, two_digits }
 
-// Returns the report from its Shortcuts section on. With no hints, a skipped stage leaves ten
-// locations, and two leave a hundred.
-fn ending(limit: Int, hint_lines: Str, min_ceiling: Int = audit.usual_ceiling) -> Text {
-  text = """
-    stage One: A in 0..9 = 1
-    stage Two: B in 0..9 = 2
-    formula N 50 00.00A E 008 00.00B
-    limit {limit}
-    {hint_lines}
-    """
-  accepted = puzzle.accept(puzzle_file.read(text))
-  (_, rest) = write(accepted, audit.findings(accepted, 2, min_ceiling)).cut_text("\nShortcuts\n")
+// Returns the report from its Shortcuts section on.
+fn ending(puzzle: Puzzle, min_ceiling: Int = audit.usual_ceiling) -> Text {
+  (_, rest) = write(puzzle, audit.findings(puzzle, 2, min_ceiling)).cut_text("\nShortcuts\n")
   rest else panic("there's no Shortcuts section")
 }
 
-const checksum = "checksum A + B = 3\n"
-const area = "area N 50 00.000 E 008 00.000 to N 50 00.002 E 008 00.002\n"
-
 test "a puzzle's only hint is blamed" {
-  expect ending(3, checksum) == """
+  expect ending(two_digits(3, checksum)) == """
       Skipped  Guesses  Without hint 1  Opened by
       One            1              10  hint 1
       Two            1              10  hint 1
@@ -31,7 +19,7 @@ test "a puzzle's only hint is blamed" {
 }
 
 test "a puzzle's only hint is cleared when there's no shortcut" {
-  expect ending(2, area) == """
+  expect ending(two_digits(2, area)) == """
       There are none.
 
     Hints
@@ -41,7 +29,7 @@ test "a puzzle's only hint is cleared when there's no shortcut" {
 }
 
 test "two hints share the blame for one shortcut, and overlap in two others" {
-  expect ending(3, checksum + area) == """
+  expect ending(two_digits(3, checksum + area)) == """
       Skipped    Guesses  Without hint 1  Without hint 2  Without any  Opened by
       One              1               3               1           10  overlapping hints
       Two              1               3               1           10  overlapping hints
@@ -64,8 +52,8 @@ test "large numbers have commas, in every section" {
     checksum B // 1200 = 0
     limit 1200
     """
-  accepted = puzzle.accept(puzzle_file.read(text))
-  expect write(accepted, audit.findings(accepted, 1)) == """
+  puzzle = accepted(text)
+  expect write(puzzle, audit.findings(puzzle, 1)) == """
     The true location, N 50 00.001 E 008 00.002, survives every clue.
     The guessing limit is 1,200.
 
@@ -90,7 +78,7 @@ test "large numbers have commas, in every section" {
 }
 
 test "the lowest ceiling changes the counts, but not who is blamed" {
-  expect ending(3, checksum + area, min_ceiling: 0) == """
+  expect ending(two_digits(3, checksum + area), min_ceiling: 0) == """
       Skipped    Guesses  Without hint 1  Without hint 2  Without any  Opened by
       One              1               3               1       over 3  overlapping hints
       Two              1               3               1       over 3  overlapping hints
@@ -115,9 +103,7 @@ test "a hint is blamed even if the shortcut is open again with no hints" {
     limit 3
     patch 2
     """
-  accepted = puzzle.accept(puzzle_file.read(text))
-  (_, rest) = write(accepted, audit.findings(accepted, 1)).cut_text("\nShortcuts\n")
-  expect rest == """
+  expect ending(accepted(text)) == """
       Skipped  Guesses  Without hint 1  Without hint 2  Without any  Opened by
       One            2               5               2            3  hint 1
 
@@ -147,13 +133,13 @@ test "a stage is called needed exactly when no shortcut skips it" (
     limit {each(3..7)}
     patch 2
     """
-  accepted = puzzle.accept(puzzle_file.read(text))
-  findings = audit.findings(accepted, skip, 0)
-  verdicts = stages(accepted.draft, findings)
-  for stage, name in accepted.draft.stages {
+  puzzle = accepted(text)
+  findings = audit.findings(puzzle, skip, 0)
+  verdicts = stages(puzzle.draft, findings)
+  for stage, name in puzzle.draft.stages {
     expect verdicts.contains("{name} is needed")
       == findings.all(row => row.shortcut is none or not row.skipped.has(stage))
   }
 
-  expect stages(accepted.draft, audit.brief(accepted, skip, audit.no_ceiling).findings) == verdicts
+  expect stages(puzzle.draft, audit.brief(puzzle, skip, audit.no_ceiling).findings) == verdicts
 }

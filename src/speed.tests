@@ -2,8 +2,7 @@
 // They have far too many guesses to try them all, so a search that does so runs out of time.
 import ./audit { Count }
 import ./coordinates { Location }
-import ./puzzle
-import ./puzzle_file
+import ./puzzles { accepted }
 
 data Letter { name: Text, low: Int, high: Int, answer: Int }
 
@@ -19,7 +18,7 @@ fn shuffled<T: Copy>(items: [T], keys: [u8]) -> List<T> {
 fn count(letters: [Letter], lines: Str, ceiling: Int = audit.usual_ceiling) -> Count {
   given = letters.map(one => "{one.name} in {one.low}..{one.high} = {one.answer}")
   text = "stage All: {given.join(", ")}\nlimit 1\n{lines}"
-  audit.findings(puzzle.accept(puzzle_file.read(text)), 1, ceiling)[0].locations
+  audit.findings(accepted(text), 1, ceiling)[0].locations
 }
 
 type Highest = Int where 9 <= it <= 14
