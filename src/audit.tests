@@ -1,4 +1,4 @@
-import ./puzzles { accepted, area, checksum, two_digits }
+import ./puzzles { StrayMoves, accepted, area, checksum, shifting_strips, two_digits }
 
 test "a count that equals the limit is within it" {
   expect verdict(:exactly(1), :exactly(1), none, 1) == :adds_nothing
@@ -99,36 +99,20 @@ test "the ceiling is soon passed, wherever the good guesses lie" (
   expect findings(accepted(text), 1, 8)[0].locations == :over(8)
 }
 
-// With a patch, Gate takes 6 searches and Gate + Well just 4, since Well shifts the strips.
-const shifting_strips = """
-  stage Gate: A in 0..6 = 0
-  stage Well: B in 0..1 = 1
-  stage Decoy: C in 0..1 = 0
-  formula N 00 00.00((A+5)//6*(2+A%2)+(6-A)//6*B) E 000 00.0(A//2%3)0
-  patch 2
-  """
-
 test "a brief audit leaves out no shortcut, even one that contains a set that isn't one" {
   (limit, shown, left_out) = each(
     (3, "[[0], [1], [2], [1, 2]]", 3),
     (4, "[[0], [1], [2], [0, 1], [1, 2], [0, 1, 2]]", 1),
     (6, "[[0], [1], [2], [0, 1], [0, 2], [1, 2], [0, 1, 2]]", 0),
   )
-  short = brief(accepted("{shifting_strips}\nlimit {limit}"), 3)
+  short = brief(accepted(shifting_strips("Decoy: C in 0..1 = 0", limit)), 3)
   expect "{short.findings.map(finding => finding.skipped)}" == shown
   expect short.left_out == left_out
 }
 
 // Gate + Well + Oak has only shortcuts for pairs, but Gate isn't one.
 test "a brief audit looks at smaller sets of every size" {
-  text = """
-    stage Gate: A in 0..6 = 0
-    stage Well: B in 0..1 = 1
-    stage Oak: C in 0..1 = 1
-    formula N 00 00.00((A+5)//6*(2+A%2)+(6-A)//6*B*C) E 000 00.((1-B)*(1-C))(A//2%3)0
-    patch 2
-    limit 4
-    """
+  text = shifting_strips("Oak: C in 0..1 = 1", 4, stray_row: "B*C", hundreds: "((1-B)*(1-C))")
   puzzle = accepted(text)
   full = findings(puzzle, 3)
   expect full.map(finding => finding.shortcut is not none)
@@ -136,26 +120,11 @@ test "a brief audit looks at smaller sets of every size" {
   expect brief(puzzle, 3) == Brief { findings: full[..6], left_out: 1 }
 }
 
-type Factor = Int where 0 <= it <= 2
-
-// Gate is as above. The other stages move its southernmost location, so they often shift the
-// strips.
 test "a brief audit is the full one, less the sets that it should leave out" (
-  north: [Factor; 4],
-  east: [Factor; 4],
+  moves: StrayMoves,
   skip: Middling,
 ) {
-  moves = [north, east].map(by => "(6-A)//6*(({by[0]}*B+{by[1]}*C+{by[2]}*D+{by[3]}*B*C)%3)")
-  text = """
-    stage Well: B in 0..1 = 0
-    stage Gate: A in 0..6 = 0
-    stage Oak: C in 0..1 = 0
-    stage Pier: D in 0..2 = 0
-    formula N 00 00.00((A+5)//6*(1+A%2)+1-{moves[0]}%2) W 000 00.0(A//2%3)({moves[1]})
-    limit {each(1..9)}
-    {each("", "patch 2", "patch 4")}
-    """
-  puzzle = accepted(text)
+  puzzle = moves.puzzle(each(1..9), each("", "patch 2", "patch 4"))
   min_ceiling = each(0, no_ceiling)
   full = findings(puzzle, skip, min_ceiling)
   shown = full.filter(row => {

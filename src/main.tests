@@ -1,6 +1,7 @@
 // These tests run the real main on a simulated machine.
 import server/scenarios { CommandResult, run_command, write_file }
 import ./model
+import ./puzzles { shifting_strips }
 import ./samples { Sample }
 
 const mill: Str = embed "../examples/mill.txt"
@@ -1032,14 +1033,7 @@ test "a stage that a larger shortcut skips can be bypassed" with scenarios {
 }
 
 test "of two shortcuts with as few searches, the first is named" with scenarios {
-  text = """
-    stage Gate: A in 0..6 = 0
-    stage Well: B in 0..1 = 1
-    stage Decoy: C in 0..9 = 7
-    formula N 00 00.00((A+5)//6*(2+A%2)+(6-A)//6*B) E 000 00.0(A//2%3)0
-    patch 2
-    limit 4
-    """
+  text = shifting_strips("Decoy: C in 0..9 = 7", 4)
   expected = """
     The true location, N 00 00.001 E 000 00.000, survives every clue.
     The guessing limit is 4.

@@ -1,4 +1,4 @@
-import ./puzzles { accepted, area, checksum, two_digits }
+import ./puzzles { StrayMoves, accepted, area, checksum, two_digits }
 
 // Returns the report from its Shortcuts section on.
 fn ending(puzzle: Puzzle, min_ceiling: Int = audit.usual_ceiling) -> Text {
@@ -114,26 +114,13 @@ test "a hint is blamed even if the shortcut is open again with no hints" {
     """
 }
 
-type Factor = Int where 0 <= it <= 2
 type SetSize = Int where 1 <= it <= 4
 
-// The other stages move Gate's southernmost location, so a larger set often takes fewer searches.
 test "a stage is called needed exactly when no shortcut skips it" (
-  north: [Factor; 4],
-  east: [Factor; 4],
+  moves: StrayMoves,
   skip: SetSize,
 ) {
-  moves = [north, east].map(by => "(6-A)//6*(({by[0]}*B+{by[1]}*C+{by[2]}*D+{by[3]}*B*C)%3)")
-  text = """
-    stage Well: B in 0..1 = 0
-    stage Gate: A in 0..6 = 0
-    stage Oak: C in 0..1 = 0
-    stage Pier: D in 0..2 = 0
-    formula N 00 00.00((A+5)//6*(1+A%2)+1-{moves[0]}%2) W 000 00.0(A//2%3)({moves[1]})
-    limit {each(3..7)}
-    patch 2
-    """
-  puzzle = accepted(text)
+  puzzle = moves.puzzle(each(3..7), "patch 2")
   findings = audit.findings(puzzle, skip, 0)
   verdicts = stages(puzzle.draft, findings)
   for stage, name in puzzle.draft.stages {
