@@ -1,10 +1,9 @@
 // These tests run the real main on a simulated machine.
 import server/scenarios { CommandResult, run_command, write_file }
 import ./model
-import ./puzzles { shifting_strips }
+import ./puzzles { mill, shifting_strips, six_digits }
 import ./samples { Sample }
 
-const mill: Str = embed "../examples/mill.txt"
 const mill_report: Str = embed "../examples/mill.report"
 
 fn with_tool(scene: fn()) {
@@ -273,17 +272,7 @@ test "an area may span exactly 180 degrees, across the 180th meridian" with scen
 }
 
 test "with a patch, a guess is a search" with scenarios {
-  text = """
-    stage Gate: A in 0..9 = 4
-    stage Well: B in 0..9 = 3
-    stage Oak: C in 0..9 = 7
-    stage Pier: D in 0..9 = 2
-    stage Mill: E in 0..9 = 6
-    stage Bell: F in 0..9 = 5
-    formula N 51 28.ABC W 000 03.DEF
-    limit 5
-    patch 20
-    """
+  text = "{six_digits}\nlimit 5\npatch 20"
   expected = """
     The true location, N 51 28.437 W 000 03.265, survives every clue.
     The guessing limit is 5.
@@ -374,18 +363,7 @@ test "a patch raises the ceiling to what the limit's searches can hold" with sce
 }
 
 test "a plan lists each shortcut's searches, after the hints" with scenarios {
-  text = """
-    stage Church: A in 1700..2000 = 1843
-    stage Bridge: B in 0..9 = 4
-    stage Cipher: C in 1..26 = 12, D in 1..26 = 11
-    stage Sudoku: E in 0..999 = 265
-    formula  N 51 2(A%10+5).B(C-9)(D-B) W 000 0(sum(A)-13).(E:3)
-    checksum coordinates = 46
-    area     N 51 27.000 W 000 05.000 to N 51 29.000 W 000 02.000
-    cache    N 51 28.437 W 000 03.265
-    limit    10
-    patch    20
-    """
+  text = "{mill}patch 20"
   expected = """
     The true location, N 51 28.437 W 000 03.265, survives every clue.
     The guessing limit is 10.
@@ -718,17 +696,7 @@ test "a single stage is never left out, and one set that is gets the singular" w
 }
 
 test "--brief counts only the sizes that --skip asks for, and may leave out none" with scenarios {
-  text = """
-    stage Gate: A in 0..9 = 4
-    stage Well: B in 0..9 = 3
-    stage Oak: C in 0..9 = 7
-    stage Pier: D in 0..9 = 2
-    stage Mill: E in 0..9 = 6
-    stage Bell: F in 0..9 = 5
-    formula N 51 28.ABC W 000 03.DEF
-    checksum coordinates = 46
-    limit 10
-    """
+  text = "{six_digits}\nchecksum coordinates = 46\nlimit 10"
   expected = """
     The true location, N 51 28.437 W 000 03.265, survives every clue.
     The guessing limit is 10.
@@ -799,17 +767,7 @@ test "--brief counts only the sizes that --skip asks for, and may leave out none
 }
 
 test "--brief goes by searches with a patch, and works with --plan" with scenarios {
-  text = """
-    stage Gate: A in 0..9 = 4
-    stage Well: B in 0..9 = 3
-    stage Oak: C in 0..9 = 7
-    stage Pier: D in 0..9 = 2
-    stage Mill: E in 0..9 = 6
-    stage Bell: F in 0..9 = 5
-    formula N 51 28.ABC W 000 03.DEF
-    limit 5
-    patch 20
-    """
+  text = "{six_digits}\nlimit 5\npatch 20"
   expected = """
     The true location, N 51 28.437 W 000 03.265, survives every clue.
     The guessing limit is 5.

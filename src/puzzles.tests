@@ -4,6 +4,19 @@ import ./puzzle_file
 
 pub fn accepted(text: Str) -> Puzzle { puzzle.accept(puzzle_file.read(text)) }
 
+pub const mill: Str = embed "../examples/mill.txt"
+
+// Each stage gives one of the six decimals.
+pub const six_digits = """
+  stage Gate: A in 0..9 = 4
+  stage Well: B in 0..9 = 3
+  stage Oak: C in 0..9 = 7
+  stage Pier: D in 0..9 = 2
+  stage Mill: E in 0..9 = 6
+  stage Bell: F in 0..9 = 5
+  formula N 51 28.ABC W 000 03.DEF
+  """
+
 // With no hints, skipping one stage leaves 10 locations, and skipping both leaves 100.
 pub fn two_digits(limit: Int, more_lines: Str) -> Puzzle {
   text = """
