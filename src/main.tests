@@ -1,18 +1,21 @@
 // These tests run the real main on a simulated machine.
-import server/scenarios { CommandResult, run_command, write_file }
+import server/scenarios { CommandResult, run_command }
 import ./model
 import ./puzzles { mill, shifting_strips, six_digits }
 import ./samples { Sample }
 
 const mill_report: Str = embed "../examples/mill.report"
 
-fn with_tool(scene: fn()) {
+pub fn with_tool(scene: fn()) {
   scenarios.run(main, autostart: false, files: [("mill.txt", mill)], scene)
 }
 
-fn refusal(exit_code: u8, message: Str) -> CommandResult {
+pub fn refusal(exit_code: u8, message: Str) -> CommandResult {
   CommandResult { exit_code, stderr: "skipcheck: {message}\n" }
 }
+
+pub const too_wide =
+  "this area spans over 180 degrees of longitude: the south-west corner goes first"
 
 test "the example's report" with scenarios {
   with_tool(() => {
@@ -185,33 +188,6 @@ test "a puzzle with no shortcuts says so" with scenarios {
   })
 }
 
-test "a puzzle whose true location fails a clue is rejected, with no report" with scenarios {
-  (from, to, reason) = each(
-    ("= 1843", "= 1643", "A is 1643, which is outside its range 1700..2000"),
-    ("= 12", "= 8", "with the true answers, (C-9) is -1, and not from 0 to 9"),
-    ("(C-9)", "(C/5)", "with the true answers, (C/5) has no whole value"),
-    ("coordinates = 46", "C/5 = 2", "with the true answers, checksum C/5 = 2 has no whole value"),
-    ("N 51 2(", "N 51 6(", "the true answers give too many degrees or minutes"),
-    ("= 46", "= 45", "the true location fails checksum coordinates = 45, since it gives 46"),
-    (
-      "= 265",
-      "= 256",
-      "the true answers lead to N 51 28.437 W 000 03.256, "
-        + "but the cache is at N 51 28.437 W 000 03.265",
-    ),
-    (
-      "N 51 29.000",
-      "N 51 28.436",
-      "N 51 28.437 W 000 03.265 is outside the area "
-        + "(whose corners go south-west first, then north-east)",
-    ),
-  )
-  with_tool(() => {
-    expect run_command("-", input: mill.replace(from, to))
-      == refusal(1, "the puzzle is rejected: {reason}")
-  })
-}
-
 test "a cache on 180 degrees may be written with the other letter than its formula" with scenarios {
   text = """
     stage Gate: A in 0..9 = 1
@@ -223,20 +199,6 @@ test "a cache on 180 degrees may be written with the other letter than its formu
     outcome = run_command("-", input: text)
     expect outcome.stderr == ""
     expect outcome.stdout.starts_with("The true location, S 16 48.001 E 180 00.000, survives")
-  })
-}
-
-const too_wide = "this area spans over 180 degrees of longitude: the south-west corner goes first"
-
-test "an area that's given east side first is refused" with scenarios {
-  text = """
-    stage Gate: A in 0..9 = 3
-    formula N 51 28.437 W 000 0A.265
-    area N 51 27.000 W 000 04.000 to N 51 29.000 W 000 05.000
-    limit 5
-    """
-  with_tool(() => {
-    expect run_command("-", input: text) == refusal(2, "line 3, column 6: {too_wide}")
   })
 }
 
@@ -929,14 +891,6 @@ test "a thousand sets that are left out get a comma" with scenarios {
   })
 }
 
-test "a puzzle is still rejected with --brief" with scenarios {
-  reason = "the true location fails checksum coordinates = 45, since it gives 46"
-  with_tool(() => {
-    expect run_command("- --brief", input: mill.replace("= 46", "= 45"))
-      == refusal(1, "the puzzle is rejected: {reason}")
-  })
-}
-
 test "an overflow in a set that's left out doesn't stop the run" with scenarios {
   text = """
     stage Gate: A in 0..9 = 0
@@ -1023,45 +977,6 @@ test "of two shortcuts with as few searches, the first is named" with scenarios 
     """
   with_tool(() => {
     expect run_command("- --brief", input: text) == CommandResult { stdout: expected }
-  })
-}
-
-test "a patch of over 100 metres is refused" with scenarios {
-  text = """
-    stage Gate: A in 0..9 = 7
-    formula N 51 28.43A W 000 03.265
-    limit 5
-    patch 101
-    """
-  with_tool(() => {
-    expect run_command("-", input: text)
-      == refusal(2, "line 4, column 1: a patch has to be from 1 to 100 metres")
-  })
-}
-
-test "input that can't be used exits with 2" with scenarios {
-  with_tool(() => {
-    expect run_command("none.txt") == refusal(2, "\"none.txt\": no such file or folder")
-    expect run_command("mill.txt --skip 0").exit_code == 2
-    write_file("latin1.txt", concat([mill, "# Caf", [0xe9]]))
-    expect run_command("latin1.txt") == refusal(2, "the puzzle isn't UTF-8 text")
-    expect run_command("-", input: mill.replace("(C-9)", "(Q-9)"))
-      == refusal(2, "line 7, column 27: no stage gives Q")
-
-    // The true answer is harmless here, and only a wrong guess overflows.
-    expect run_command("-", input: mill.replace("(C-9)", "((C-12)*9223372036854775807+3)"))
-      == refusal(2, "a formula overflows 64 bits, so narrow the ranges")
-  })
-}
-
-test "an overflow with the true answers isn't blamed on the ranges" with scenarios {
-  (from, to, formula) = each(
-    ("(C-9)", "(A*A*A*A*A*A%10)", "(A*A*A*A*A*A%10)"),
-    ("coordinates = 46", "sum(A*A*A*A*A*A) = 1", "checksum sum(A*A*A*A*A*A) = 1"),
-  )
-  with_tool(() => {
-    expect run_command("-", input: mill.replace(from, to))
-      == refusal(2, "with the true answers, {formula} overflows 64 bits")
   })
 }
 
