@@ -179,6 +179,81 @@ test "--brief doesn't count the sets that it leaves out" with scenarios {
   })
 }
 
+test "an area's edge on 180 degrees may be written with the other letter too" with scenarios {
+  text = """
+    stage Reef: A in 0..9 = 1
+    stage Palm: B in 0..9 = 0
+    formula S 16 48.00A E 180 00.00B
+    cache S 16 48.001 W 180 00.000
+    area S 16 48.003 W 180 00.000 to S 16 48.000 W 179 59.000
+    limit 4
+    """
+  expected = """
+    The true location, S 16 48.001 E 180 00.000, survives every clue.
+    The guessing limit is 4.
+
+    Locations that remain
+      Skipped      Locations
+      Reef                 4  shortcut
+      Palm                 1  shortcut
+      Reef + Palm          4  shortcut
+
+    Stages
+      Reef is skippable, in at most 4 guesses.
+      Palm adds nothing: the other clues already leave one location.
+
+    Shortcuts
+      Skipped      Guesses  Without hint 1  Opened by
+      Reef               4              10  hint 1
+      Palm               1               1  the formula alone
+      Reef + Palm        4              10  hint 1
+
+    Hints
+      1. area: gives away too much. Withdrawing it closes 2 shortcuts.
+
+    """
+  with_tool(() => {
+    expect run_command("-", input: text) == CommandResult { stdout: expected }
+  })
+}
+
+test "a puzzle may be pasted from a listing, with its signs and its line ends" with scenarios {
+  text = """
+    # Pasted from the listing.
+    formula S 33° 51.4[a+1]A', E 151° 12.(sum(B):2)0'
+    checksum latitude = 23  # as published
+    stage Pier #2: a in 0..9 = 2, A in 0..9 = 4
+    stage Plaque: B in 1900..1909 = 1907
+    limit 8
+
+    """.replace("\n", "\r\n")
+  expected = """
+    The true location, S 33 51.434 E 151 12.170, survives every clue.
+    The guessing limit is 8.
+
+    Locations that remain
+      Skipped           Locations
+      Pier #2                   7  shortcut
+      Plaque                   10
+      Pier #2 + Plaque         70
+
+    Stages
+      Pier #2 is skippable, in at most 7 guesses.
+      Plaque is needed: skipping it leaves 10 locations.
+
+    Shortcuts
+      Skipped  Guesses  Without hint 1  Opened by
+      Pier #2        7              90  hint 1
+
+    Hints
+      1. checksum latitude = 23: gives away too much. Withdrawing it closes 1 shortcut.
+
+    """
+  with_tool(() => {
+    expect run_command("-", input: text) == CommandResult { stdout: expected }
+  })
+}
+
 type SkipOption = Int where 1 <= it <= 5
 
 test "the whole report matches the slow model's" (

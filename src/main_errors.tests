@@ -1,6 +1,6 @@
 // Runs the command on puzzles that it has to reject or refuse, and checks its message and exit
 // code.
-import server/scenarios { run_command, write_file }
+import server/scenarios { CommandResult, run_command, write_file }
 import ./main { refusal, too_wide, with_tool }
 import ./puzzles { mill }
 
@@ -88,4 +88,28 @@ test "an overflow with the true answers isn't blamed on the ranges" with scenari
     expect run_command("-", input: mill.replace(from, to))
       == refusal(2, "with the true answers, {formula} overflows 64 bits")
   })
+}
+
+test "a slip in a puzzle of one stage is named" with scenarios {
+  gate = "stage Gate: A in 0..9 = 3"
+  (text, expected): (Text, CommandResult) = each(
+    (
+      "{gate}\nformula N 51 28.4A7 W 000 03.265\nlimit 5\ncache N 51 28.473 W 000 03.265\n",
+      refusal(
+        1,
+        "the puzzle is rejected: the true answers lead to N 51 28.437 W 000 03.265, "
+          + "but the cache is at N 51 28.473 W 000 03.265",
+      ),
+    ),
+    (
+      "{gate}\nformula N 51 28.4Q7 W 000 03.265\nlimit 5\n",
+      refusal(2, "line 2, column 18: no stage gives Q"),
+    ),
+    (
+      "stage Church: A in 1700..2000 = 1843\n"
+        + "formula N 51 28.43(A*A*A*A*A*A%10) W 000 03.265\nlimit 5\n",
+      refusal(2, "with the true answers, (A*A*A*A*A*A%10) overflows 64 bits"),
+    ),
+  )
+  with_tool(() => { expect run_command("-", input: text) == expected })
 }

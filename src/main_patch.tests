@@ -1,7 +1,7 @@
 // Runs the command on puzzles with a patch, where a guess is a search.
 import server/scenarios { CommandResult, run_command }
 import ./main { with_tool }
-import ./puzzles { shifting_strips, six_digits }
+import ./puzzles { if_stray, shifting_strips, six_digits }
 
 test "with a patch, a guess is a search" with scenarios {
   text = "{six_digits}\nlimit 5\npatch 20"
@@ -128,5 +128,77 @@ test "of two shortcuts with as few searches, the first is named" with scenarios 
     """
   with_tool(() => {
     expect run_command("- --brief", input: text) == CommandResult { stdout: expected }
+  })
+}
+
+// Well moves the stray location far to the east, so Gate + Well takes a search more than Gate +
+// Oak.
+fn two_ways_past_gate() -> Text {
+  shifting_strips("Oak: C in 0..1 = 1", 5, stray_row: "B*C", hundreds: "({if_stray}*(1-B))")
+}
+
+test "the shortcut with the fewest searches is named, though it isn't the first" with scenarios {
+  text = two_ways_past_gate()
+  expected = """
+    The true location, N 00 00.001 E 000 00.000, survives every clue.
+    The guessing limit is 5.
+    One search covers 2 m by 2 m.
+
+    Locations that remain
+      Skipped            Locations  Searches
+      Gate                       7         6
+      Well                       2         2  shortcut
+      Oak                        2         1  shortcut
+      Gate + Well                8         5  shortcut
+      Gate + Oak                 8         4  shortcut
+      Well + Oak                 3         2  shortcut
+      Gate + Well + Oak          9         5  shortcut
+
+    Stages
+      Gate can be bypassed: skipping Gate + Oak takes 4 searches.
+      Well is skippable, in at most 2 guesses.
+      Oak is skippable, in at most 1 guess.
+
+    Shortcuts
+      Skipped            Guesses  Opened by
+      Well                     2  the formula alone
+      Oak                      1  the formula alone
+      Gate + Well              5  the formula alone
+      Gate + Oak               4  the formula alone
+      Well + Oak               2  the formula alone
+      Gate + Well + Oak        5  the formula alone
+
+    """
+  with_tool(() => {
+    expect run_command("-", input: text) == CommandResult { stdout: expected }
+  })
+}
+
+test "a stage is needed if --skip asks for no shortcut that skips it" with scenarios {
+  text = two_ways_past_gate()
+  expected = """
+    The true location, N 00 00.001 E 000 00.000, survives every clue.
+    The guessing limit is 5.
+    One search covers 2 m by 2 m.
+
+    Locations that remain
+      Skipped  Locations  Searches
+      Gate             7         6
+      Well             2         2  shortcut
+      Oak              2         1  shortcut
+
+    Stages
+      Gate is needed: skipping it leaves 7 locations.
+      Well is skippable, in at most 2 guesses.
+      Oak is skippable, in at most 1 guess.
+
+    Shortcuts
+      Skipped  Guesses  Opened by
+      Well           2  the formula alone
+      Oak            1  the formula alone
+
+    """
+  with_tool(() => {
+    expect run_command("- --skip 1", input: text) == CommandResult { stdout: expected }
   })
 }

@@ -228,3 +228,51 @@ test "beyond 80 degrees, longitudes are measured as at 80" with scenarios {
       == CommandResult { stdout: expected }
   })
 }
+
+test "a plan has no place for an uneven division, or for 60 minutes or more" with scenarios {
+  text = """
+    stage Gate: A in 0..9 = 4
+    stage Well: B in 0..9 = 3
+    stage Oak: C in 0..9 = 2
+    formula N 51 C8.4(12/A)((B-5)%10) W 000 03.265
+    limit 6
+    """
+  expected = """
+    The true location, N 51 28.438 W 000 03.265, survives every clue.
+    The guessing limit is 6.
+
+    Locations that remain
+      Skipped  Locations
+      Gate             4  shortcut
+      Well            10
+      Oak              6  shortcut
+
+    Stages
+      Gate is skippable, in at most 4 guesses.
+      Well is needed: skipping it leaves 10 locations.
+      Oak is skippable, in at most 6 guesses.
+
+    Shortcuts
+      Skipped  Guesses  Opened by
+      Gate           4  the formula alone
+      Oak            6  the formula alone
+
+    Plans
+      Gate
+        N 51 28.428 W 000 03.265: 1 location
+        N 51 28.438 W 000 03.265: 1 location, with the cache
+        N 51 28.448 W 000 03.265: 1 location
+        N 51 28.468 W 000 03.265: 1 location
+      Oak
+        N 51 08.438 W 000 03.265: 1 location
+        N 51 18.438 W 000 03.265: 1 location
+        N 51 28.438 W 000 03.265: 1 location, with the cache
+        N 51 38.438 W 000 03.265: 1 location
+        N 51 48.438 W 000 03.265: 1 location
+        N 51 58.438 W 000 03.265: 1 location
+
+    """
+  with_tool(() => {
+    expect run_command("- --skip 1 --plan", input: text) == CommandResult { stdout: expected }
+  })
+}
