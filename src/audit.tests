@@ -67,38 +67,6 @@ test "a shortcut whose searches are all full isn't lost to the ceiling" {
   expect (finding.shortcut is not none) == (high == 11)
 }
 
-type Digit = Int where 0 <= it <= 9
-type Middling = Int where 1 <= it <= 5
-
-// Each of ten digits is a letter plus a shift. The shifts and the checksum rule out long runs of
-// guesses, anywhere in the ranges, so this only ends if the search begins among good ones.
-test "the ceiling is soon passed, wherever the good guesses lie" (
-  digits: [(Middling, Digit); 10],
-  part: clues.Part?,
-) {
-  var letters = List<Text>(), slots = List<Text>()
-  for at, (digit, shift) in digits {
-    letter = "ABCDEFGHIJ"[at..at + 1]
-    letters.push("{letter} in 0..9 = {(digit - shift).floor_mod(10)}")
-    slots.push("(({letter}+{shift})%10)")
-  }
-
-  minutes = [slots[..5], slots[5..]].map(half => "{half[..2].join("")}.{half[2..].join("")}")
-  var text =
-    "stage All: {letters.join(", ")}\nformula N 00 {minutes[0]} W 000 {minutes[1]}\nlimit 1"
-  if part is some(summed) {
-    total = match summed {
-      :coordinates => digits.sum(((digit, _)) => Int(digit))
-      :latitude => digits[..5].sum(((digit, _)) => Int(digit))
-      :longitude => digits[5..].sum(((digit, _)) => Int(digit))
-    }
-
-    text.add("\nchecksum {summed.name} = {total}")
-  }
-
-  expect findings(accepted(text), 1, 8)[0].locations == :over(8)
-}
-
 test "a brief audit leaves out no shortcut, even one that contains a set that isn't one" {
   (limit, shown, left_out) = each(
     (3, "[[0], [1], [2], [1, 2]]", 3),
@@ -120,9 +88,11 @@ test "a brief audit looks at smaller sets of every size" {
   expect brief(puzzle, 3) == Brief { findings: full[..6], left_out: 1 }
 }
 
+type SetSize = Int where 1 <= it <= 5
+
 test "a brief audit is the full one, less the sets that it should leave out" (
   moves: StrayMoves,
-  skip: Middling,
+  skip: SetSize,
 ) {
   puzzle = moves.puzzle(each(1..9), each("", "patch 2", "patch 4"))
   min_ceiling = each(0, no_ceiling)

@@ -1,8 +1,13 @@
-// Each test draws puzzles of one ordinary kind, and works out their counts in a way of its own.
-// They have far too many guesses to try them all, so a search that does so runs out of time.
-import ./audit { Count }
-import ./coordinates { Location }
+// The tests of speed. Each puzzle has far too many guesses to try them all, so code that does so
+// runs out of time. The tests work out the right counts in ways of their own.
+//
+// Puzzles of a real size need the built program, and are timed by the scripts test/speed_*.sh.
+import ./audit { Count, no_ceiling }
+import ./clues { Clues, Hemispheres, Range, Term }
+import ./coordinates { Location, Rectangle }
+import ./formula { Formula }
 import ./puzzles { accepted }
+import ./search { clues_of, digit, explore_from_lowest }
 
 data Letter { name: Text, low: Int, high: Int, answer: Int }
 
@@ -19,6 +24,33 @@ fn count(letters: [Letter], lines: Str, ceiling: Int = audit.usual_ceiling) -> C
   given = letters.map(one => "{one.name} in {one.low}..{one.high} = {one.answer}")
   text = "stage All: {given.join(", ")}\nlimit 1\n{lines}"
   audit.findings(accepted(text), 1, ceiling)[0].locations
+}
+
+// Equal guesses are merged.
+
+test "a billion guesses are quick when few of them differ" {
+  wide = Range { low: 0, high: 999 }
+  formulas: List<Formula> = List.filled_by(3, at => :digit_sum(:unknown(at)))
+  expect explore_from_lowest(clues_of([wide, wide, wide], formulas)).size == 1000
+}
+
+type Modulus = Int where 2 <= it <= 3
+type LetterTop = Int where 20 <= it <= 30
+type Memory = Int where 8 <= it <= 20
+
+// There are over a billion guesses, so this only ends if the equal ones are merged.
+test "equal guesses stay merged when the search has to forget" (
+  letters: [(LetterTop, Modulus); 7],
+  memory: Memory,
+) {
+  ranges = letters[..].map(((high, _)) => Range { low: 0, high })
+  formulas: List<Formula> = List.filled_by(letters.size, at => {
+    :binary(:remainder, :unknown(at), :number(letters[at].1))
+  })
+
+  var expected = 1
+  for (_, modulus) in letters { expected *= modulus }
+  expect explore_from_lowest(clues_of(ranges, formulas), no_ceiling, memory).size == expected
 }
 
 type Highest = Int where 9 <= it <= 14
@@ -42,6 +74,8 @@ test "a sum is quick in any order of its letters" (
   expect count(shuffled(letters, given), "formula N 51 28.{decimals} W 000 03.265")
     == :exactly(if is_last_digit { 10 } else { totals })
 }
+
+// Checksums cut the work short.
 
 // A real ceiling would take too long to reach in every run of a test.
 const low_ceiling = 150
@@ -124,6 +158,80 @@ test "checksums of the coordinates are quick, however few places meet them" (
     == capped(expected)
 }
 
+test "a checksum of fifteen letters is quick, however few places meet it" (
+  place: RarePlace,
+  written: [u8; 15],
+  given: [u8; 15],
+) {
+  sum = shuffled(place.letters(), written).map(one => one.name).join("+")
+  total = place.digits().sum()
+  lines = "{all_letters}\nchecksum {sum} = {total}"
+  expect count(shuffled(place.letters(), given), lines, low_ceiling)
+    == capped(places_with_total(total))
+}
+
+type Thousandths = Int where 0 <= it < 60_000
+type Factor = Int where 1 <= it <= 3
+
+test "a checksum of two wide answers is quick" (a: Thousandths, b: Thousandths, factor: Factor) {
+  total = a + factor * b
+  lines = """
+    formula N 51 (A//1000:2).(A%1000:3) W 000 (B//1000:2).(B%1000:3)
+    checksum A+{factor}*B = {total}
+    """
+  lowest_b = max((total - 59_999).ceil_div(factor), 0)
+  highest_b = min(total / factor, 59_999)
+  expect count([letter(0, 0, 999_999, a), letter(1, 0, 999_999, b)], lines, low_ceiling)
+    == capped(highest_b - lowest_b + 1)
+}
+
+// An area cuts the work short.
+
+type AreaSize = Int where 0 <= it <= 12
+type Latitude = Int where 0 <= it <= 90 * 60_000
+type Longitude = Int where 0 <= it <= 180 * 60_000
+
+// Every digit is a letter, so this only ends if the search keeps to the area.
+test "a small area is searched quickly, in any order of the letters" (
+  hemispheres: Hemispheres,
+  latitude: Latitude,
+  longitude: Longitude,
+  height: AreaSize,
+  width: AreaSize,
+  shuffle: [u8; 15],
+) {
+  letters = List.filled_by(15, at => Size(at)).sorted_by(at => shuffle[at])
+  digits = List.filled_by(15, at => {
+    Term { formula: :unknown(letters[at]), allowed: digit, weight: 10.pow(at) }
+  })
+
+  south = min(if hemispheres.is_south { -latitude } else { latitude }, 90 * 60_000 - height)
+  west = if hemispheres.is_west { -longitude } else { longitude }
+  east = if west + width > 180 * 60_000 { west + width - 360 * 60_000 } else { west + width }
+  area = Rectangle {
+    south_west: Location { latitude: south, longitude: west },
+    north_east: Location { latitude: south + height, longitude: east },
+  }
+
+  // The area may run into another hemisphere, which the digits can't spell.
+  var expected = Set<Location>()
+  for north in south..=south + height {
+    if north != 0 and (north < 0) != hemispheres.is_south { continue }
+    for step in 0..=width {
+      for turn in [-360, 0, 360] {
+        along = west + step + turn * 60_000
+        if along.abs() <= 180 * 60_000 and (along == 0 or (along < 0) == hemispheres.is_west) {
+          expected.add(Location { latitude: north, longitude: along })
+        }
+      }
+    }
+  }
+
+  ranges = List.filled(15, digit)
+  expect explore_from_lowest(Clues { ranges, hemispheres, digits, hints: [:area(area)] })
+    == expected
+}
+
 type Degrees = Int where 1 <= it <= 88
 type Minutes = Int where 0 <= it <= 59
 type Offset = Int where -3 <= it <= 3
@@ -168,29 +276,63 @@ test "a small area is quick, whatever the ranges of the degrees, minutes and dec
   expect count(shuffled(letters, given), lines) == :exactly(totals.size)
 }
 
-test "a checksum of fifteen letters is quick, however few places meet it" (
-  place: RarePlace,
-  written: [u8; 15],
-  given: [u8; 15],
+// A count stops at the ceiling.
+
+type Ceiling = Int where 0 <= it <= 300
+
+// Every digit is a letter, so this only ends if the search stops at the ceiling.
+test "the search stops just past the ceiling, in any order of the letters" (
+  hemispheres: Hemispheres,
+  ceiling: Ceiling,
+  shuffle: [u8; 15],
 ) {
-  sum = shuffled(place.letters(), written).map(one => one.name).join("+")
-  total = place.digits().sum()
-  lines = "{all_letters}\nchecksum {sum} = {total}"
-  expect count(shuffled(place.letters(), given), lines, low_ceiling)
-    == capped(places_with_total(total))
+  letters = List.filled_by(15, at => Size(at)).sorted_by(at => shuffle[at])
+  digits = List.filled_by(15, at => {
+    Term { formula: :unknown(letters[at]), allowed: digit, weight: 10.pow(at) }
+  })
+
+  clues = Clues { ranges: List.filled(15, digit), hemispheres, digits, hints: [] }
+  expect explore_from_lowest(clues, ceiling).size == ceiling + 1
 }
 
-type Thousandths = Int where 0 <= it < 60_000
-type Factor = Int where 1 <= it <= 3
+test "the ceiling is on different locations, and it ends a wide letter's loop" (ceiling: Ceiling) {
+  step: Formula = :binary(:divide_down, :unknown(0), :number(7))
+  clues = Clues {
+    ..clues_of([Range { low: 0, high: Int.max_value() }], []),
+    digits: [Term { formula: step, allowed: Range { low: 0, high: 999 }, weight: 1 }],
+  }
 
-test "a checksum of two wide answers is quick" (a: Thousandths, b: Thousandths, factor: Factor) {
-  total = a + factor * b
-  lines = """
-    formula N 51 (A//1000:2).(A%1000:3) W 000 (B//1000:2).(B%1000:3)
-    checksum A+{factor}*B = {total}
-    """
-  lowest_b = max((total - 59_999).ceil_div(factor), 0)
-  highest_b = min(total / factor, 59_999)
-  expect count([letter(0, 0, 999_999, a), letter(1, 0, 999_999, b)], lines, low_ceiling)
-    == capped(highest_b - lowest_b + 1)
+  expect explore_from_lowest(clues, ceiling).size == ceiling + 1
+}
+
+type Digit = Int where 0 <= it <= 9
+type Middling = Int where 1 <= it <= 5
+
+// Each of ten digits is a letter plus a shift. The shifts and the checksum rule out long runs of
+// guesses, anywhere in the ranges, so this only ends if the search begins among good ones.
+test "the ceiling is soon passed, wherever the good guesses lie" (
+  digits: [(Middling, Digit); 10],
+  part: clues.Part?,
+) {
+  var letters = List<Text>(), slots = List<Text>()
+  for at, (wanted, shift) in digits {
+    name = "ABCDEFGHIJ"[at..at + 1]
+    letters.push("{name} in 0..9 = {(wanted - shift).floor_mod(10)}")
+    slots.push("(({name}+{shift})%10)")
+  }
+
+  minutes = [slots[..5], slots[5..]].map(half => "{half[..2].join("")}.{half[2..].join("")}")
+  var text =
+    "stage All: {letters.join(", ")}\nformula N 00 {minutes[0]} W 000 {minutes[1]}\nlimit 1"
+  if part is some(summed) {
+    total = match summed {
+      :coordinates => digits.sum(((wanted, _)) => Int(wanted))
+      :latitude => digits[..5].sum(((wanted, _)) => Int(wanted))
+      :longitude => digits[5..].sum(((wanted, _)) => Int(wanted))
+    }
+
+    text.add("\nchecksum {summed.name} = {total}")
+  }
+
+  expect audit.findings(accepted(text), 1, 8)[0].locations == :over(8)
 }
