@@ -1,4 +1,7 @@
+import ./model
+import ./puzzle_file
 import ./puzzles { StrayMoves, accepted, area, checksum, shifting_strips, two_digits }
+import ./samples { Sample }
 
 test "a count that equals the limit is within it" {
   expect verdict(:exactly(1), :exactly(1), none, 1) == :adds_nothing
@@ -123,4 +126,56 @@ test "the way past a stage is the shortcut with the fewest searches, and the fir
   rows = [row_of([0], 8), row_of([1], 1), row_of([0, 1], 7), row_of([0, 2], 6), row_of([0, 3], 6)]
   expect easiest_bypass(rows, 0) == Bypass { skipped: [0, 2], guesses: 6 }
   expect easiest_bypass(rows[..2], 0) is none
+}
+
+// The samples' counts fall on both sides of these.
+type Ceiling = Int where 0 <= it <= 30
+
+fn capped(locations: Int, ceiling: Int) -> Count {
+  if locations <= ceiling { :exactly(locations) } else { :over(ceiling) }
+}
+
+fn capped_guesses(left: model.Left, ceiling: Int, limit: Int, patch: model.Metres?) -> Count {
+  if patch is none { return capped(left.locations, ceiling) }
+
+  if left.locations <= ceiling { :exactly(left.guesses()) } else { :over(limit) }
+}
+
+// A larger patch raises the ceiling past nearly all of the samples' counts.
+type SmallPatch = Int where 1 <= it <= 4
+
+test "every count matches trying all the answers" (
+  sample: Sample,
+  low_ceiling: Ceiling,
+  side: SmallPatch,
+) {
+  if sample.has_too_wide_area() {
+    expect puzzle_file.read(sample.file()) fails :at(_, _, _)
+    return
+  }
+
+  truth = model.accepted_truth(sample) else {
+    expect accepted(sample.file()) fails puzzle.Rejection(
+      :no_value(_) | :not_digits(_, _) | :not_on_earth
+    )
+    return
+  }
+
+  min_ceiling = each(Int(low_ceiling), no_ceiling)
+  patch: model.Metres? = each(none, side)
+  ceiling = max(min_ceiling, sample.limit * model.most_in_one_search(patch, truth.place))
+  rows = findings(accepted(sample.file(patch)), 4, min_ceiling)
+  expect rows.size == 2.pow(sample.stages().size) - 1
+  for finding in rows {
+    expected = model.counts(sample, truth, finding.skipped, patch)
+    expect finding.locations == capped(expected.with_all.locations, ceiling)
+    expect finding.guesses == capped_guesses(expected.with_all, ceiling, sample.limit, patch)
+    expect (finding.shortcut is not none) == (expected.with_all.guesses() <= sample.limit)
+
+    withdrawals = finding.shortcut else continue
+    expect withdrawals.without_each
+      == expected.without_each.map(left => capped_guesses(left, ceiling, sample.limit, patch))
+    expect withdrawals.without_any
+      == capped_guesses(expected.without_any, ceiling, sample.limit, patch)
+  }
 }

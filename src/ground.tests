@@ -1,3 +1,6 @@
+import ./model
+import ./samples { Place }
+
 test "a patch is measured at the given latitude, north or south, up to 80 degrees" {
   (minutes, side, height, width): (Int, Side, Size, Size) = each(
     (0, 1, 0, 0),
@@ -87,4 +90,27 @@ test "no other locations bring the searches below the scattered ones" (
 ) {
   patch = Patch { height, width }
   expect scattered(places_at(pairs), patch).size <= searches(places_at(pairs + others), patch).size
+}
+
+type Latitude = Int where -5_399_000 <= it <= 5_399_000
+type WideOffset = Int where -40 <= it <= 40
+
+// The samples' locations are seldom near enough to each other to try a search's edges.
+test "searches match the model's on a crowded field" (
+  latitude: Latitude,
+  side: model.Metres,
+  offsets: [(WideOffset, WideOffset); 60],
+) {
+  cache = Place { north: latitude, east: 0 }
+  places =
+    Set.of(offsets[..].map(((north, east)) => Place { north: latitude + north, east })).keys()
+  locations = places.map(place => Location { latitude: place.north, longitude: place.east })
+  patch = Patch.at(latitude, side)
+  expect patch.capacity() == model.most_in_one_search(side, cache)
+
+  made = searches(locations, patch).map(search => {
+    Set.of(search.places.map(place => Place { north: place.latitude, east: place.longitude }))
+  })
+
+  expect made == model.searches(places, side, cache).map(search => Set.of(search))
 }

@@ -55,40 +55,6 @@ test "a puzzle with no hints, and a stage that no formula uses" with scenarios {
   })
 }
 
-test "a stage that no formula uses is found to add nothing, however wide its range" with scenarios {
-  with_tool(() => {
-    text = "{mill}stage Phone: P in 0..9999999999 = 2079460000"
-    expect run_command("- --skip 2", input: text).stdout.contains("Phone adds nothing")
-  })
-}
-
-test "a formula with no letter is reported on, however wide the range" with scenarios {
-  text = """
-    stage Gate: P in 0..9999999999 = 5
-    formula N 51 28.437 W 000 03.265
-    limit 3
-    """
-  expected = """
-    The true location, N 51 28.437 W 000 03.265, survives every clue.
-    The guessing limit is 3.
-
-    Locations that remain
-      Skipped  Locations
-      Gate             1  shortcut
-
-    Stages
-      Gate adds nothing: the other clues already leave one location.
-
-    Shortcuts
-      Skipped  Guesses  Opened by
-      Gate           1  the formula alone
-
-    """
-  with_tool(() => {
-    expect run_command("-", input: text) == CommandResult { stdout: expected }
-  })
-}
-
 test "a puzzle with no shortcuts says so" with scenarios {
   with_tool(() => {
     output = run_command("- --skip 1", input: mill.replace("limit    10", "limit 1")).stdout
@@ -139,43 +105,6 @@ test "an area may span exactly 180 degrees, across the 180th meridian" with scen
     """
   with_tool(() => {
     expect run_command("-", input: text) == CommandResult { stdout: expected }
-  })
-}
-
-test "--brief doesn't count the sets that it leaves out" with scenarios {
-  text = """
-    stage Phone box: A in 0..9999 = 4417
-    stage Hydrant: B in 0..9999 = 1503
-    stage Lamp post: C in 0..9999 = 2871
-    formula N 51 28.((A*B+C)%1000:3) W 000 03.((A+B*C)%1000:3)
-    checksum coordinates = 37
-    limit 5
-    """
-  expected = """
-    The true location, N 51 28.622 W 000 03.530, survives every clue.
-    The guessing limit is 5.
-
-    Locations that remain
-      Skipped    Locations
-      Phone box         27
-      Hydrant           29
-      Lamp post         25
-      4 larger sets are left out.
-
-    Stages
-      Phone box is needed: skipping it leaves 27 locations.
-      Hydrant is needed: skipping it leaves 29 locations.
-      Lamp post is needed: skipping it leaves 25 locations.
-
-    Shortcuts
-      There are none.
-
-    Hints
-      1. checksum coordinates = 37: withdrawing it alone closes no shortcut.
-
-    """
-  with_tool(() => {
-    expect run_command("- --brief", input: text) == CommandResult { stdout: expected }
   })
 }
 

@@ -1,11 +1,6 @@
 // A slow model of the audit and its report, for generated puzzles. It tries every combination of
-// answers, and calls none of the real code.
-import ./audit { Count }
-import ./coordinates { Location }
-import ./ground { Patch }
-import ./puzzle
-import ./puzzle_file
-import ./puzzles { accepted }
+// answers, and calls none of the real code. main.tests, audit.tests, ground.tests and speed.tests
+// compare the program with it.
 import ./samples { Attempt, Place, Sample }
 
 // The side of a patch.
@@ -17,7 +12,7 @@ fn metres_east(thousandths: Int, cache: Place) -> F64 {
   metres_north(thousandths) * min(F64(cache.north.abs()) / 60_000.0, 80.0).to_radians().cos()
 }
 
-fn searches(places: [Place], patch: Metres?, cache: Place) -> List<List<Place>> {
+pub fn searches(places: [Place], patch: Metres?, cache: Place) -> List<List<Place>> {
   side =
     patch else return places.sorted_by(place => (place.north, place.east)).map(place => [place])
   var left = copy places, made = List<List<Place>>()
@@ -33,25 +28,25 @@ fn searches(places: [Place], patch: Metres?, cache: Place) -> List<List<Place>> 
   made
 }
 
-fn most_in_one_search(patch: Metres?, cache: Place) -> Int {
+pub fn most_in_one_search(patch: Metres?, cache: Place) -> Int {
   side = patch else return 1
   steps = List.filled_by(1000, step => step)
   steps.count(step => metres_north(step) <= F64(side))
     * steps.count(step => metres_east(step, cache) <= F64(side))
 }
 
-data Left { locations: Int, searches: List<List<Place>> }
+pub data Left { locations: Int, searches: List<List<Place>> }
 
 fn Left.of(places: Set<Place>, patch: Metres?, cache: Place) -> Left {
   Left { locations: places.size, searches: searches(places.keys(), patch, cache) }
 }
 
-fn Left.guesses(self) -> Int { @searches.size }
+pub fn Left.guesses(self) -> Int { @searches.size }
 
 // What's left with every hint, without each in turn, and without any.
-data Counts { with_all: Left, without_each: List<Left>, without_any: Left }
+pub data Counts { with_all: Left, without_each: List<Left>, without_any: Left }
 
-fn counts(sample: Sample, truth: Attempt, skipped: [Size], patch: Metres? = none) -> Counts {
+pub fn counts(sample: Sample, truth: Attempt, skipped: [Size], patch: Metres? = none) -> Counts {
   var guesses: List<List<Int>> = [[]]
   for at, span in sample.spans {
     values = if skipped.any(stage => stage == sample.stage_of(at)) {
@@ -86,7 +81,7 @@ fn counts(sample: Sample, truth: Attempt, skipped: [Size], patch: Metres? = none
 }
 
 // Returns the true answers and their place, or none if the puzzle should be refused or rejected.
-fn accepted_truth(sample: Sample) -> Attempt? {
+pub fn accepted_truth(sample: Sample) -> Attempt? {
   if sample.has_too_wide_area() { return none }
 
   truth = try sample.truth()
@@ -282,109 +277,4 @@ pub fn report(
     + "\nShortcuts\n{shortcuts_section(shortcuts, hints.size, limit)}"
     + (if hints.is_empty() { "" } else { "\nHints\n{hints_section(shortcuts, hints, limit)}" })
     + (if has_plans { "\nPlans\n{plans_section(shortcuts, truth.place)}" } else { "" })
-}
-
-// The samples' counts fall on both sides of these.
-type Ceiling = Int where 0 <= it <= 30
-
-fn shown(locations: Int, ceiling: Int) -> Count {
-  if locations <= ceiling { :exactly(locations) } else { :over(ceiling) }
-}
-
-fn shown_guesses(left: Left, ceiling: Int, limit: Int, patch: Metres?) -> Count {
-  if patch is none { return shown(left.locations, ceiling) }
-
-  if left.locations <= ceiling { :exactly(left.guesses()) } else { :over(limit) }
-}
-
-// A larger patch raises the ceiling past nearly all of the samples' counts.
-type SmallPatch = Int where 1 <= it <= 4
-
-test "every count matches trying all the answers" (
-  sample: Sample,
-  low_ceiling: Ceiling,
-  side: SmallPatch,
-) {
-  if sample.has_too_wide_area() {
-    expect puzzle_file.read(sample.file()) fails :at(_, _, _)
-    return
-  }
-
-  truth = accepted_truth(sample) else {
-    expect accepted(sample.file()) fails puzzle.Rejection(
-      :no_value(_) | :not_digits(_, _) | :not_on_earth
-    )
-    return
-  }
-
-  min_ceiling = each(Int(low_ceiling), audit.no_ceiling)
-  patch: Metres? = each(none, side)
-  ceiling = max(min_ceiling, sample.limit * most_in_one_search(patch, truth.place))
-  findings = audit.findings(accepted(sample.file(patch)), 4, min_ceiling)
-  expect findings.size == 2.pow(sample.stages().size) - 1
-  for finding in findings {
-    expected = counts(sample, truth, finding.skipped, patch)
-    expect finding.locations == shown(expected.with_all.locations, ceiling)
-    expect finding.guesses == shown_guesses(expected.with_all, ceiling, sample.limit, patch)
-    expect (finding.shortcut is not none) == (expected.with_all.guesses() <= sample.limit)
-
-    withdrawals = finding.shortcut else continue
-    expect withdrawals.without_each
-      == expected.without_each.map(left => shown_guesses(left, ceiling, sample.limit, patch))
-    expect withdrawals.without_any
-      == shown_guesses(expected.without_any, ceiling, sample.limit, patch)
-  }
-}
-
-type Latitude = Int where -5_399_000 <= it <= 5_399_000
-type Offset = Int where -40 <= it <= 40
-
-// The samples' locations are seldom near enough to each other to try a search's edges.
-test "searches match the model's on a crowded field" (
-  latitude: Latitude,
-  side: Metres,
-  offsets: [(Offset, Offset); 60],
-) {
-  cache = Place { north: latitude, east: 0 }
-  places =
-    Set.of(offsets[..].map(((north, east)) => Place { north: latitude + north, east })).keys()
-  locations = places.map(place => Location { latitude: place.north, longitude: place.east })
-  patch = Patch.at(latitude, side)
-  expect patch.capacity() == most_in_one_search(side, cache)
-
-  made = ground.searches(locations, patch).map(search => {
-    Set.of(search.places.map(place => Place { north: place.latitude, east: place.longitude }))
-  })
-
-  expect made == searches(places, side, cache).map(search => Set.of(search))
-}
-
-type Huge = Int where it >= 1_000_000_000_000
-
-test "skipping a stage that nothing uses changes no count" (sample: Sample, high: Huge) {
-  truth = accepted_truth(sample) else return
-  text = "stage Decoy: Y in 0..{high} = 7, Z in 7..{high} = 7\n{sample.file()}"
-  for finding in audit.findings(accepted(text), 2) {
-    others: List<Size> = finding.skipped.filter_map(stage => Size.of(stage - 1))
-    expect finding.locations == :exactly(counts(sample, truth, others).with_all.locations)
-  }
-}
-
-// The sample's own checksums stay, and another may be one that only the very last guess passes.
-test "no stage adds anything to a formula with no letter" (
-  sample: Sample,
-  high: Huge,
-  has_checksum: Bool,
-) {
-  truth = accepted_truth(sample) else return
-  var lines = sample.file().lines().map(line => "{line}")
-  lines[0] = "formula {truth.place.text()}"
-  lines.push("stage Phone: P in 0..{high} = {high}")
-  if has_checksum { lines.push("checksum P = {high}") }
-
-  for finding in audit.findings(accepted(lines.join("\n")), 5) {
-    withdrawals = finding.shortcut else panic("expected a shortcut")
-    expect finding.locations == :exactly(1) and withdrawals.without_any == :exactly(1)
-    expect withdrawals.without_each.all(locations => locations == :exactly(1))
-  }
 }

@@ -2,11 +2,15 @@
 // runs out of time. The tests work out the right counts in ways of their own.
 //
 // Puzzles of a real size need the built program, and are timed by the scripts test/speed_*.sh.
+import server/scenarios { CommandResult, run_command }
 import ./audit { Count, no_ceiling }
 import ./clues { Clues, Hemispheres, Range, Term }
 import ./coordinates { Location, Rectangle }
 import ./formula { Formula }
-import ./puzzles { accepted }
+import ./main { with_tool }
+import ./model
+import ./puzzles { accepted, mill }
+import ./samples { Sample }
 import ./search { clues_of, digit, explore_from_lowest }
 
 data Letter { name: Text, low: Int, high: Int, answer: Int }
@@ -335,4 +339,107 @@ test "the ceiling is soon passed, wherever the good guesses lie" (
   }
 
   expect audit.findings(accepted(text), 1, 8)[0].locations == :over(8)
+}
+
+// What can't change the report costs no time.
+
+test "a stage that no formula uses is found to add nothing, however wide its range" with scenarios {
+  with_tool(() => {
+    text = "{mill}stage Phone: P in 0..9999999999 = 2079460000"
+    expect run_command("- --skip 2", input: text).stdout.contains("Phone adds nothing")
+  })
+}
+
+test "a formula with no letter is reported on, however wide the range" with scenarios {
+  text = """
+    stage Gate: P in 0..9999999999 = 5
+    formula N 51 28.437 W 000 03.265
+    limit 3
+    """
+  expected = """
+    The true location, N 51 28.437 W 000 03.265, survives every clue.
+    The guessing limit is 3.
+
+    Locations that remain
+      Skipped  Locations
+      Gate             1  shortcut
+
+    Stages
+      Gate adds nothing: the other clues already leave one location.
+
+    Shortcuts
+      Skipped  Guesses  Opened by
+      Gate           1  the formula alone
+
+    """
+  with_tool(() => {
+    expect run_command("-", input: text) == CommandResult { stdout: expected }
+  })
+}
+
+type Huge = Int where it >= 1_000_000_000_000
+
+test "skipping a stage that nothing uses changes no count" (sample: Sample, high: Huge) {
+  truth = model.accepted_truth(sample) else return
+  text = "stage Decoy: Y in 0..{high} = 7, Z in 7..{high} = 7\n{sample.file()}"
+  for finding in audit.findings(accepted(text), 2) {
+    others: List<Size> = finding.skipped.filter_map(stage => Size.of(stage - 1))
+    expect finding.locations == :exactly(model.counts(sample, truth, others).with_all.locations)
+  }
+}
+
+// The sample's own checksums stay, and another may be one that only the very last guess passes.
+test "no stage adds anything to a formula with no letter" (
+  sample: Sample,
+  high: Huge,
+  has_checksum: Bool,
+) {
+  truth = model.accepted_truth(sample) else return
+  var lines = sample.file().lines().map(line => "{line}")
+  lines[0] = "formula {truth.place.text()}"
+  lines.push("stage Phone: P in 0..{high} = {high}")
+  if has_checksum { lines.push("checksum P = {high}") }
+
+  for finding in audit.findings(accepted(lines.join("\n")), 5) {
+    withdrawals = finding.shortcut else panic("expected a shortcut")
+    expect finding.locations == :exactly(1) and withdrawals.without_any == :exactly(1)
+    expect withdrawals.without_each.all(locations => locations == :exactly(1))
+  }
+}
+
+test "--brief doesn't count the sets that it leaves out" with scenarios {
+  text = """
+    stage Phone box: A in 0..9999 = 4417
+    stage Hydrant: B in 0..9999 = 1503
+    stage Lamp post: C in 0..9999 = 2871
+    formula N 51 28.((A*B+C)%1000:3) W 000 03.((A+B*C)%1000:3)
+    checksum coordinates = 37
+    limit 5
+    """
+  expected = """
+    The true location, N 51 28.622 W 000 03.530, survives every clue.
+    The guessing limit is 5.
+
+    Locations that remain
+      Skipped    Locations
+      Phone box         27
+      Hydrant           29
+      Lamp post         25
+      4 larger sets are left out.
+
+    Stages
+      Phone box is needed: skipping it leaves 27 locations.
+      Hydrant is needed: skipping it leaves 29 locations.
+      Lamp post is needed: skipping it leaves 25 locations.
+
+    Shortcuts
+      There are none.
+
+    Hints
+      1. checksum coordinates = 37: withdrawing it alone closes no shortcut.
+
+    """
+  with_tool(() => {
+    expect run_command("- --brief", input: text) == CommandResult { stdout: expected }
+  })
 }
