@@ -1,10 +1,7 @@
 #!/bin/sh
-# Runs the built program, $PROGRAM, on puzzles that only end if --brief skips what it leaves out.
+# These puzzles only end in time if --brief doesn't count the sets that it leaves out.
 set -eu
-
-expect_line() {
-  grep -qE -- "$1" report || { echo "expected '$1' in:"; head -n 80 report; exit 1; }
-}
+. "$(dirname "$0")/helpers.sh"
 
 # Any two of these stages have a hundred million guesses, and all three have a million million.
 cat > stages.txt <<'END'

@@ -1,5 +1,5 @@
 #!/bin/sh
-# Runs the built program, $PROGRAM, on puzzles that only end if their counts stop at the ceiling.
+# These puzzles only end in time if their counts stop at the ceiling.
 set -eu
 
 # Skipping all three stages leaves 3,600 million locations.

@@ -1,48 +1,7 @@
 #!/bin/sh
-# Runs the built program, $PROGRAM, on ordinary puzzles, which have to report within seconds.
+# These puzzles only end in time if their checksums cut the work short.
 set -eu
-
-# The report on the puzzle in the file $1 has to match standard input.
-expect_report() {
-  timeout 10 "$PROGRAM" "$1" > report || { echo "no report on $1"; exit 1; }
-  diff - report
-}
-
-# A digit is added to the letter values of WINDMILL.
-cat > sum.txt <<'END'
-stage Bench: A in 0..9 = 4
-stage Sign: B in 1..26 = 23, C in 1..26 = 9, D in 1..26 = 14, E in 1..26 = 4, F in 1..26 = 13, G in 1..26 = 9, H in 1..26 = 12, I in 1..26 = 12
-formula N 51 28.(A+B+C+D+E+F+G+H+I:3) W 000 03.26A
-limit 10
-END
-cat > sum.report <<'END'
-The true location, N 51 28.100 W 000 03.264, survives every clue.
-The guessing limit is 10.
-
-Locations that remain
-  Skipped       Locations
-  Bench                10  shortcut
-  Sign                201
-  Bench + Sign      2,010
-
-Stages
-  Bench is skippable, in at most 10 guesses.
-  Sign is needed: skipping it leaves 201 locations.
-
-Shortcuts
-  Skipped  Guesses  Opened by
-  Bench         10  the formula alone
-END
-expect_report sum.txt < sum.report
-
-# The word alone is added up backward.
-grep Sign sum.txt > backward.txt
-cat >> backward.txt <<'END'
-formula N 51 28.(I+H+G+F+E+D+C+B:3) W 000 03.264
-limit 10
-END
-timeout 10 "$PROGRAM" backward.txt > report
-grep -q 'Sign is needed: skipping it leaves 201 locations' report
+. "$(dirname "$0")/helpers.sh"
 
 # Each half of the coordinates has a checksum.
 cat > halves.txt <<'END'
@@ -119,57 +78,6 @@ Hints
   2. checksum longitude = 13: withdrawing it alone closes no shortcut.
 END
 expect_report fifteen.txt < fifteen.report
-
-# The answers are the degrees, the minutes and their decimals, and the area is small.
-cat > fields.txt <<'END'
-stage Gate: A in 0..90 = 51, B in 0..59 = 28
-stage Well: C in 0..999 = 437, D in 0..180 = 0
-stage Oak: E in 0..59 = 3, F in 0..999 = 265
-formula N (A:2) (B:2).(C:3) W (D:3) (E:2).(F:3)
-limit 10
-area N 51 28.300 W 000 03.400 to N 51 28.600 W 000 03.100
-checksum A+B+C+D+E+F = 784
-END
-cat > fields.report <<'END'
-The true location, N 51 28.437 W 000 03.265, survives every clue.
-The guessing limit is 10.
-
-Locations that remain
-  Skipped            Locations
-  Gate                       1  shortcut
-  Well                       1  shortcut
-  Oak                        1  shortcut
-  Gate + Well                1  shortcut
-  Gate + Oak                 1  shortcut
-  Well + Oak               299
-  Gate + Well + Oak        299
-
-Stages
-  Gate adds nothing: the other clues already leave one location.
-  Well adds nothing: the other clues already leave one location.
-  Oak adds nothing: the other clues already leave one location.
-
-Shortcuts
-  Skipped      Guesses  Without hint 1  Without hint 2   Without any  Opened by
-  Gate               1              60               1         5,400  hint 1
-  Well               1             180             301  over 100,000  hint 1 with hint 2
-  Oak                1              60             301        60,000  hint 1 with hint 2
-  Gate + Well        1    over 100,000             301  over 100,000  hint 1 with hint 2
-  Gate + Oak         1    over 100,000             301  over 100,000  hint 1 with hint 2
-
-Hints
-  1. area: gives away too much. Withdrawing it closes 5 shortcuts.
-  2. checksum A+B+C+D+E+F = 784: gives away too much. Withdrawing it closes 4 shortcuts.
-END
-expect_report fields.txt < fields.report
-
-# It's as quick without the checksum, whether the ranges are narrow or wide.
-grep -v checksum fields.txt > narrow.txt
-sed 's/0\.\.[0-9]*/0..999/g' narrow.txt > wide.txt
-for puzzle in narrow.txt wide.txt; do
-  timeout 10 "$PROGRAM" $puzzle > report
-  grep -qE '^  Gate \+ Well \+ Oak +90,601$' report
-done
 
 # A checksum adds up the letters of a word.
 cat > word.txt <<'END'

@@ -1,10 +1,7 @@
 #!/bin/sh
-# Runs the built program, $PROGRAM, on searches and plans of a real size.
+# Counts a million different locations, groups them into searches, and lists those in a plan.
 set -eu
-
-expect_line() {
-  grep -qE -- "$1" report || { echo "expected '$1' in:"; head -n 40 report; exit 1; }
-}
+. "$(dirname "$0")/helpers.sh"
 
 # The plan has to have this many searches and locations, and the cache once.
 expect_plan() {
@@ -12,6 +9,17 @@ expect_plan() {
     /with the cache$/ { caches++ } END { print searches, locations, caches }' report)
   test "$totals" = "$1 $2 1" || { echo "expected a plan of $1 $2 1, but got $totals"; exit 1; }
 }
+
+# Every guess gives a different location, so there are a million to keep apart.
+cat > digits.txt <<'END'
+stage One: A in 0..9 = 1, B in 0..9 = 2
+stage Two: C in 0..9 = 3, D in 0..9 = 4
+stage Three: E in 0..9 = 5, F in 0..9 = 6
+formula N 51 28.ABC W 000 03.DEF
+limit 10
+END
+"$PROGRAM" digits.txt --exact > report
+expect_line '^  One \+ Two \+ Three +1,000,000$'
 
 # These are 1,000 by 1,000 locations, side by side.
 cat > dense.txt <<'END'
