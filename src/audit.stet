@@ -5,7 +5,7 @@ import ./coordinates { Location }
 import ./formula { Natural }
 import ./ground { Patch, Search, search_count }
 import ./puzzle { GuessLimit, Puzzle }
-import ./search
+import ./enumeration
 import ./stage_sets {
   contains, is_stage_set, once_if, one_larger, one_smaller, set_count, skip_sets, without,
 }
@@ -237,11 +237,11 @@ fn remaining(
 ) -> Set<Location> {
   known = puzzle.clues(skipped, withdrawn)
 
-  // A formula with no letter can only lead to the true location. The search would try whole ranges
+  // A formula with no letter can only lead to the true location. Enumerating would try whole ranges
   // to find that out.
   if known.has_constant_digits() { return Set.of([puzzle.true_location]) }
 
-  search.locations(known, puzzle.draft.unknowns.map(unknown => unknown.answer), ceiling)
+  enumeration.locations(known, puzzle.draft.unknowns.map(unknown => unknown.answer), ceiling)
 }
 
 data Counts { locations: Count, guesses: Count }

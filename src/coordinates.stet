@@ -72,14 +72,14 @@ pub fn Location.is_at(self, other: Location) -> Bool {
 }
 
 // Going east, it's at most 180° from the first place to the second. From W 180 to E 180 is 360°.
-pub fn is_within_half_turn(west: Location, east: Location) -> Bool {
+pub fn is_within_half_circle(west: Location, east: Location) -> Bool {
   gap = east.longitude - west.longitude
   0 <= gap <= 180 * per_degree or gap <= -180 * per_degree
 }
 
 // A wider one would be what's left of the earth when its sides are given the wrong way around.
 pub data Rectangle { south_west: Location, north_east: Location }
-  where is_within_half_turn(south_west, north_east)
+  where is_within_half_circle(south_west, north_east)
 
 // The edges are inside. A rectangle runs eastward from its first corner, so it can cross 180°.
 pub fn Rectangle.contains(self, place: Location) -> Bool {
@@ -110,17 +110,17 @@ pub spec fn reads_as(digits: Int, max_degrees: Int, is_negative: Bool, angle: In
     and angle == if is_negative { -size } else { size }
 }
 
-// Longitudes that are a full turn apart are the same meridian.
+// Longitudes that are a full circle apart are the same meridian.
 pub spec fn is_same_place(a: Location, b: Location) -> Bool {
   a.latitude == b.latitude and (a.longitude - b.longitude) % (360 * 60 * 1000) == 0
 }
 
 // Walking east from the rectangle's west side, you reach the place no later than its east side.
 pub spec fn is_inside(place: Location, area: Rectangle) -> Bool {
-  full_turn = 360 * 60 * 1000
-  to_place = (place.longitude - area.south_west.longitude).floor_mod(full_turn)
+  full_circle = 360 * 60 * 1000
+  to_place = (place.longitude - area.south_west.longitude).floor_mod(full_circle)
   gap = area.north_east.longitude - area.south_west.longitude
-  to_east_side = if gap < 0 { gap + full_turn } else { gap }
+  to_east_side = if gap < 0 { gap + full_circle } else { gap }
 
   to_place <= to_east_side
     and place.latitude >= area.south_west.latitude
@@ -134,7 +134,7 @@ pub proof fn no_rectangle_is_inside_out(area: Rectangle, place: Location) {
     (place.longitude - area.south_west.longitude).floor_mod(360 * 60 * 1000) <= 180 * 60 * 1000
   }
 
-  claim is_within_half_turn(area.north_east, area.south_west)
+  claim is_within_half_circle(area.north_east, area.south_west)
     == ((area.north_east.longitude - area.south_west.longitude) is 0 | 10_800_000 | -10_800_000)
 }
 

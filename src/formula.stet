@@ -139,7 +139,7 @@ pub fn Formula.substitute(self, unknown: Size, answer: Int) -> Formula? {
           and new_right is :number(divisor)
           and new_left is :binary(:add, :number(known), rest)
           and 0 < divisor <= known {
-        // (13+A)%10 becomes (3+A)%10, so that the search sees that they're the same.
+        // (13+A)%10 becomes (3+A)%10, so that the enumeration sees that they're the same.
         :binary(:remainder, :binary(:add, :number(known % divisor), rest), :number(divisor))
       } else {
         :binary(operator, new_left, new_right)

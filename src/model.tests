@@ -43,7 +43,7 @@ fn Left.of(places: Set<Place>, patch: Metres?, cache: Place) -> Left {
 
 pub fn Left.guesses(self) -> Int { @searches.size }
 
-// What's left with every hint, without each in turn, and without any.
+// What's left with every hint, without each one, and without any.
 pub data Counts { with_all: Left, without_each: List<Left>, without_any: Left }
 
 pub fn counts(sample: Sample, truth: Attempt, skipped: [Size], patch: Metres? = none) -> Counts {

@@ -1,6 +1,6 @@
-// The orders in which the search fills in the unknowns. Any order finds the same locations. In both
-// of these, solved unknowns go first, so that they're filled in only once, and those that no term
-// mentions go last, where the search never gets to them.
+// The orders in which the enumeration fills in the unknowns. Any order finds the same locations. In
+// both of these, solved unknowns go first, so that they're filled in only once, and those that no
+// term mentions go last, where they're never reached.
 import ./clues { Clues, Hint, Part, Range, Term, latitude_weight }
 
 // A term's weight within its own coordinate.

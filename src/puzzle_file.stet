@@ -177,7 +177,7 @@ fn read_area(edit input: Scanner, letters: [Char]) -> Rectangle {
   south_west = notation.read_location(edit input, letters)
   input.expect_token("to")
   north_east = notation.read_location(edit input, letters)
-  if not coordinates.is_within_half_turn(south_west, north_east) {
+  if not coordinates.is_within_half_circle(south_west, north_east) {
     fail input.error_at(
       start,
       "this area spans over 180 degrees of longitude: the south-west corner goes first",

@@ -216,7 +216,7 @@ pub fn Hint.passes(self, attempt: Attempt, truth: Attempt) -> Bool {
   northward = attempt.place.north - truth.place.north
   eastward = attempt.place.east - truth.place.east
   -area.south.size <= northward <= area.north.size
-    and [-360, 0, 360].any(turn => -area.west.size <= eastward + turn * degree <= area.east.size)
+    and [-360, 0, 360].any(shift => -area.west.size <= eastward + shift * degree <= area.east.size)
 }
 
 fn Area.corner(self, north: Int, east: Int) -> Text {

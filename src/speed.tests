@@ -11,7 +11,7 @@ import ./main { with_tool }
 import ./model
 import ./puzzles { accepted, mill }
 import ./samples { Sample }
-import ./search { clues_of, digit, explore_from_lowest }
+import ./enumeration { clues_of, digit, explore_from_lowest }
 
 data Letter { name: Text, low: Int, high: Int, answer: Int }
 
@@ -43,7 +43,7 @@ type LetterTop = Int where 20 <= it <= 30
 type Memory = Int where 8 <= it <= 20
 
 // There are over a billion guesses, so this only ends if the equal ones are merged.
-test "equal guesses stay merged when the search has to forget" (
+test "equal guesses stay merged when the enumeration has to forget" (
   letters: [(LetterTop, Modulus); 7],
   memory: Memory,
 ) {
@@ -195,8 +195,8 @@ type AreaSize = Int where 0 <= it <= 12
 type Latitude = Int where 0 <= it <= 90 * 60_000
 type Longitude = Int where 0 <= it <= 180 * 60_000
 
-// Every digit is a letter, so this only ends if the search keeps to the area.
-test "a small area is searched quickly, in any order of the letters" (
+// Every digit is a letter, so this only ends if the enumeration keeps to the area.
+test "a small area is quick, in any order of the letters" (
   hemispheres: Hemispheres,
   latitude: Latitude,
   longitude: Longitude,
@@ -222,8 +222,8 @@ test "a small area is searched quickly, in any order of the letters" (
   for north in south..=south + height {
     if north != 0 and (north < 0) != hemispheres.is_south { continue }
     for step in 0..=width {
-      for turn in [-360, 0, 360] {
-        along = west + step + turn * 60_000
+      for shift in [-360, 0, 360] {
+        along = west + step + shift * 60_000
         if along.abs() <= 180 * 60_000 and (along == 0 or (along < 0) == hemispheres.is_west) {
           expected.add(Location { latitude: north, longitude: along })
         }
@@ -284,8 +284,8 @@ test "a small area is quick, whatever the ranges of the degrees, minutes and dec
 
 type Ceiling = Int where 0 <= it <= 300
 
-// Every digit is a letter, so this only ends if the search stops at the ceiling.
-test "the search stops just past the ceiling, in any order of the letters" (
+// Every digit is a letter, so this only ends if the enumeration stops at the ceiling.
+test "the enumeration stops just past the ceiling, in any order of the letters" (
   hemispheres: Hemispheres,
   ceiling: Ceiling,
   shuffle: [u8; 15],
@@ -313,7 +313,7 @@ type Digit = Int where 0 <= it <= 9
 type Middling = Int where 1 <= it <= 5
 
 // Each of ten digits is a letter plus a shift. The shifts and the checksum rule out long runs of
-// guesses, anywhere in the ranges, so this only ends if the search begins among good ones.
+// guesses, anywhere in the ranges, so this only ends if the enumeration begins among good ones.
 test "the ceiling is soon passed, wherever the good guesses lie" (
   digits: [(Middling, Digit); 10],
   part: clues.Part?,

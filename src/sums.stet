@@ -4,8 +4,8 @@ import ./clues { Range }
 import ./extents { extent_of, magnitude }
 import ./formula { Formula, value_of }
 
-// `turn` is how many unknowns have to be filled in before the formula is a number.
-data Addend { formula: Formula, is_subtracted: Bool, turn: Int }
+// `rank` is how many unknowns have to be filled in before the formula is a number.
+data Addend { formula: Formula, is_subtracted: Bool, rank: Int }
 
 spec fn signed_value(addend: Addend, guess: [Int]) -> Int {
   value = value_of(addend.formula, guess) else 0
@@ -18,12 +18,12 @@ spec fn sum_of(addends: [Addend], guess: [Int]) -> Int? {
   addends.sum(addend => signed_value(addend, guess))
 }
 
-fn turn_of(formula: Formula, order: [Size]) -> Int {
+fn rank_of(formula: Formula, order: [Size]) -> Int {
   match formula {
     :number(_) => 0
-    :unknown(unknown) => 1 + (order.find(unknown) else panic("an unknown has no turn"))
-    :digit_sum(inner) => turn_of(inner, order)
-    :binary(_, left, right) => max(turn_of(left, order), turn_of(right, order))
+    :unknown(unknown) => 1 + (order.find(unknown) else panic("an unknown isn't in the order"))
+    :digit_sum(inner) => rank_of(inner, order)
+    :binary(_, left, right) => max(rank_of(left, order), rank_of(right, order))
   }
 }
 
@@ -36,8 +36,8 @@ fn addends_of(formula: Formula, order: [Size], ranges: [Range]) -> List<Addend> 
     :binary(:subtract, left, right) =>
       addends_of(left, order, ranges) + negated(addends_of(right, order, ranges))
     else => {
-      turn = turn_of(formula, order)
-      [Addend { formula: rearranged(formula, order, ranges), is_subtracted: false, turn }]
+      rank = rank_of(formula, order)
+      [Addend { formula: rearranged(formula, order, ranges), is_subtracted: false, rank }]
     }
   }
 }
@@ -84,7 +84,7 @@ pub fn rearranged(formula: Formula, order: [Size], ranges: [Range]) -> Formula {
       var addends = addends_of(formula, order, ranges)
       if not fit_in_any_order(addends, ranges) { return formula }
 
-      addends.sort_by(addend => addend.turn)
+      addends.sort_by(addend => addend.rank)
       add_up(addends)
     }
     :binary(operator, left, right) =>

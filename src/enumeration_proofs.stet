@@ -1,5 +1,5 @@
-// Why the search finds exactly the possible locations.
-part of search
+// Why the enumeration finds exactly the possible locations.
+part of enumeration
 
 spec fn plus(settled: Int, rest: Int?) -> Int? {
   if rest is some(total) { settled + total } else { none }
@@ -15,7 +15,7 @@ spec fn arrives(clues: Clues, digits: Int?, place: Location) -> Bool {
     and every hint in clues.hints { hint.allows(place) }
 }
 
-// This ranges over every unknown, filled in or not, so it doesn't depend on the search's depth.
+// This ranges over every unknown, filled in or not, so it doesn't depend on how many are left.
 spec fn reaches(clues: Clues, sketch: Sketch, place: Location) -> Bool {
   any guess: List<Int> {
     is_in_ranges(guess, clues.ranges) and arrives(clues, digits_from(sketch, guess), place)
@@ -36,7 +36,7 @@ spec fn reaches_with(
   }
 }
 
-// When an answer gets its turn.
+// The step at which an answer is tried.
 spec fn step_of(answer: Int, first: Int, range: Range) -> Int {
   if answer >= first { answer - first } else { range.high - answer }
 }

@@ -1,7 +1,7 @@
 // Finds the locations that are consistent with a set of clues, and stops once they pass a ceiling.
 //
-// The search fills in one unknown at a time, and simplifies the formulas as it goes. It drops a
-// branch as soon as a term is out of range or a hint is out of reach, and it skips one that has
+// The enumeration fills in one unknown at a time, and simplifies the formulas as it goes. It drops
+// a branch as soon as a term is out of range or a hint is out of reach, and it skips one that has
 // simplified to something that it has already explored. So a year that only matters for its digit
 // sum costs about as much as the few sums that it can have.
 //
@@ -17,7 +17,7 @@ import ./formula { Natural, value_of }
 import ./orders
 import ./sums
 
-part search_proofs
+part enumeration_proofs
 
 // Coordinates that are partly worked out.
 data Sketch {
@@ -236,7 +236,7 @@ fn Progress.resume(edit self, sketch: Sketch, unknown: Size, range: Range, first
   if mark == (Bookmark { sketch, unknown, range, first, step: mark.step }) { mark.step } else { 0 }
 }
 
-// A search that fills in the unknowns in one order, a turn at a time.
+// An enumeration that fills in the unknowns in one order, a turn at a time.
 data Walk { order: List<Size>, sketch: Sketch, progress: Progress }
 
 fn Walk.new(clues: Clues, sketch: Sketch, order: [Size]) -> Walk {
@@ -277,8 +277,9 @@ fn Walk.take_turn(
     or found.size > ceiling
 }
 
-// The search works outward from the guess `start`. Any guess in the ranges gives the same count,
-// but from a good one the ceiling is passed without first crossing the guesses that lead nowhere.
+// The enumeration works outward from the guess `start`. Any guess in the ranges gives the same
+// count, but from a good one the ceiling is passed without first crossing the guesses that lead
+// nowhere.
 //
 // `max_remembered` bounds the explored branches that are kept for each unknown. Forgetting them
 // costs time, and changes no answer. Nor does the length of a turn.

@@ -38,7 +38,7 @@ test "different answers that lead to the same coordinates are one location" {
     == [2, 3, 4, 5, 6]
 }
 
-test "every answer is tried, wherever the search starts" {
+test "every answer is tried, wherever the enumeration starts" {
   clues = clues_of([Range { low: 2, high: 6 }], [:unknown(0)])
   found = locations(clues, [each(2..=6)], no_ceiling)
   expect found.map(place => Int(place.longitude)).sorted() == [2, 3, 4, 5, 6]
@@ -81,7 +81,7 @@ test "turns of any length find the same locations" {
 }
 
 // The last term rules out every guess at the wide unknown but 0, before the product is worked out.
-test "a guess that only the second order would try doesn't overflow the search" {
+test "a guess that only the second order would try doesn't overflow the enumeration" {
   product: Formula = :binary(:multiply, :unknown(0), :unknown(1))
   clues = Clues {
     ..clues_of([Range { low: 0, high: 9 }, Range { low: 1 << 62, high: (1 << 62) + 1 }], []),
