@@ -411,10 +411,10 @@ proof fn withdrawing_loses_no_location(
   }
 
   prove every hint in loose.hints { strict.hints.has(hint) }
-  prove every place: Location, guess: List<Int> {
-    if clues.leads_to(strict, guess, place) { clues.leads_to(loose, guess, place) }
+  prove every place: Location, answers: List<Int> {
+    if clues.leads_to(strict, answers, place) { clues.leads_to(loose, answers, place) }
   } by {
-    prove is_in_ranges(guess, loose.ranges)
+    prove is_in_ranges(answers, loose.ranges)
   }
 }
 

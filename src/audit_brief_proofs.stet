@@ -65,10 +65,10 @@ proof fn skipping_more_loses_no_location(puzzle: Puzzle, fewer: [Size], more: [S
     if is_possible(strict, place) { is_possible(loose, place) }
   }
 
-  prove every place: Location, guess: List<Int> {
-    if clues.leads_to(strict, guess, place) { clues.leads_to(loose, guess, place) }
+  prove every place: Location, answers: List<Int> {
+    if clues.leads_to(strict, answers, place) { clues.leads_to(loose, answers, place) }
   } by {
-    prove is_in_ranges(guess, loose.ranges)
+    prove is_in_ranges(answers, loose.ranges)
   }
 }
 

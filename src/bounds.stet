@@ -100,9 +100,9 @@ fn overlaps(area: Rectangle, latitudes: Range, longitudes: Range) -> Bool {
 
 // Returns bounds on the values that the term can have and allows, or none if it can have none.
 fn values_of(term: Term, ranges: [Range]) -> Range? {
-  claim every guess: List<Int> {
-    if is_in_ranges(guess, ranges)
-        and value_of(term.formula, guess) is some(value)
+  claim every answers: List<Int> {
+    if is_in_ranges(answers, ranges)
+        and value_of(term.formula, answers) is some(value)
         and term.allowed.low <= value <= term.allowed.high {
       result is some(values) and values.low <= value <= values.high
     }
@@ -113,20 +113,20 @@ fn values_of(term: Term, ranges: [Range]) -> Range? {
   if low <= high { Range { low, high } } else { none }
 }
 
-// Returns the latitude's spread and the longitude's, or none if no guess suits every term.
+// Returns the latitude's spread and the longitude's, or none if no answers suit every term.
 fn spreads_of(settled: Int, open: [Term], ranges: [Range]) -> (Spread, Spread)? {
-  claim every guess: List<Int> {
-    if is_in_ranges(guess, ranges) and total_of(open, guess) is not none {
-      result is some((latitude, longitude)) and fits(settled, open, guess, latitude, longitude)
+  claim every answers: List<Int> {
+    if is_in_ranges(answers, ranges) and total_of(open, answers) is not none {
+      result is some((latitude, longitude)) and fits(settled, open, answers, latitude, longitude)
     }
   }
 
   var latitude = Spread.only(settled / latitude_weight)
   var longitude = Spread.only(settled % latitude_weight)
   for at, term in open {
-    invariant every guess: List<Int> {
-      if is_in_ranges(guess, ranges) and total_of(open[..at], guess) is not none {
-        fits(settled, open[..at], guess, latitude, longitude)
+    invariant every answers: List<Int> {
+      if is_in_ranges(answers, ranges) and total_of(open[..at], answers) is not none {
+        fits(settled, open[..at], answers, latitude, longitude)
       }
     }
 
@@ -134,14 +134,14 @@ fn spreads_of(settled: Int, open: [Term], ranges: [Range]) -> (Spread, Spread)? 
     values = try values_of(term, ranges)
     latitude = latitude.plus(values, term.weight / latitude_weight)
     longitude = longitude.plus(values, term.weight % latitude_weight)
-    prove every guess: List<Int> {
-      if is_in_ranges(guess, ranges) and total_of(open[..at + 1], guess) is not none {
-        fits(settled, open[..at + 1], guess, latitude, longitude)
+    prove every answers: List<Int> {
+      if is_in_ranges(answers, ranges) and total_of(open[..at + 1], answers) is not none {
+        fits(settled, open[..at + 1], answers, latitude, longitude)
       }
     } by {
-      value = value_of(term.formula, guess) else 0
-      north = north_south(settled, open[..at], guess)
-      east = east_west(settled, open[..at], guess)
+      value = value_of(term.formula, answers) else 0
+      north = north_south(settled, open[..at], answers)
+      east = east_west(settled, open[..at], answers)
       prove is_within(north + value * (term.weight / latitude_weight), latitude)
       prove is_within(east + value * (term.weight % latitude_weight), longitude)
     }
@@ -173,12 +173,12 @@ fn may_suit_hints(clues: Clues, latitude: Spread, longitude: Spread) -> Bool {
 }
 
 // `settled` is the total of the digits that are known, and `open` has the terms for the rest. Only
-// the guesses in `ranges` are considered.
+// the answers in `ranges` are considered.
 pub fn may_reach(clues: Clues, ranges: [Range], settled: Int, open: [Term]) -> Bool {
-  // It never rules out a place that some guess leads to.
-  claim every guess: List<Int>, place: Location {
-    if is_in_ranges(guess, ranges)
-        and total_of(open, guess) is some(rest)
+  // It never rules out a place that some answers lead to.
+  claim every answers: List<Int>, place: Location {
+    if is_in_ranges(answers, ranges)
+        and total_of(open, answers) is some(rest)
         and spells(clues.hemispheres, settled + rest, place)
         and every hint in clues.hints { hint.allows(place) } {
       result
@@ -191,13 +191,13 @@ pub fn may_reach(clues: Clues, ranges: [Range], settled: Int, open: [Term]) -> B
   // The terms of a formula line never do, and are never negative.
   if latitude.least < 0 or longitude.least < 0 or longitude.most >= latitude_weight { return true }
 
-  prove every guess: List<Int> {
-    if total_of(open, guess) is some(rest) {
+  prove every answers: List<Int> {
+    if total_of(open, answers) is some(rest) {
       settled + rest
-        == north_south(settled, open, guess) * latitude_weight + east_west(settled, open, guess)
+        == north_south(settled, open, answers) * latitude_weight + east_west(settled, open, answers)
     }
   } by {
-    halves_add_up(settled, open, guess)
+    halves_add_up(settled, open, answers)
   }
 
   may_suit_hints(clues, latitude, longitude)

@@ -8,38 +8,38 @@ spec fn is_within(digits: Int, spread: Spread) -> Bool {
 }
 
 // The latitude's digits, if nothing is carried over from the longitude's.
-spec fn north_south(settled: Int, terms: [Term], guess: [Int]) -> Int {
+spec fn north_south(settled: Int, terms: [Term], answers: [Int]) -> Int {
   term = terms.last() else return settled / latitude_weight
-  north_south(settled, terms[..terms.size - 1], guess)
-    + (value_of(term.formula, guess) else 0) * (term.weight / latitude_weight)
+  north_south(settled, terms[..terms.size - 1], answers)
+    + (value_of(term.formula, answers) else 0) * (term.weight / latitude_weight)
 }
 
-spec fn east_west(settled: Int, terms: [Term], guess: [Int]) -> Int {
+spec fn east_west(settled: Int, terms: [Term], answers: [Int]) -> Int {
   term = terms.last() else return settled % latitude_weight
-  east_west(settled, terms[..terms.size - 1], guess)
-    + (value_of(term.formula, guess) else 0) * (term.weight % latitude_weight)
+  east_west(settled, terms[..terms.size - 1], answers)
+    + (value_of(term.formula, answers) else 0) * (term.weight % latitude_weight)
 }
 
 spec fn fits(
   settled: Int,
   terms: [Term],
-  guess: [Int],
+  answers: [Int],
   latitude: Spread,
   longitude: Spread,
 ) -> Bool {
-  is_within(north_south(settled, terms, guess), latitude)
-    and is_within(east_west(settled, terms, guess), longitude)
+  is_within(north_south(settled, terms, answers), latitude)
+    and is_within(east_west(settled, terms, answers), longitude)
 }
 
-proof fn halves_add_up(settled: Int, terms: [Term], guess: [Int]) {
-  claim if total_of(terms, guess) is some(rest) {
+proof fn halves_add_up(settled: Int, terms: [Term], answers: [Int]) {
+  claim if total_of(terms, answers) is some(rest) {
     settled + rest
-      == north_south(settled, terms, guess) * latitude_weight + east_west(settled, terms, guess)
+      == north_south(settled, terms, answers) * latitude_weight + east_west(settled, terms, answers)
   }
 
   term = terms.last() else return
-  halves_add_up(settled, terms[..terms.size - 1], guess)
-  value = value_of(term.formula, guess) else return
+  halves_add_up(settled, terms[..terms.size - 1], answers)
+  value = value_of(term.formula, answers) else return
   prove value * term.weight
     == value * (term.weight / latitude_weight) * latitude_weight
       + value * (term.weight % latitude_weight)

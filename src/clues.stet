@@ -82,30 +82,31 @@ pub fn Clues.has_constant_digits(self) -> Bool {
   @digits.all(term => term.formula.is_constant())
 }
 
-// The rest of this file says what the clues mean, for the claims about them.
+// The rest of this file says what the clues mean, for the claims about them. `answers` has
+// one answer for each unknown, which needn't be the true one.
 
-pub spec fn is_in_ranges(guess: [Int], ranges: [Range]) -> Bool {
-  guess.size == ranges.size and every at in 0..ranges.size { ranges[at].has(guess[at]) }
+pub spec fn is_in_ranges(answers: [Int], ranges: [Range]) -> Bool {
+  answers.size == ranges.size and every at in 0..ranges.size { ranges[at].has(answers[at]) }
 }
 
 // The weighted total of the terms, or none if one of them has no value or is out of range.
-pub spec fn total_of(terms: [Term], guess: [Int]) -> Int? {
+pub spec fn total_of(terms: [Term], answers: [Int]) -> Int? {
   term = terms.last() else return 0
-  before = total_of(terms[..terms.size - 1], guess) else return none
-  value = value_of(term.formula, guess) else return none
+  before = total_of(terms[..terms.size - 1], answers) else return none
+  value = value_of(term.formula, answers) else return none
   if term.allowed.low <= value <= term.allowed.high { before + value * term.weight } else { none }
 }
 
 pub proof fn one_bad_term_spoils_all(terms: [Term], at: Size) {
   require at < terms.size
-  claim every guess: List<Int> {
-    if total_of(terms[..at + 1], guess) is none { total_of(terms, guess) is none }
+  claim every answers: List<Int> {
+    if total_of(terms[..at + 1], answers) is none { total_of(terms, answers) is none }
   }
 }
 
 proof fn constant_total(terms: [Term]) {
   require every term in terms { term.formula.is_constant() }
-  claim every guess: List<Int> { total_of(terms, guess) == total_of(terms, []) }
+  claim every answers: List<Int> { total_of(terms, answers) == total_of(terms, []) }
 
   if not terms.is_empty() { constant_total(terms[..terms.size - 1]) }
 }
@@ -121,22 +122,22 @@ spec fn checksum_of(part: Part, place: Location) -> Int {
     + (if part == :latitude { 0 } else { digit_total(place.longitude) })
 }
 
-pub spec fn agrees_with(hint: Hint, guess: [Int], place: Location) -> Bool {
+pub spec fn agrees_with(hint: Hint, answers: [Int], place: Location) -> Bool {
   match hint {
     :area(rectangle) => is_inside(place, rectangle)
     :place_checksum(part, total) => checksum_of(part, place) == total
-    :answer_checksum(formula, total) => value_of(formula, guess) is some(value) and value == total
+    :answer_checksum(formula, total) => value_of(formula, answers) is some(value) and value == total
   }
 }
 
-// A solver who makes this guess arrives at this place, and no clue tells them that they're wrong.
-pub spec fn leads_to(clues: Clues, guess: [Int], place: Location) -> Bool {
-  is_in_ranges(guess, clues.ranges)
-    and total_of(clues.digits, guess) is some(digits)
+// A solver with these answers arrives at this place, and no clue tells them that they're wrong.
+pub spec fn leads_to(clues: Clues, answers: [Int], place: Location) -> Bool {
+  is_in_ranges(answers, clues.ranges)
+    and total_of(clues.digits, answers) is some(digits)
     and spells(clues.hemispheres, digits, place)
-    and every hint in clues.hints { agrees_with(hint, guess, place) }
+    and every hint in clues.hints { agrees_with(hint, answers, place) }
 }
 
 pub spec fn is_possible(clues: Clues, place: Location) -> Bool {
-  any guess: List<Int> { leads_to(clues, guess, place) }
+  any answers: List<Int> { leads_to(clues, answers, place) }
 }

@@ -28,20 +28,20 @@ data Sketch {
 // Returns none if the answer puts a term out of range, or leaves it with no value.
 fn Sketch.fill_in(self, unknown: Size, answer: Int) -> Sketch? {
   claim if succeeds {
-    every guess: List<Int> {
-      if unknown < guess.size {
-        digits_from(self, guess.with_item_at(unknown, answer))
-          == if result is some(next) { digits_from(next, guess) } else { none }
+    every answers: List<Int> {
+      if unknown < answers.size {
+        digits_from(self, answers.with_item_at(unknown, answer))
+          == if result is some(next) { digits_from(next, answers) } else { none }
       }
     }
   }
 
   var settled = @settled, open = List<Term>()
   for at, term in @open {
-    invariant every guess: List<Int> {
-      if unknown < guess.size {
-        plus(@settled, total_of(@open[..at], guess.with_item_at(unknown, answer)))
-          == plus(settled, total_of(open, guess))
+    invariant every answers: List<Int> {
+      if unknown < answers.size {
+        plus(@settled, total_of(@open[..at], answers.with_item_at(unknown, answer)))
+          == plus(settled, total_of(open, answers))
       }
     }
 
@@ -59,7 +59,7 @@ fn Sketch.fill_in(self, unknown: Size, answer: Int) -> Sketch? {
 }
 
 fn Sketch.rearranged(self, order: [Size], ranges: [Range]) -> Sketch {
-  claim every guess: List<Int> { digits_from(result, guess) == digits_from(self, guess) }
+  claim every answers: List<Int> { digits_from(result, answers) == digits_from(self, answers) }
 
   var open = List<Term>()
   for term in @open {
@@ -86,13 +86,13 @@ fn Sketch.is_already_found(self, clues: Clues, found: Set<Location>) -> Bool {
     and found.has(place)
 }
 
-fn Sketch.rules_out(self, clues: Clues, unknown: Size, answers: Range) -> Bool {
+fn Sketch.rules_out(self, clues: Clues, unknown: Size, piece: Range) -> Bool {
   claim if result {
-    every answer in answers.low..=answers.high { is_dead_end(clues, self, unknown, answer) }
+    every answer in piece.low..=piece.high { is_dead_end(clues, self, unknown, answer) }
   }
 
   var ranges = copy clues.ranges
-  ranges[unknown] = answers
+  ranges[unknown] = piece
   not bounds.may_reach(clues, ranges, @settled, @open)
 }
 
@@ -277,8 +277,8 @@ fn Walk.take_turn(
     or found.size > ceiling
 }
 
-// The enumeration works outward from the guess `start`. Any guess in the ranges gives the same
-// count, but from a good one the ceiling is passed without first crossing the guesses that lead
+// The enumeration works outward from the answers in `start`. Any that are in the ranges give the
+// same count, but from good ones the ceiling is passed without first crossing those that lead
 // nowhere.
 //
 // `max_remembered` bounds the explored branches that are kept for each unknown. Forgetting them
@@ -319,7 +319,7 @@ pub fn locations(
 
     if not has_rival { continue }
 
-    // The rival may try a guess that overflows, which the first walk would have ruled out.
+    // The rival may try answers that overflow, which the first walk would have ruled out.
     is_over = rival.take_turn(clues, start, ceiling, max_remembered, turn, edit found) catch _ {
       has_rival = false
       continue

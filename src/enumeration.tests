@@ -44,7 +44,7 @@ test "every answer is tried, wherever the enumeration starts" {
   expect found.map(place => Int(place.longitude)).sorted() == [2, 3, 4, 5, 6]
 }
 
-test "a guess that doesn't give a digit leads nowhere" {
+test "answers that don't give a digit lead nowhere" {
   formula: Formula = :binary(:subtract, :binary(:multiply, :unknown(0), :number(4)), :number(5))
   expect longitudes(clues_of([digit], [formula])) == [3, 7]
 }
@@ -80,8 +80,8 @@ test "turns of any length find the same locations" {
   expect found.map(place => Int(place.longitude)).sorted() == [122, 131, 140, 212, 221, 230]
 }
 
-// The last term rules out every guess at the wide unknown but 0, before the product is worked out.
-test "a guess that only the second order would try doesn't overflow the enumeration" {
+// The last term rules out every answer to the wide unknown but 0, before the product is worked out.
+test "answers that only the second order would try don't overflow the enumeration" {
   product: Formula = :binary(:multiply, :unknown(0), :unknown(1))
   clues = Clues {
     ..clues_of([Range { low: 0, high: 9 }, Range { low: 1 << 62, high: (1 << 62) + 1 }], []),

@@ -5,8 +5,8 @@ spec fn plus(settled: Int, rest: Int?) -> Int? {
   if rest is some(total) { settled + total } else { none }
 }
 
-spec fn digits_from(sketch: Sketch, guess: [Int]) -> Int? {
-  plus(sketch.settled, total_of(sketch.open, guess))
+spec fn digits_from(sketch: Sketch, answers: [Int]) -> Int? {
+  plus(sketch.settled, total_of(sketch.open, answers))
 }
 
 spec fn arrives(clues: Clues, digits: Int?, place: Location) -> Bool {
@@ -17,8 +17,8 @@ spec fn arrives(clues: Clues, digits: Int?, place: Location) -> Bool {
 
 // This ranges over every unknown, filled in or not, so it doesn't depend on how many are left.
 spec fn reaches(clues: Clues, sketch: Sketch, place: Location) -> Bool {
-  any guess: List<Int> {
-    is_in_ranges(guess, clues.ranges) and arrives(clues, digits_from(sketch, guess), place)
+  any answers: List<Int> {
+    is_in_ranges(answers, clues.ranges) and arrives(clues, digits_from(sketch, answers), place)
   }
 }
 
@@ -29,10 +29,10 @@ spec fn reaches_with(
   answer: Int,
   place: Location,
 ) -> Bool {
-  any guess: List<Int> {
-    is_in_ranges(guess, clues.ranges)
-      and unknown < guess.size
-      and arrives(clues, digits_from(sketch, guess.with_item_at(unknown, answer)), place)
+  any answers: List<Int> {
+    is_in_ranges(answers, clues.ranges)
+      and unknown < answers.size
+      and arrives(clues, digits_from(sketch, answers.with_item_at(unknown, answer)), place)
   }
 }
 
@@ -134,30 +134,31 @@ proof fn split_on(clues: Clues, sketch: Sketch, unknown: Size) {
   }
 
   prove every place: Location {
-    every guess: List<Int> {
-      if is_in_ranges(guess, clues.ranges) and arrives(clues, digits_from(sketch, guess), place) {
-        clues.ranges[unknown].has(guess[unknown])
-          and reaches_with(clues, sketch, unknown, guess[unknown], place)
+    every answers: List<Int> {
+      if is_in_ranges(answers, clues.ranges)
+          and arrives(clues, digits_from(sketch, answers), place) {
+        clues.ranges[unknown].has(answers[unknown])
+          and reaches_with(clues, sketch, unknown, answers[unknown], place)
       }
     }
   }
 }
 
-// The hints about the answers add nothing to the digits, and only rule guesses out.
-proof fn hint_terms(digits: [Term], hints: [Hint], guess: [Int]) {
-  claim total_of(digits + hints.filter_map(hint => hint.term()), guess)
-    == if passes_checksums(hints, guess) { total_of(digits, guess) } else { none }
+// The hints about the answers add nothing to the digits, and only rule some answers out.
+proof fn hint_terms(digits: [Term], hints: [Hint], answers: [Int]) {
+  claim total_of(digits + hints.filter_map(hint => hint.term()), answers)
+    == if passes_checksums(hints, answers) { total_of(digits, answers) } else { none }
 
   if hints.last() is some(last) {
     earlier = hints[..hints.size - 1]
-    hint_terms(digits, earlier, guess)
+    hint_terms(digits, earlier, answers)
   }
 }
 
-spec fn passes_checksums(hints: [Hint], guess: [Int]) -> Bool {
+spec fn passes_checksums(hints: [Hint], answers: [Int]) -> Bool {
   every hint in hints {
     if hint is :answer_checksum(formula, total) {
-      value_of(formula, guess) is some(value) and value == total
+      value_of(formula, answers) is some(value) and value == total
     }
   }
 }
@@ -167,10 +168,11 @@ proof fn first_sketch(clues: Clues, sketch: Sketch) {
     sketch.open == clues.digits + clues.hints.filter_map(hint => hint.term())
   claim every place: Location { reaches(clues, sketch, place) == is_possible(clues, place) }
 
-  prove every place: Location, guess: List<Int> {
-    leads_to(clues, guess, place)
-      == (is_in_ranges(guess, clues.ranges) and arrives(clues, digits_from(sketch, guess), place))
+  prove every place: Location, answers: List<Int> {
+    leads_to(clues, answers, place)
+      == (is_in_ranges(answers, clues.ranges)
+        and arrives(clues, digits_from(sketch, answers), place))
   } by {
-    hint_terms(clues.digits, clues.hints, guess)
+    hint_terms(clues.digits, clues.hints, answers)
   }
 }

@@ -1,4 +1,4 @@
-// Works out how low and how high a formula can come out, without trying any guess.
+// Works out how low and how high a formula can come out, without trying any answers.
 import ./clues { Range, is_in_ranges }
 import ./formula { Formula, Natural, Operator, digit_sum, exact_result, sum_of_digits, value_of }
 
@@ -81,8 +81,8 @@ fn combine(operator: Operator, left: Range, right: Range) -> Range? {
 // Returns bounds on the formula's value, or none if a step of it might overflow. They may be loose.
 pub fn extent_of(formula: Formula, ranges: [Range]) -> Range? {
   claim if result is some(extent) {
-    every guess: List<Int> {
-      if is_in_ranges(guess, ranges) and value_of(formula, guess) is some(value) {
+    every answers: List<Int> {
+      if is_in_ranges(answers, ranges) and value_of(formula, answers) is some(value) {
         extent.low <= value <= extent.high
       }
     }

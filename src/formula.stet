@@ -8,7 +8,7 @@ pub type Formula =
 
 pub type Operator = add | subtract | multiply | divide_exactly | divide_down | remainder
 
-// A value didn't fit in an Int. Dropping that guess instead could lose a location.
+// A value didn't fit in an Int. Dropping those answers instead could lose a location.
 pub data Overflow {}
 
 pub type Natural = Int where it >= 0
@@ -62,18 +62,18 @@ pub spec fn exact_result(operator: Operator, left: Int, right: Int) -> Int? {
   }
 }
 
-// What a formula means, in arithmetic that can't overflow. `guess` has a value for each unknown.
-pub spec fn value_of(formula: Formula, guess: [Int]) -> Int? {
+// What a formula means, in arithmetic that can't overflow. `answers` has one for each unknown.
+pub spec fn value_of(formula: Formula, answers: [Int]) -> Int? {
   match formula {
     :number(number) => number
-    :unknown(unknown) => if unknown < guess.size { guess[unknown] } else { none }
+    :unknown(unknown) => if unknown < answers.size { answers[unknown] } else { none }
     :digit_sum(inner) => {
-      number = value_of(inner, guess) else return none
+      number = value_of(inner, answers) else return none
       if number >= 0 { sum_of_digits(number) } else { none }
     }
     :binary(operator, left, right) => {
-      a = value_of(left, guess) else return none
-      b = value_of(right, guess) else return none
+      a = value_of(left, answers) else return none
+      b = value_of(right, answers) else return none
       exact_result(operator, a, b)
     }
   }
@@ -91,7 +91,7 @@ pub fn digit_sum(number: Natural) -> Int {
   total
 }
 
-// Returns none where a solver would see that the guess is wrong, as when a division doesn't come
+// Returns none where a solver would see that the answers are wrong, as when a division doesn't come
 // out even.
 fn Operator.apply(self, left: Int, right: Int) -> Int? {
   claim if succeeds { result == exact_result(self, left, right) }
@@ -115,10 +115,10 @@ fn Operator.apply(self, left: Int, right: Int) -> Int? {
 // none if such a part has no value, since the whole formula then has none.
 pub fn Formula.substitute(self, unknown: Size, answer: Int) -> Formula? {
   claim if succeeds {
-    every guess: List<Int> {
-      if unknown < guess.size {
-        value_of(self, guess.with_item_at(unknown, answer))
-          == if result is some(simpler) { value_of(simpler, guess) } else { none }
+    every answers: List<Int> {
+      if unknown < answers.size {
+        value_of(self, answers.with_item_at(unknown, answer))
+          == if result is some(simpler) { value_of(simpler, answers) } else { none }
       }
     }
   }
@@ -174,7 +174,7 @@ pub fn Formula.mentions(self, unknown: Size) -> Bool {
 
 pub fn Formula.is_constant(self) -> Bool {
   claim if result {
-    every guess: List<Int> { value_of(self, guess) == value_of(self, []) }
+    every answers: List<Int> { value_of(self, answers) == value_of(self, []) }
   }
 
   match self {

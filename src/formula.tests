@@ -17,7 +17,7 @@ test "dividing by a negative number" {
   expect Operator.remainder.apply(13, -4) == -3
 }
 
-test "an overflow is a failure, and not a wrong guess" {
+test "an overflow is a failure, and not a wrong answer" {
   expect Operator.add.apply(Int.max_value(), 1) fails Overflow {}
   expect Operator.subtract.apply(Int.min_value(), 1) fails Overflow {}
   expect Operator.multiply.apply(1 << 32, 1 << 32) fails Overflow {}

@@ -48,7 +48,7 @@ test "input that can't be used exits with 2" with scenarios {
     expect run_command("-", input: mill.replace("(C-9)", "(Q-9)"))
       == refusal(2, "line 7, column 27: no stage gives Q")
 
-    // The true answer is harmless here, and only a wrong guess overflows.
+    // The true answer is harmless here, and only a wrong one overflows.
     expect run_command("-", input: mill.replace("(C-9)", "((C-12)*9223372036854775807+3)"))
       == refusal(2, "a formula overflows 64 bits, so narrow the ranges")
   })

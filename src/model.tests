@@ -47,24 +47,24 @@ pub fn Left.guesses(self) -> Int { @searches.size }
 pub data Counts { with_all: Left, without_each: List<Left>, without_any: Left }
 
 pub fn counts(sample: Sample, truth: Attempt, skipped: [Size], patch: Metres? = none) -> Counts {
-  var guesses: List<List<Int>> = [[]]
+  var combinations: List<List<Int>> = [[]]
   for at, span in sample.spans {
     values = if skipped.any(stage => stage == sample.stage_of(at)) {
       List.filled_by(span.high() - span.low() + 1, step => span.low() + step)
     } else {
-      List.filled(1, truth.guess[at])
+      List.filled(1, truth.answers[at])
     }
 
-    guesses = guesses.flat_map(guess => values.map(value => guess + [value]))
+    combinations = combinations.flat_map(answers => values.map(value => answers + [value]))
   }
 
   pieces = sample.pieces()
   hints = sample.hints()
   var with_all = Set<Place>(), without_any = Set<Place>()
   var without_each = List.filled(hints.size, Set<Place>())
-  for guess in guesses {
-    place = samples.follow(pieces, guess) else continue
-    passes = hints.map(hint => hint.passes(Attempt { guess, place }, truth))
+  for answers in combinations {
+    place = samples.follow(pieces, answers) else continue
+    passes = hints.map(hint => hint.passes(Attempt { answers, place }, truth))
     failures = passes.count(passed => not passed)
     without_any.add(place)
     if failures == 0 { with_all.add(place) }

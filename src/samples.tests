@@ -1,4 +1,4 @@
-// Generated puzzles: how each is written as a file, and where a guess at its answers leads. This
+// Generated puzzles: how each is written as a file, and where each choice of answers leads. This
 // works on digits as text, as a solver would, and calls none of the real code.
 
 type Small = Int where 0 <= it <= 5
@@ -32,8 +32,8 @@ fn Expression.text(self) -> Text {
 
 fn add_digits(text: Str) -> Int { text.bytes.sum(byte => Int(byte.to_digit(10) else 0)) }
 
-fn Expression.value(self, guess: [Int]) -> Int? {
-  (x, y) = (guess[@x], guess[@y])
+fn Expression.value(self, answers: [Int]) -> Int? {
+  (x, y) = (answers[@x], answers[@y])
   match @shape {
     :alone => x
     :sum => x + y
@@ -95,7 +95,7 @@ pub data Sample {
 type HintChoices = List<Hint> where it.size <= 4
 type Limit = Int where 1 <= it <= 12
 
-pub fn Sample.answers(self) -> List<Int> { @spans[..].map(span => Int(span.answer)) }
+pub fn Sample.true_answers(self) -> List<Int> { @spans[..].map(span => Int(span.answer)) }
 
 pub fn Sample.stage_of(self, letter: Int) -> Int {
   @spans[1..letter + 1].count(span => span.starts_stage)
@@ -131,7 +131,7 @@ pub fn Sample.pieces(self) -> List<Piece> {
       width = min(slot.width, room)
       wanted = number(base[at..at + width])
       is_bare = slot.expression.shape == :alone and width == 1
-      offset = if is_bare { 0 } else { wanted - (slot.expression.value(@answers()) else 0) }
+      offset = if is_bare { 0 } else { wanted - (slot.expression.value(@true_answers()) else 0) }
       pieces.push(:computed(slot.expression, offset, width))
       at += width
     } else {
@@ -180,13 +180,13 @@ pub fn Place.text(self) -> Text {
 }
 
 // Returns where the formula line leads, before any hint is considered.
-pub fn follow(pieces: [Piece], guess: [Int]) -> Place? {
+pub fn follow(pieces: [Piece], answers: [Int]) -> Place? {
   var text = ""
   for piece in pieces {
     match piece {
       :literal(literal) => text.add(literal)
       :computed(expression, offset, width) => {
-        value = (try expression.value(guess)) + offset
+        value = (try expression.value(answers)) + offset
         if value < 0 or "{value}".size > width { return none }
         text.add(value.zero_pad(width))
       }
@@ -196,8 +196,8 @@ pub fn follow(pieces: [Piece], guess: [Int]) -> Place? {
   Place { north: try read_angle(text[..11], 90), east: try read_angle(text[12..], 180) }
 }
 
-// A guess at the answers, and the place that it leads to.
-pub data Attempt { guess: List<Int>, place: Place }
+// An answer for each letter, and the place that they lead to.
+pub data Attempt { answers: List<Int>, place: Place }
 
 // The number that a checksum gives. An area has none.
 fn Hint.total(self, attempt: Attempt) -> Int? {
@@ -205,7 +205,7 @@ fn Hint.total(self, attempt: Attempt) -> Int? {
     :coordinates => add_digits(attempt.place.text())
     :latitude => add_digits(show_angle(attempt.place.north, 2))
     :longitude => add_digits(show_angle(attempt.place.east, 3))
-    :answers(expression) => expression.value(attempt.guess)
+    :answers(expression) => expression.value(attempt.answers)
     :area(_) => none
   }
 }
@@ -247,7 +247,7 @@ pub fn Hint.line(self, truth: Attempt) -> Text {
 
 // Returns none if the true answers lead nowhere.
 pub fn Sample.truth(self) -> Attempt? {
-  Attempt { guess: @answers(), place: try follow(@pieces(), @answers()) }
+  Attempt { answers: @true_answers(), place: try follow(@pieces(), @true_answers()) }
 }
 
 // The file only has its hints if the true answers lead somewhere.

@@ -1,5 +1,5 @@
-// The tests of speed. Each puzzle has far too many guesses to try them all, so code that does so
-// runs out of time. The tests work out the right counts in ways of their own.
+// The tests of speed. Each puzzle has far too many combinations of answers to try them all, so code
+// that does so runs out of time. The tests work out the right counts in ways of their own.
 //
 // Puzzles of a real size need the built program, and are timed by the scripts test/speed_*.sh.
 import server/scenarios { CommandResult, run_command }
@@ -30,9 +30,9 @@ fn count(letters: [Letter], lines: Str, ceiling: Int = audit.usual_ceiling) -> C
   audit.findings(accepted(text), 1, ceiling)[0].locations
 }
 
-// Equal guesses are merged.
+// Answers that come to the same thing are merged.
 
-test "a billion guesses are quick when few of them differ" {
+test "a billion combinations are quick when few of them differ" {
   wide = Range { low: 0, high: 999 }
   formulas: List<Formula> = List.filled_by(3, at => :digit_sum(:unknown(at)))
   expect explore_from_lowest(clues_of([wide, wide, wide], formulas)).size == 1000
@@ -42,8 +42,8 @@ type Modulus = Int where 2 <= it <= 3
 type LetterTop = Int where 20 <= it <= 30
 type Memory = Int where 8 <= it <= 20
 
-// There are over a billion guesses, so this only ends if the equal ones are merged.
-test "equal guesses stay merged when the enumeration has to forget" (
+// There are over a billion combinations, so this only ends if the equal ones are merged.
+test "equal combinations stay merged when the enumeration has to forget" (
   letters: [(LetterTop, Modulus); 7],
   memory: Memory,
 ) {
@@ -313,8 +313,8 @@ type Digit = Int where 0 <= it <= 9
 type Middling = Int where 1 <= it <= 5
 
 // Each of ten digits is a letter plus a shift. The shifts and the checksum rule out long runs of
-// guesses, anywhere in the ranges, so this only ends if the enumeration begins among good ones.
-test "the ceiling is soon passed, wherever the good guesses lie" (
+// answers, anywhere in the ranges, so this only ends if the enumeration begins among good ones.
+test "the ceiling is soon passed, wherever the good answers lie" (
   digits: [(Middling, Digit); 10],
   part: clues.Part?,
 ) {
@@ -388,7 +388,7 @@ test "skipping a stage that nothing uses changes no count" (sample: Sample, high
   }
 }
 
-// The sample's own checksums stay, and another may be one that only the very last guess passes.
+// The sample's own checksums stay, and another may be one that only the very last answer passes.
 test "no stage adds anything to a formula with no letter" (
   sample: Sample,
   high: Huge,

@@ -1,5 +1,5 @@
 // Rearranges sums to suit the order in which their unknowns are filled in. Whatever is known of a
-// sum is then one number at its front, so guesses with the same total so far look the same.
+// sum is then one number at its front, so answers with the same total so far look the same.
 import ./clues { Range }
 import ./extents { extent_of, magnitude }
 import ./formula { Formula, value_of }
@@ -7,15 +7,15 @@ import ./formula { Formula, value_of }
 // `rank` is how many unknowns have to be filled in before the formula is a number.
 data Addend { formula: Formula, is_subtracted: Bool, rank: Int }
 
-spec fn signed_value(addend: Addend, guess: [Int]) -> Int {
-  value = value_of(addend.formula, guess) else 0
+spec fn signed_value(addend: Addend, answers: [Int]) -> Int {
+  value = value_of(addend.formula, answers) else 0
   if addend.is_subtracted { -value } else { value }
 }
 
-spec fn sum_of(addends: [Addend], guess: [Int]) -> Int? {
-  if addends.count(addend => value_of(addend.formula, guess) is none) > 0 { return none }
+spec fn sum_of(addends: [Addend], answers: [Int]) -> Int? {
+  if addends.count(addend => value_of(addend.formula, answers) is none) > 0 { return none }
 
-  addends.sum(addend => signed_value(addend, guess))
+  addends.sum(addend => signed_value(addend, answers))
 }
 
 fn rank_of(formula: Formula, order: [Size]) -> Int {
@@ -29,7 +29,7 @@ fn rank_of(formula: Formula, order: [Size]) -> Int {
 
 // Takes a sum apart, and rearranges each of its parts.
 fn addends_of(formula: Formula, order: [Size], ranges: [Range]) -> List<Addend> {
-  claim every guess: List<Int> { sum_of(result, guess) == value_of(formula, guess) }
+  claim every answers: List<Int> { sum_of(result, answers) == value_of(formula, answers) }
 
   match formula {
     :binary(:add, left, right) => addends_of(left, order, ranges) + addends_of(right, order, ranges)
@@ -47,7 +47,7 @@ fn negated(addends: [Addend]) -> List<Addend> {
 }
 
 fn add_up(addends: [Addend]) -> Formula {
-  claim every guess: List<Int> { value_of(result, guess) == sum_of(addends, guess) }
+  claim every answers: List<Int> { value_of(result, answers) == sum_of(addends, answers) }
 
   var total: Formula = :number(0)
   for Addend { formula, is_subtracted, .. } in addends {
@@ -75,7 +75,7 @@ fn fit_in_any_order(addends: [Addend], ranges: [Range]) -> Bool {
 
 // A sum that might overflow is left as it's written, since that order may be one that doesn't.
 pub fn rearranged(formula: Formula, order: [Size], ranges: [Range]) -> Formula {
-  claim every guess: List<Int> { value_of(result, guess) == value_of(formula, guess) }
+  claim every answers: List<Int> { value_of(result, answers) == value_of(formula, answers) }
 
   match formula {
     :number(_) | :unknown(_) => formula

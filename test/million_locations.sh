@@ -10,7 +10,7 @@ expect_plan() {
   test "$totals" = "$1 $2 1" || { echo "expected a plan of $1 $2 1, but got $totals"; exit 1; }
 }
 
-# Every guess gives a different location, so there are a million to keep apart.
+# Every combination of answers gives a different location, so there are a million to keep apart.
 cat > digits.txt <<'END'
 stage One: A in 0..9 = 1, B in 0..9 = 2
 stage Two: C in 0..9 = 3, D in 0..9 = 4

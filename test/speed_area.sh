@@ -54,7 +54,7 @@ for puzzle in narrow.txt wide.txt; do
   grep -qE '^  Gate \+ Well \+ Oak +90,601$' report
 done
 
-# There are ten thousand million guesses here, so this only ends if the area cuts them short.
+# These have ten thousand million combinations of answers, which the area has to cut short.
 cat > minutes.txt <<'END'
 stage One: A in 0..9 = 2, B in 0..9 = 8, C in 0..9 = 4
 stage Two: D in 0..9 = 3, E in 0..9 = 7, F in 0..9 = 0

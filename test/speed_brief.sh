@@ -3,7 +3,8 @@
 set -eu
 . "$(dirname "$0")/helpers.sh"
 
-# Any two of these stages have a hundred million guesses, and all three have a million million.
+# Any two of these stages have a hundred million combinations of answers, and all three have a
+# million million.
 cat > stages.txt <<'END'
 stage Phone box: A in 0..9999 = 4417
 stage Hydrant: B in 0..9999 = 1503

@@ -99,7 +99,7 @@ Hints
   1. area: gives away too much. Withdrawing it closes 7 shortcuts.
 END
 
-# The lowest guesses at A give 70 and 60 minutes, so the first 2,000 million guesses lead nowhere.
+# A's lowest answers give 70 and 60 minutes, so the first 2,000 million combinations lead nowhere.
 sed 's/A in 0..9 = 2/A in 0..9 = 5/; s/AB.CDE/(7-A)B.CDE/' no_hints.txt > dead_start.txt
 timeout 10 "$PROGRAM" dead_start.txt > report
 "$PROGRAM" no_hints.txt | diff - report

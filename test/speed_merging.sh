@@ -1,5 +1,5 @@
 #!/bin/sh
-# These puzzles only end in time if equal guesses are merged.
+# These puzzles only end in time if answers that come to the same thing are merged.
 set -eu
 . "$(dirname "$0")/helpers.sh"
 
@@ -39,7 +39,7 @@ END
 timeout 10 "$PROGRAM" backward.txt > report
 grep -q 'Sign is needed: skipping it leaves 201 locations' report
 
-# There are a million million guesses here, so this only ends if equivalent ones are merged.
+# There are a million million combinations of answers here.
 cat > wide.txt <<'END'
 stage One: A in 0..9999 = 1843
 stage Two: B in 0..9999 = 1066
@@ -50,7 +50,7 @@ END
 "$PROGRAM" - < wide.txt > report
 expect_line '^  One \+ Two \+ Three +1,000$'
 
-# The wide letter's guesses have to stay merged, however many branches lie below each of them.
+# The wide letter's answers have to stay merged, however many branches lie below each of them.
 cat > wide_and_dense.txt <<'END'
 stage One: A in 0..99999 = 1843
 stage Two: B in 0..9 = 1, C in 0..9 = 2
