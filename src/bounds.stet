@@ -3,6 +3,7 @@ import ./clues {
   Clues, Hemispheres, Part, Range, Term, is_in_ranges, latitude_weight, spells, total_of,
 }
 import ./coordinates { Axis, Location, Rectangle, digits_of, is_inside, per_degree, reads_as }
+import ./digit_sum_lemmas { digits_of_product, digits_of_sum }
 import ./extents { digit_sums, extent_of }
 import ./formula { Natural, digit_sum, sum_of_digits, value_of }
 

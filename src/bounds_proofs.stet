@@ -51,8 +51,8 @@ proof fn one_more_term(before: Int, value: Int, weight: Int, most: Int) {
   claim sum_of_digits(before + value * weight)
     <= sum_of_digits(before) + most * sum_of_digits(weight)
 
-  formula.digits_of_product(value, weight)
-  formula.digits_of_sum(before, value * weight, 0)
+  digits_of_product(value, weight)
+  digits_of_sum(before, value * weight, 0)
 }
 
 proof fn checksum_is_bounded(digits: Int, spread: Spread) {
@@ -60,8 +60,8 @@ proof fn checksum_is_bounded(digits: Int, spread: Spread) {
   claim sum_of_digits(spread.most) - spread.slack <= sum_of_digits(digits)
   claim sum_of_digits(digits) <= sum_of_digits(spread.least) + spread.slack
 
-  formula.digits_of_sum(spread.least, digits - spread.least, 0)
-  formula.digits_of_sum(digits, spread.most - digits, 0)
+  digits_of_sum(spread.least, digits - spread.least, 0)
+  digits_of_sum(digits, spread.most - digits, 0)
 }
 
 proof fn spelled_digits(hemispheres: Hemispheres, digits: Int, place: Location) {

@@ -1,4 +1,5 @@
 // Places on the earth, in the degrees and decimal minutes that geocachers use.
+import ./digit_sum_lemmas { split_digits }
 import ./formula { sum_of_digits }
 
 // An angle in thousandths of a minute, which is negative to the south and to the west.
@@ -30,10 +31,10 @@ pub fn Axis.angle(self, digits: Digits, is_negative: Bool) -> Angle? {
 pub fn digits_of(angle: Angle) -> Digits {
   claim sum_of_digits(result) == digit_total(angle) by {
     // Split off the decimals.
-    formula.split_digits(result, 1000)
+    split_digits(result, 1000)
 
     // Then split the minutes from the degrees.
-    formula.split_digits(result / 1000, 100)
+    split_digits(result / 1000, 100)
   }
 
   angle.abs() / per_degree * 100_000 + angle.abs() % per_degree
