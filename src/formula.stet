@@ -79,6 +79,21 @@ fn Operator.apply(self, left: Int, right: Int) -> Int? {
   }
 }
 
+// Returns a formula for `dividend % divisor`. (13+A)%10 becomes (3+A)%10, so that the enumeration
+// sees that they're the same.
+//
+// It only looks for a known number at the front of a sum, which is where `sums.rearranged` puts it.
+// A sum in any other order is left as it is, which costs time but changes no count.
+fn reduced_remainder(take dividend: Formula, take divisor: Formula) -> Formula {
+  if divisor is :number(modulus)
+      and dividend is :binary(:add, :number(known), rest)
+      and 0 < modulus <= known {
+    :binary(:remainder, :binary(:add, :number(known % modulus), rest), :number(modulus))
+  } else {
+    :binary(:remainder, dividend, divisor)
+  }
+}
+
 // Replaces one unknown with a number, and works out every part that then has no unknowns. Returns
 // none if such a part has no value, since the whole formula then has none.
 pub fn Formula.substitute(self, unknown: Size, answer: Int) -> Formula? {
@@ -103,12 +118,8 @@ pub fn Formula.substitute(self, unknown: Size, answer: Int) -> Formula? {
       new_right = try right.substitute(unknown, answer)
       if new_left is :number(a) and new_right is :number(b) {
         :number(try operator.apply(a, b))
-      } else if operator == :remainder
-          and new_right is :number(divisor)
-          and new_left is :binary(:add, :number(known), rest)
-          and 0 < divisor <= known {
-        // (13+A)%10 becomes (3+A)%10, so that the enumeration sees that they're the same.
-        :binary(:remainder, :binary(:add, :number(known % divisor), rest), :number(divisor))
+      } else if operator == :remainder {
+        reduced_remainder(new_left, new_right)
       } else {
         :binary(operator, new_left, new_right)
       }

@@ -1,5 +1,6 @@
 // Rearranges sums to suit the order in which their unknowns are filled in. Whatever is known of a
 // sum is then one number at its front, so answers with the same total so far look the same.
+// `reduced_remainder` in formula.stet looks for that number there too.
 import ./clues { Range }
 import ./extents { extent_of, magnitude }
 import ./formula { Formula, value_of }
