@@ -1,8 +1,8 @@
 // Tells when digits that are only partly known can no longer spell a place that the hints allow.
-import ./clues {
-  Clues, Hemispheres, Part, Range, Term, is_in_ranges, latitude_weight, spells, total_of,
+import ./clues { Clues, Hemispheres, Part, Range, Term, is_in_ranges, spells, total_of }
+import ./coordinates {
+  Axis, Digits, Location, Rectangle, digits_of, is_inside, pack, per_degree, reads_as,
 }
-import ./coordinates { Axis, Location, Rectangle, digits_of, is_inside, per_degree, reads_as }
 import ./digit_sum_lemmas { digits_of_product, digits_of_sum }
 import ./extents { digit_sums, extent_of }
 import ./formula { Natural, digit_sum, sum_of_digits, value_of }
@@ -122,8 +122,8 @@ fn spreads_of(settled: Int, open: [Term], ranges: [Range]) -> (Spread, Spread)? 
     }
   }
 
-  var latitude = Spread.only(settled / latitude_weight)
-  var longitude = Spread.only(settled % latitude_weight)
+  var latitude = Spread.only(Axis.latitude.unpack(settled))
+  var longitude = Spread.only(Axis.longitude.unpack(settled))
   for at, term in open {
     invariant every answers: List<Int> {
       if is_in_ranges(answers, ranges) and total_of(open[..at], answers) is not none {
@@ -133,18 +133,18 @@ fn spreads_of(settled: Int, open: [Term], ranges: [Range]) -> (Spread, Spread)? 
 
     proof clues.one_bad_term_spoils_all(open, at)
     values = try values_of(term, ranges)
-    latitude = latitude.plus(values, term.weight / latitude_weight)
-    longitude = longitude.plus(values, term.weight % latitude_weight)
+    latitude = latitude.plus(values, Axis.latitude.unpack(term.weight))
+    longitude = longitude.plus(values, Axis.longitude.unpack(term.weight))
     prove every answers: List<Int> {
       if is_in_ranges(answers, ranges) and total_of(open[..at + 1], answers) is not none {
         fits(settled, open[..at + 1], answers, latitude, longitude)
       }
     } by {
       value = value_of(term.formula, answers) else 0
-      north = north_south(settled, open[..at], answers)
-      east = east_west(settled, open[..at], answers)
-      prove is_within(north + value * (term.weight / latitude_weight), latitude)
-      prove is_within(east + value * (term.weight % latitude_weight), longitude)
+      north = digits_along(:latitude, settled, open[..at], answers)
+      east = digits_along(:longitude, settled, open[..at], answers)
+      prove is_within(north + value * Axis.latitude.unpack(term.weight), latitude)
+      prove is_within(east + value * Axis.longitude.unpack(term.weight), longitude)
     }
   }
 
@@ -154,8 +154,8 @@ fn spreads_of(settled: Int, open: [Term], ranges: [Range]) -> (Spread, Spread)? 
 fn may_suit_hints(clues: Clues, latitude: Spread, longitude: Spread) -> Bool {
   claim every digits: Int, place: Location {
     if spells(clues.hemispheres, digits, place)
-        and is_within(digits / latitude_weight, latitude)
-        and is_within(digits % latitude_weight, longitude)
+        and is_within(Axis.latitude.unpack(digits), latitude)
+        and is_within(Axis.longitude.unpack(digits), longitude)
         and every hint in clues.hints { hint.allows(place) } {
       result
     }
@@ -190,12 +190,14 @@ pub fn may_reach(clues: Clues, ranges: [Range], settled: Int, open: [Term]) -> B
 
   // If the longitude could carry into the latitude, or borrow from it, their bounds wouldn't hold.
   // The terms of a formula line never do, and are never negative.
-  if latitude.least < 0 or longitude.least < 0 or longitude.most >= latitude_weight { return true }
+  if latitude.least < 0 or longitude.least < 0 or Digits.of(longitude.most) is none { return true }
 
   prove every answers: List<Int> {
     if total_of(open, answers) is some(rest) {
-      settled + rest
-        == north_south(settled, open, answers) * latitude_weight + east_west(settled, open, answers)
+      settled + rest == pack(
+        digits_along(:latitude, settled, open, answers),
+        digits_along(:longitude, settled, open, answers),
+      )
     }
   } by {
     halves_add_up(settled, open, answers)

@@ -7,17 +7,11 @@ spec fn is_within(digits: Int, spread: Spread) -> Bool {
     and sum_of_digits(spread.most - digits) <= spread.slack
 }
 
-// The latitude's digits, if nothing is carried over from the longitude's.
-spec fn north_south(settled: Int, terms: [Term], answers: [Int]) -> Int {
-  term = terms.last() else return settled / latitude_weight
-  north_south(settled, terms[..terms.size - 1], answers)
-    + (value_of(term.formula, answers) else 0) * (term.weight / latitude_weight)
-}
-
-spec fn east_west(settled: Int, terms: [Term], answers: [Int]) -> Int {
-  term = terms.last() else return settled % latitude_weight
-  east_west(settled, terms[..terms.size - 1], answers)
-    + (value_of(term.formula, answers) else 0) * (term.weight % latitude_weight)
+// One coordinate's digits, if nothing is carried between the two.
+spec fn digits_along(axis: Axis, settled: Int, terms: [Term], answers: [Int]) -> Int {
+  term = terms.last() else return axis.unpack(settled)
+  digits_along(axis, settled, terms[..terms.size - 1], answers)
+    + (value_of(term.formula, answers) else 0) * axis.unpack(term.weight)
 }
 
 spec fn fits(
@@ -27,22 +21,21 @@ spec fn fits(
   latitude: Spread,
   longitude: Spread,
 ) -> Bool {
-  is_within(north_south(settled, terms, answers), latitude)
-    and is_within(east_west(settled, terms, answers), longitude)
+  is_within(digits_along(:latitude, settled, terms, answers), latitude)
+    and is_within(digits_along(:longitude, settled, terms, answers), longitude)
 }
 
 proof fn halves_add_up(settled: Int, terms: [Term], answers: [Int]) {
-  claim if total_of(terms, answers) is some(rest) {
-    settled + rest
-      == north_south(settled, terms, answers) * latitude_weight + east_west(settled, terms, answers)
-  }
+  spec latitude = digits_along(:latitude, settled, terms, answers)
+  spec longitude = digits_along(:longitude, settled, terms, answers)
+
+  claim if total_of(terms, answers) is some(rest) { settled + rest == pack(latitude, longitude) }
 
   term = terms.last() else return
   halves_add_up(settled, terms[..terms.size - 1], answers)
   value = value_of(term.formula, answers) else return
   prove value * term.weight
-    == value * (term.weight / latitude_weight) * latitude_weight
-      + value * (term.weight % latitude_weight)
+    == pack(value * Axis.latitude.unpack(term.weight), value * Axis.longitude.unpack(term.weight))
 }
 
 proof fn one_more_term(before: Int, value: Int, weight: Int, most: Int) {
@@ -66,6 +59,6 @@ proof fn checksum_is_bounded(digits: Int, spread: Spread) {
 
 proof fn spelled_digits(hemispheres: Hemispheres, digits: Int, place: Location) {
   require spells(hemispheres, digits, place)
-  claim digits_of(place.latitude) == digits / latitude_weight
-  claim digits_of(place.longitude) == digits % latitude_weight
+  claim digits_of(place.latitude) == Axis.latitude.unpack(digits)
+  claim digits_of(place.longitude) == Axis.longitude.unpack(digits)
 }

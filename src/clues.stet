@@ -9,24 +9,24 @@ pub fn Range.only(value: Int) -> Range { Range { low: value, high: value } }
 
 pub fn Range.has(self, value: Int) -> Bool { @low <= value <= @high }
 
-// A formula that has to come out within a range. The digits of both coordinates are treated as one
-// long number, and a term adds its value times its weight to that.
+// A formula that has to come out within a range. It adds its value times its weight to the packed
+// digits of both coordinates, which are described at `Axis.weight`.
 pub data Term { formula: Formula, allowed: Range, weight: Natural }
 
-// The longitude has the last eight digits of that number, and the latitude has those before them.
-pub const latitude_weight = 100_000_000
+// The coordinate whose digits the term fills. A checksum's term fills none.
+pub fn Term.axis(self) -> Axis? { Axis.all.first_where(axis => axis.unpack(@weight) > 0) }
 
 pub data Hemispheres { is_south: Bool, is_west: Bool }
 
-// Returns the location that the digits of both coordinates spell, if there is one.
+// Returns the location that the packed digits spell, if there is one.
 pub fn Hemispheres.locate(self, digits: Int) -> Location? {
   claim every place: Location { (result == place) == spells(self, digits, place) }
   claim if result is some(place) {
-    digits == digits_of(place.latitude) * latitude_weight + digits_of(place.longitude)
+    digits == coordinates.pack(digits_of(place.latitude), digits_of(place.longitude))
   }
 
-  north_south = try coordinates.Digits.of(digits / latitude_weight)
-  east_west = try coordinates.Digits.of(digits % latitude_weight)
+  north_south = try coordinates.Digits.of(Axis.latitude.unpack(digits))
+  east_west = try coordinates.Digits.of(Axis.longitude.unpack(digits))
   Location {
     latitude: try Axis.latitude.angle(north_south, @is_south),
     longitude: try Axis.longitude.angle(east_west, @is_west),

@@ -15,6 +15,25 @@ pub table Axis | max_degrees: Int | degree_digits: Int | positive: Str | negativ
   longitude    | 180              | 3                  | "E"           | "W"
 }
 
+// The digits of both coordinates are packed into one number, with the longitude's eight last. So
+// 51° 28.437 and 3° 01.265 are 51_28_437_003_01_265, and a formula's terms have just one total.
+//
+// This is what the last digit of the axis is worth in that number.
+pub fn Axis.weight(self) -> Int {
+  match self {
+    :latitude => 100_000_000
+    :longitude => 1
+  }
+}
+
+// Returns this axis's digits from a packed number.
+pub fn Axis.unpack(self, packed: Int) -> Int {
+  match self {
+    :latitude => packed / Axis.latitude.weight()
+    :longitude => packed % Axis.latitude.weight()
+  }
+}
+
 // Returns none for digits that spell no angle, such as those with 60 minutes or more.
 pub fn Axis.angle(self, digits: Digits, is_negative: Bool) -> Angle? {
   claim (result is not none) == (digits % 100_000 < 60_000 and digits <= @max_degrees * 100_000)
@@ -110,6 +129,8 @@ pub spec fn reads_as(digits: Int, max_degrees: Int, is_negative: Bool, angle: In
     and size <= max_degrees * 60 * 1000
     and angle == if is_negative { -size } else { size }
 }
+
+pub spec fn pack(latitude: Int, longitude: Int) -> Int { latitude * 100_000_000 + longitude }
 
 // Longitudes that are a full circle apart are the same meridian.
 pub spec fn is_same_place(a: Location, b: Location) -> Bool {

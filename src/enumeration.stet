@@ -9,8 +9,7 @@
 // take turns until either has finished.
 import ./bounds
 import ./clues {
-  Clues, Hint, Range, Term, agrees_with, is_in_ranges, is_possible, latitude_weight, leads_to,
-  spells, total_of,
+  Clues, Hint, Range, Term, agrees_with, is_in_ranges, is_possible, leads_to, spells, total_of,
 }
 import ./coordinates { Location }
 import ./formula { Natural, value_of }

@@ -1,7 +1,7 @@
 // Reads formulas and coordinates, as they're written in a cache listing. Throughout, `letters` has
 // the puzzle's unknowns in order.
 import scan { Scanner }
-import ./clues { Hemispheres, Range, Term, latitude_weight }
+import ./clues { Hemispheres, Range, Term }
 import ./coordinates { Axis, Location }
 import ./formula { Formula, Natural, Operator }
 import ./puzzle { Written }
@@ -150,18 +150,14 @@ fn read_field(
 }
 
 // Reads one coordinate, such as N 51° 2A.B(C+1)D, and also says whether it's south or west.
-fn read_axis(
-  edit input: Scanner,
-  letters: [Char],
-  axis: Axis,
-  weight: Int,
-) -> (Bool, List<Written<Term>>) {
+fn read_axis(edit input: Scanner, letters: [Char], axis: Axis) -> (Bool, List<Written<Term>>) {
   is_negative = input.eat_token(axis.negative)
   if not is_negative and not input.eat_token(axis.positive) {
     fail input.error("expected {axis.positive} or {axis.negative}")
   }
 
   _ = input.skip_to_token()
+  weight = axis.weight()
   degree_widths = Range { low: 1, high: axis.degree_digits }
   degrees = read_field(edit input, letters, "degrees", degree_widths, weight * 100_000)
   _ = input.eat_token("°")
@@ -179,9 +175,9 @@ pub fn read_coordinates(
   edit input: Scanner,
   letters: [Char],
 ) -> (Hemispheres, List<Written<Term>>) {
-  (is_south, latitude) = read_axis(edit input, letters, :latitude, latitude_weight)
+  (is_south, latitude) = read_axis(edit input, letters, :latitude)
   _ = input.eat_token(",")
-  (is_west, longitude) = read_axis(edit input, letters, :longitude, 1)
+  (is_west, longitude) = read_axis(edit input, letters, :longitude)
   (Hemispheres { is_south, is_west }, latitude + longitude)
 }
 

@@ -1,12 +1,10 @@
 // The orders in which the enumeration fills in the unknowns. Any order finds the same locations. In
 // both of these, solved unknowns go first, so that they're filled in only once, and those that no
 // term mentions go last, where they're never reached.
-import ./clues { Clues, Hint, Part, Range, Term, latitude_weight }
+import ./clues { Clues, Hint, Part, Range, Term }
 
 // A term's weight within its own coordinate.
-fn place_value(term: Term) -> Int {
-  if term.weight >= latitude_weight { term.weight / latitude_weight } else { term.weight }
-}
+fn place_value(term: Term) -> Int { term.axis()?.unpack(term.weight) else 0 }
 
 // The widest unknowns' long loops are repeated least this way. Among equals, those in the leading
 // digits go first.
@@ -20,8 +18,9 @@ pub fn widest_first(ranges: [Range], terms: [Term]) -> List<Size> {
 }
 
 fn has_own_checksum(term: Term, hints: [Hint]) -> Bool {
-  half: Part = if term.weight >= latitude_weight { :latitude } else { :longitude }
-  term.weight > 0 and hints.any(hint => hint is :place_checksum(part, _) and part == half)
+  axis = term.axis() else return false
+  half: Part = if axis == :latitude { :latitude } else { :longitude }
+  hints.any(hint => hint is :place_checksum(part, _) and part == half)
 }
 
 // Sorts the order to finish one term after another, from the leading digits down, so that a hint
