@@ -1,4 +1,12 @@
 // Tells when digits that are only partly known can no longer spell a place that the hints allow.
+//
+// Bounds are a lowest and a highest value that something can't pass. They may be loose, which costs
+// time but loses no location. Two kinds have names:
+// - An extent bounds the value of one formula. extents.stet works it out from the letters' ranges.
+// - A spread bounds the digits of one whole coordinate, and is built up from its terms' extents. It
+//   also bounds their digit sum, which a range alone would do poorly.
+//
+// `may_reach` compares the two coordinates' spreads with the area and the checksums.
 import ./clues { Clues, Hemispheres, Part, Range, Term, is_in_ranges, spells, total_of }
 import ./coordinates {
   Axis, Digits, Location, Rectangle, digits_of, is_inside, pack, per_degree, reads_as,
@@ -10,11 +18,14 @@ import ./formula { Natural, digit_sum, sum_of_digits, value_of }
 part bounds_proofs
 
 // One coordinate's digits, read as a number, are from `least` to `most`. Their distance from either
-// end has a digit sum of at most `slack`.
+// end has a digit sum of at most `slack`. So 4A7, with A in 0..9, is from 407 to 497, and has a
+// slack of 9, since its distance from either end is one of 0, 10, … 90.
 data Spread { least: Int, most: Int, slack: Int }
 
 fn Spread.only(digits: Int) -> Spread { Spread { least: digits, most: digits, slack: 0 } }
 
+// Adds a term that has one of these values. The digit sum of a product is at most the product of
+// the digit sums, so that's how much the slack grows.
 fn Spread.plus(self, values: Range, weight: Natural) -> Spread {
   claim every digits: Int, value: Int {
     if is_within(digits, self) and values.has(value) { is_within(digits + value * weight, result) }
@@ -33,7 +44,13 @@ fn Spread.plus(self, values: Range, weight: Natural) -> Spread {
   }
 }
 
+// A carry only lowers a digit sum, so adding a distance raises one by at most `slack`. The digits
+// plus such a distance make `most`, so their digit sum is at most `slack` below that of `most`. The
+// digit sum of `least` is no bound, since 100 is more than 99 and has a lower one.
 fn Spread.lowest_checksum(self) -> Int { digit_sum(@most) - @slack }
+
+// Likewise, `least` plus such a distance makes the digits. So 4A7 adds up to between 20 - 9 and
+// 11 + 9.
 fn Spread.highest_checksum(self) -> Int { digit_sum(@least) + @slack }
 
 fn may_add_up(part: Part, total: Int, latitude: Spread, longitude: Spread) -> Bool {

@@ -1,4 +1,5 @@
-// Works out how low and how high a formula can come out, without trying any answers.
+// Works out a formula's extent, which is how low and how high it can come out, without trying any
+// answers.
 import ./clues { Range, is_in_ranges }
 import ./formula { Formula, Natural, Operator, digit_sum, exact_result, sum_of_digits, value_of }
 
