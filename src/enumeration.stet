@@ -95,41 +95,46 @@ fn Sketch.rules_out(self, clues: Clues, unknown: Size, piece: Range) -> Bool {
   not bounds.may_reach(clues, ranges, @settled, @open)
 }
 
-// Returns the unknown's range, less the answers at either end that are seen to lead nowhere. Those
-// are cut off in ever smaller pieces, so the last letter of a checksum is soon down to one answer.
+type End = bottom | top
+
+// Returns the answers that are from `near` to `far` places in from this end of the range.
+fn End.piece(self, range: Range, near: Int, far: Int) -> Range {
+  match self {
+    :bottom => Range { low: range.low + near, high: range.low + far }
+    :top => Range { low: range.high - far, high: range.high - near }
+  }
+}
+
+// Cuts off the answers at one end that are seen to lead nowhere, and leaves at least one. They go
+// in ever smaller pieces, so the last letter of a checksum is soon down to one answer.
+fn Sketch.trim(self, clues: Clues, unknown: Size, range: Range, end: End) -> Range {
+  proved require loses_nothing(clues, self, unknown, range)
+  claim loses_nothing(clues, self, unknown, result)
+
+  last = range.high - range.low
+  if last == 0 or not @rules_out(clues, unknown, end.piece(range, 0, 0)) { return range }
+
+  var cut = 0, most_to_cut = last
+  while cut < most_to_cut {
+    invariant 0 <= cut <= most_to_cut <= last
+    invariant loses_nothing(clues, self, unknown, end.piece(range, cut, last))
+
+    middle = cut + (most_to_cut - cut) / 2
+    if @rules_out(clues, unknown, end.piece(range, cut, middle)) {
+      cut = middle + 1
+    } else {
+      most_to_cut = middle
+    }
+  }
+
+  end.piece(range, cut, last)
+}
+
+// Returns the unknown's range, less the answers at either end that are seen to lead nowhere.
 fn Sketch.worth_trying(self, clues: Clues, unknown: Size) -> Range {
-  claim loses_nothing(clues, self, unknown, result.low, result.high)
+  claim loses_nothing(clues, self, unknown, result)
 
-  var low = clues.ranges[unknown].low, high = clues.ranges[unknown].high
-  if low < high and @rules_out(clues, unknown, Range.only(low)) {
-    var bound = high
-    while low < bound {
-      invariant low <= bound <= high and loses_nothing(clues, self, unknown, low, high)
-
-      middle = low + (bound - low) / 2
-      if @rules_out(clues, unknown, Range { low, high: middle }) {
-        low = middle + 1
-      } else {
-        bound = middle
-      }
-    }
-  }
-
-  if low < high and @rules_out(clues, unknown, Range.only(high)) {
-    var bound = low
-    while bound < high {
-      invariant low <= bound <= high and loses_nothing(clues, self, unknown, low, high)
-
-      middle = high - (high - bound) / 2
-      if @rules_out(clues, unknown, Range { low: middle, high }) {
-        high = middle - 1
-      } else {
-        bound = middle
-      }
-    }
-  }
-
-  Range { low, high }
+  @trim(clues, unknown, @trim(clues, unknown, clues.ranges[unknown], :bottom), :top)
 }
 
 // The answers are tried from `first` up to the top of the range, and then from below it down.

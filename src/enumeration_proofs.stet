@@ -59,11 +59,11 @@ spec fn is_dead_end(clues: Clues, sketch: Sketch, unknown: Size, answer: Int) ->
   every place: Location { not reaches_with(clues, sketch, unknown, answer, place) }
 }
 
-// The answers from `low` to `high` are in the unknown's range, and no others lead anywhere.
-spec fn loses_nothing(clues: Clues, sketch: Sketch, unknown: Size, low: Int, high: Int) -> Bool {
+// The kept answers are in the unknown's range, and no others lead anywhere.
+spec fn loses_nothing(clues: Clues, sketch: Sketch, unknown: Size, kept: Range) -> Bool {
   whole = clues.ranges.get(unknown) else return false
-  whole.low <= low <= high <= whole.high and every answer in whole.low..=whole.high {
-    low <= answer <= high or is_dead_end(clues, sketch, unknown, answer)
+  whole.low <= kept.low <= kept.high <= whole.high and every answer in whole.low..=whole.high {
+    kept.low <= answer <= kept.high or is_dead_end(clues, sketch, unknown, answer)
   }
 }
 
