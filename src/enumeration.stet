@@ -163,64 +163,61 @@ type Turn = Int where it >= 1
 // Each new location lengthens the turn, so that a walk that's going well isn't held up.
 const steps_per_location = 20
 
-// `pending` lists the unknowns that haven't been filled in. Returns false if it stopped early,
-// because the ceiling was passed or the turn ran out.
+// What stays the same throughout an enumeration. `locations` describes the fields.
+data Task { clues: read Clues, start: [Int], ceiling: Natural, max_remembered: Size }
+
+type Outcome = all_found | ceiling_passed | turn_ran_out
+
+// Adds the sketch's locations to `found`. `pending` lists the unknowns that haven't been filled in.
 fn explore(
-  clues: Clues,
+  task: Task,
   sketch: Sketch,
   pending: [Size],
-  start: [Int],
-  ceiling: Natural,
-  max_remembered: Size,
   edit progress: Progress,
   edit found: Set<Location>,
-) -> Bool {
-  proved require is_sound(progress, clues, found), found.size <= ceiling
-  claim found.size <= ceiling + 1 and is_sound(progress, clues, found)
-  claim only_adds(old found, found, clues, sketch)
-  claim if fails { found.size <= ceiling }
-  claim if succeeds and result { found.size <= ceiling and covers(found, clues, sketch) }
+) -> Outcome {
+  proved require is_sound(progress, task.clues, found), found.size <= task.ceiling
+  claim found.size <= task.ceiling + 1 and is_sound(progress, task.clues, found)
+  claim only_adds(old found, found, task.clues, sketch)
+  claim (found.size > task.ceiling) == (succeeds and result == :ceiling_passed)
+  claim if succeeds and result == :all_found { covers(found, task.clues, sketch) }
 
+  clues = task.clues
   if sketch.open.is_empty() {
     proof finished_sketch(clues, sketch)
-    place = clues.hemispheres.locate(sketch.settled) else return true
+    place = clues.hemispheres.locate(sketch.settled) else return :all_found
     if clues.hints.all(hint => hint.allows(place)) and found.add(place) {
       progress.steps_left += steps_per_location
     }
 
-    return found.size <= ceiling
+    return if found.size > task.ceiling { :ceiling_passed } else { :all_found }
   }
 
-  if sketch.is_already_found(clues, found) or sketch.leads_nowhere(clues) { return true }
-  if progress.explored[pending.size].has(sketch) { return true }
+  if sketch.is_already_found(clues, found) or sketch.leads_nowhere(clues) { return :all_found }
+  if progress.explored[pending.size].has(sketch) { return :all_found }
 
   unknown = pending.first() else panic("a formula names an unknown that has no range")
   range = sketch.worth_trying(clues, unknown)
-  first = start[unknown].clamp(range.low, range.high)
+  first = task.start[unknown].clamp(range.low, range.high)
   for step in progress.resume(sketch, unknown, range, first)..=range.high - range.low {
-    invariant is_sound(progress, clues, found) and found.size <= ceiling
+    invariant is_sound(progress, clues, found) and found.size <= task.ceiling
     invariant only_adds(old found, found, clues, sketch)
     invariant covers_before(found, clues, sketch, unknown, range, first, step)
 
     answer = answer_at(step, first, range)
-    is_done = progress.steps_left > 0 and match sketch.fill_in(unknown, answer) {
-      none => true
-      some(next) => explore(
-        clues,
-        next,
-        pending[1..],
-        start,
-        ceiling,
-        max_remembered,
-        edit progress,
-        edit found,
-      )
+    outcome: Outcome = if progress.steps_left <= 0 {
+      :turn_ran_out
+    } else if sketch.fill_in(unknown, answer) is some(next) {
+      explore(task, next, pending[1..], edit progress, edit found)
+    } else {
+      :all_found
     }
 
-    if not is_done {
+    if outcome == :turn_ran_out {
       progress.bookmarks.push(Bookmark { sketch, unknown, range, first, step })
-      return false
     }
+
+    if outcome != :all_found { return outcome }
 
     progress.steps_left -= 1
   }
@@ -228,9 +225,9 @@ fn explore(
   proof split_on(clues, sketch, unknown)
   prove covers(found, clues, sketch)
   edit alike = progress.explored[pending.size]
-  if alike.size >= max_remembered { alike.clear() }
+  if alike.size >= task.max_remembered { alike.clear() }
   alike.add(sketch)
-  true
+  :all_found
 }
 
 // Returns the step at which this loop should begin. A bookmark is for some other loop if the other
@@ -257,28 +254,15 @@ fn Walk.new(clues: Clues, sketch: Sketch, order: [Size]) -> Walk {
   }
 }
 
-// Returns true once every location has been found, or the ceiling has been passed.
-fn Walk.take_turn(
-  edit self,
-  clues: Clues,
-  start: [Int],
-  ceiling: Natural,
-  max_remembered: Size,
-  steps: Turn,
-  edit found: Set<Location>,
-) -> Bool {
-  proved require is_sound(@progress, clues, found), found.size <= ceiling
-  claim found.size <= ceiling + 1 and is_sound(@progress, clues, found)
-  claim @sketch == old @sketch and only_adds(old found, found, clues, @sketch)
-  claim if succeeds and result {
-    found.size > ceiling or covers(found, clues, @sketch)
-  } else {
-    found.size <= ceiling
-  }
+fn Walk.take_turn(edit self, task: Task, steps: Turn, edit found: Set<Location>) -> Outcome {
+  proved require is_sound(@progress, task.clues, found), found.size <= task.ceiling
+  claim found.size <= task.ceiling + 1 and is_sound(@progress, task.clues, found)
+  claim @sketch == old @sketch and only_adds(old found, found, task.clues, @sketch)
+  claim (found.size > task.ceiling) == (succeeds and result == :ceiling_passed)
+  claim if succeeds and result == :all_found { covers(found, task.clues, @sketch) }
 
   @progress.steps_left = steps
-  explore(clues, @sketch, @order, start, ceiling, max_remembered, edit @progress, edit found)
-    or found.size > ceiling
+  explore(task, @sketch, @order, edit @progress, edit found)
 }
 
 // The enumeration works outward from the answers in `start`. Any that are in the ranges give the
@@ -314,8 +298,9 @@ pub fn locations(
   order = orders.widest_first(clues.ranges, sketch.open)
   var walk = Walk(clues, sketch, order)
   var rival = Walk(clues, sketch, orders.leading_first(order, clues, sketch.open))
+  task = Task { clues, start, ceiling, max_remembered }
   var found = Set<Location>(), has_rival = rival.order != walk.order
-  while not walk.take_turn(clues, start, ceiling, max_remembered, turn, edit found) {
+  while walk.take_turn(task, turn, edit found) == :turn_ran_out {
     invariant is_on_course(walk, clues, found) and is_on_course(rival, clues, found)
     invariant every place: Location {
       if found.has(place) { is_possible(clues, place) }
@@ -324,12 +309,12 @@ pub fn locations(
     if not has_rival { continue }
 
     // The rival may try answers that overflow, which the first walk would have ruled out.
-    is_over = rival.take_turn(clues, start, ceiling, max_remembered, turn, edit found) catch _ {
+    outcome = rival.take_turn(task, turn, edit found) catch _ {
       has_rival = false
       continue
     }
 
-    if is_over { break }
+    if outcome != :turn_ran_out { break }
   }
 
   found
