@@ -299,22 +299,25 @@ pub fn locations(
   var walk = Walk(clues, sketch, order)
   var rival = Walk(clues, sketch, orders.leading_first(order, clues, sketch.open))
   task = Task { clues, start, ceiling, max_remembered }
-  var found = Set<Location>(), has_rival = rival.order != walk.order
+  var found = Set<Location>()
+
+  // A rival with the same order would only repeat the first walk.
+  if rival.order != walk.order {
+    loop {
+      invariant is_on_course(walk, clues, found) and is_on_course(rival, clues, found)
+      invariant are_possible(found, clues)
+
+      if walk.take_turn(task, turn, edit found) != :turn_ran_out { return found }
+
+      // The rival may try answers that overflow, which the first walk would have ruled out. That
+      // walk then goes on alone.
+      outcome = rival.take_turn(task, turn, edit found) catch _ { break }
+      if outcome != :turn_ran_out { return found }
+    }
+  }
+
   while walk.take_turn(task, turn, edit found) == :turn_ran_out {
-    invariant is_on_course(walk, clues, found) and is_on_course(rival, clues, found)
-    invariant every place: Location {
-      if found.has(place) { is_possible(clues, place) }
-    }
-
-    if not has_rival { continue }
-
-    // The rival may try answers that overflow, which the first walk would have ruled out.
-    outcome = rival.take_turn(task, turn, edit found) catch _ {
-      has_rival = false
-      continue
-    }
-
-    if outcome != :turn_ran_out { break }
+    invariant is_on_course(walk, clues, found) and are_possible(found, clues)
   }
 
   found
