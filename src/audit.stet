@@ -229,6 +229,12 @@ spec fn is_true_of(puzzle: Puzzle, ceiling: Int, finding: Finding) -> Bool {
     }
 }
 
+spec fn are_true_of(puzzle: Puzzle, min_ceiling: Int, findings: [Finding]) -> Bool {
+  every finding in findings {
+    is_true_of(puzzle, max(min_ceiling, lowest_ceiling(puzzle)), finding)
+  }
+}
+
 fn remaining(
   puzzle: Puzzle,
   skipped: [Size],
@@ -294,39 +300,44 @@ fn most_covered(puzzle: Puzzle) -> Int {
   puzzle.draft.limit.checked_mul(patch.capacity()) else no_ceiling
 }
 
+// `left_out` is how many of the sets that were asked about have no finding.
+pub data Audit { findings: List<Finding>, left_out: Int }
+
 // The counts' ceiling is `min_ceiling`, or higher if a shortcut could have more locations than
 // that.
-pub fn findings(
-  puzzle: Puzzle,
-  max_skipped: Int,
-  min_ceiling: Int = usual_ceiling,
-) -> List<Finding> {
+fn examine_each(puzzle: Puzzle, sets: [List<Size>], min_ceiling: Int) -> List<Finding> {
+  claim if succeeds { are_true_of(puzzle, min_ceiling, result) }
+  claim if succeeds { result.map(finding => finding.skipped) == sets }
+
+  ceiling = max(min_ceiling, most_covered(puzzle))
+  var found = List<Finding>()
+  for skipped in sets { found.push(examine(puzzle, skipped, ceiling)) }
+
+  found
+}
+
+// Examines every set of up to `max_skipped` stages.
+pub fn full(puzzle: Puzzle, max_skipped: Int, min_ceiling: Int = usual_ceiling) -> Audit {
   claim if succeeds {
-    every finding in result {
-      is_true_of(puzzle, max(min_ceiling, lowest_ceiling(puzzle)), finding)
-    }
+    are_true_of(puzzle, min_ceiling, result.findings) and result.left_out == 0
   }
 
   claim if succeeds {
-    result.map(finding => finding.skipped) == skip_sets(puzzle.draft.stages.size, max_skipped)
+    result.findings.map(finding => finding.skipped)
+      == skip_sets(puzzle.draft.stages.size, max_skipped)
   }
 
   // No shortcut among the sets that were asked about is missed.
   claim if succeeds {
-    every skipped: List<Size> {
-      if 1 <= skipped.size <= max_skipped and is_stage_set(skipped, puzzle.draft.stages.size) {
-        any finding in result { finding.skipped == skipped }
+    every set: List<Size> {
+      if is_asked_for(set, max_skipped, puzzle) {
+        any finding in result.findings { finding.skipped == set }
       }
     }
   }
 
-  ceiling = max(min_ceiling, most_covered(puzzle))
-  var found = List<Finding>()
-  for skipped in skip_sets(puzzle.draft.stages.size, max_skipped) {
-    found.push(examine(puzzle, skipped, ceiling))
-  }
-
-  found
+  sets = skip_sets(puzzle.draft.stages.size, max_skipped)
+  Audit { findings: examine_each(puzzle, sets, min_ceiling), left_out: 0 }
 }
 
 // Returns the searches that a solver would make, in order. It has no ceiling, so it's for
@@ -666,7 +677,7 @@ pub proof fn ceiling_changes_no_bypass(
 }
 
 // A stage is called needed exactly when no shortcut among the sets that were asked about skips it.
-// The rows may be those of `findings` or of `brief`.
+// The rows may be those of a full audit or of a brief one.
 pub proof fn nobody_walks_past_a_needed_stage(
   puzzle: Puzzle,
   ceiling: Int,

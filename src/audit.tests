@@ -17,7 +17,7 @@ test "a stage is only skippable by its locations, and can be swept by its search
   expect verdict(:over(100_000), :over(10), none, 10) == :needed
 }
 
-fn skip_both(limit: Int, hints: Str) -> Finding { findings(two_digits(limit, hints), 2)[2] }
+fn skip_both(limit: Int, hints: Str) -> Finding { full(two_digits(limit, hints), 2).findings[2] }
 
 test "hints are only withdrawn from a shortcut" {
   expect skip_both(3, checksum)
@@ -65,7 +65,7 @@ test "a shortcut whose searches are all full isn't lost to the ceiling" {
     limit 3
     patch 2
     """
-  finding = findings(accepted(text), 1, 0)[0]
+  finding = full(accepted(text), 1, 0).findings[0]
   expect finding.locations == locations and finding.guesses == guesses
   expect (finding.shortcut is not none) == (high == 11)
 }
@@ -85,10 +85,10 @@ test "a brief audit leaves out no shortcut, even one that contains a set that is
 test "a brief audit looks at smaller sets of every size" {
   text = shifting_strips("Oak: C in 0..1 = 1", 4, stray_row: "B*C", hundreds: "((1-B)*(1-C))")
   puzzle = accepted(text)
-  full = findings(puzzle, 3)
-  expect full.map(finding => finding.shortcut is not none)
+  all = full(puzzle, 3).findings
+  expect all.map(finding => finding.shortcut is not none)
     == [false, true, true, true, true, true, false]
-  expect brief(puzzle, 3) == Brief { findings: full[..6], left_out: 1 }
+  expect brief(puzzle, 3) == Audit { findings: all[..6], left_out: 1 }
 }
 
 type SetSize = Int where 1 <= it <= 5
@@ -99,9 +99,9 @@ test "a brief audit is the full one, less the sets that it should leave out" (
 ) {
   puzzle = moves.puzzle(each(1..9), each("", "patch 2", "patch 4"))
   min_ceiling = each(0, no_ceiling)
-  full = findings(puzzle, skip, min_ceiling)
-  shown = full.filter(row => {
-    row.shortcut is not none or full.all(other => {
+  all = full(puzzle, skip, min_ceiling).findings
+  shown = all.filter(row => {
+    row.shortcut is not none or all.all(other => {
       other.shortcut is not none
         or other.skipped.size >= row.skipped.size
         or other.skipped.any(stage => not row.skipped.has(stage))
@@ -109,7 +109,7 @@ test "a brief audit is the full one, less the sets that it should leave out" (
   })
 
   expect brief(puzzle, skip, min_ceiling)
-    == Brief { findings: shown, left_out: full.size - shown.size }
+    == Audit { findings: shown, left_out: all.size - shown.size }
 }
 
 fn row_of(skipped: List<Size>, guesses: Size) -> Finding {
@@ -164,7 +164,7 @@ test "every count matches trying all the answers" (
   min_ceiling = each(Int(low_ceiling), no_ceiling)
   patch: model.Metres? = each(none, side)
   ceiling = max(min_ceiling, sample.limit * model.most_in_one_search(patch, truth.place))
-  rows = findings(accepted(sample.file(patch)), 4, min_ceiling)
+  rows = full(accepted(sample.file(patch)), 4, min_ceiling).findings
   expect rows.size == 2.pow(sample.stages().size) - 1
   for finding in rows {
     expected = model.counts(sample, truth, finding.skipped, patch)

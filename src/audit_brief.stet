@@ -3,8 +3,6 @@
 // searches.
 part of audit
 
-pub data Brief { findings: List<Finding>, left_out: Int }
-
 type Outlook =
   | shortcut
   | doubtful  // It isn't a shortcut, but a set that contains it might be.
@@ -107,13 +105,9 @@ fn sets_to_show(puzzle: Puzzle, max_skipped: Int) -> List<List<Size>> {
   shown
 }
 
-// Returns those of `findings` that --brief shows, in the same order.
-pub fn brief(puzzle: Puzzle, max_skipped: Int, min_ceiling: Int = usual_ceiling) -> Brief {
-  claim if succeeds {
-    every finding in result.findings {
-      is_true_of(puzzle, max(min_ceiling, lowest_ceiling(puzzle)), finding)
-    }
-  }
+// Returns those findings of the full audit that --brief shows, in the same order.
+pub fn brief(puzzle: Puzzle, max_skipped: Int, min_ceiling: Int = usual_ceiling) -> Audit {
+  claim if succeeds { are_true_of(puzzle, min_ceiling, result.findings) }
 
   // A set has one row if it's a shortcut, or if all the smaller sets within it are. No other has
   // any.
@@ -128,9 +122,7 @@ pub fn brief(puzzle: Puzzle, max_skipped: Int, min_ceiling: Int = usual_ceiling)
     result.findings.size + result.left_out == skip_sets(puzzle.draft.stages.size, max_skipped).size
   }
 
-  ceiling = max(min_ceiling, most_covered(puzzle))
-  var found = List<Finding>()
-  for skipped in sets_to_show(puzzle, max_skipped) { found.push(examine(puzzle, skipped, ceiling)) }
-
-  Brief { findings: found, left_out: set_count(puzzle.draft.stages.size, max_skipped) - found.size }
+  findings = examine_each(puzzle, sets_to_show(puzzle, max_skipped), min_ceiling)
+  left_out = set_count(puzzle.draft.stages.size, max_skipped) - findings.size
+  Audit { findings, left_out }
 }

@@ -30,12 +30,13 @@ fn complain(exit_code: u8, message: Str) -> u8 {
 fn check(text: Str, options: Options) -> Text {
   min_ceiling = if options.exact { audit.no_ceiling } else { audit.usual_ceiling }
   accepted = puzzle.accept(puzzle_file.read(text))
-  if options.brief {
-    brief = audit.brief(accepted, options.skip, min_ceiling)
-    return report.write(accepted, brief.findings, options.plan, brief.left_out)
+  audited = if options.brief {
+    audit.brief(accepted, options.skip, min_ceiling)
+  } else {
+    audit.full(accepted, options.skip, min_ceiling)
   }
 
-  report.write(accepted, audit.findings(accepted, options.skip, min_ceiling), options.plan)
+  report.write(accepted, audited, options.plan)
 }
 
 fn main() -> u8 {

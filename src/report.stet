@@ -1,14 +1,10 @@
 // Puts an audit's findings into words and tables.
 import unicode { Align }
-import ./audit { Count, Finding, Withdrawals }
+import ./audit { Audit, Count, Finding, Withdrawals }
 import ./puzzle { Draft, Puzzle }
 
-pub fn write(
-  puzzle: Puzzle,
-  findings: [Finding],
-  with_plans: Bool = false,
-  left_out: Int = 0,
-) -> Text {
+pub fn write(puzzle: Puzzle, audited: Audit, with_plans: Bool = false) -> Text {
+  Audit { findings, left_out } = audited
   draft = puzzle.draft
   var introduction = "The true location, {puzzle.true_location}, survives every clue.\n"
     + "The guessing limit is {draft.limit.with_commas()}.\n"

@@ -2,7 +2,7 @@ import ./puzzles { StrayMoves, accepted, area, checksum, two_digits }
 
 // Returns the report from its Shortcuts section on.
 fn ending(puzzle: Puzzle, min_ceiling: Int = audit.usual_ceiling) -> Text {
-  (_, rest) = write(puzzle, audit.findings(puzzle, 2, min_ceiling)).cut_text("\nShortcuts\n")
+  (_, rest) = write(puzzle, audit.full(puzzle, 2, min_ceiling)).cut_text("\nShortcuts\n")
   rest else panic("there's no Shortcuts section")
 }
 
@@ -53,7 +53,7 @@ test "large numbers have commas, in every section" {
     limit 1200
     """
   puzzle = accepted(text)
-  expect write(puzzle, audit.findings(puzzle, 1)) == """
+  expect write(puzzle, audit.full(puzzle, 1)) == """
     The true location, N 50 00.001 E 008 00.002, survives every clue.
     The guessing limit is 1,200.
 
@@ -121,7 +121,7 @@ test "a stage is called needed exactly when no shortcut skips it" (
   skip: SetSize,
 ) {
   puzzle = moves.puzzle(each(3..7), "patch 2")
-  findings = audit.findings(puzzle, skip, 0)
+  findings = audit.full(puzzle, skip, 0).findings
   verdicts = stages(puzzle.draft, findings)
   for stage, name in puzzle.draft.stages {
     expect verdicts.contains("{name} is needed")

@@ -27,7 +27,7 @@ fn shuffled<T: Copy>(items: [T], keys: [u8]) -> List<T> {
 fn count(letters: [Letter], lines: Str, ceiling: Int = audit.usual_ceiling) -> Count {
   given = letters.map(one => "{one.name} in {one.low}..{one.high} = {one.answer}")
   text = "stage All: {given.join(", ")}\nlimit 1\n{lines}"
-  audit.findings(accepted(text), 1, ceiling)[0].locations
+  audit.full(accepted(text), 1, ceiling).findings[0].locations
 }
 
 // Answers that come to the same thing are merged.
@@ -338,7 +338,7 @@ test "the ceiling is soon passed, wherever the good answers lie" (
     text.add("\nchecksum {summed.name} = {total}")
   }
 
-  expect audit.findings(accepted(text), 1, 8)[0].locations == :over(8)
+  expect audit.full(accepted(text), 1, 8).findings[0].locations == :over(8)
 }
 
 // What can't change the report costs no time.
@@ -382,7 +382,7 @@ type Huge = Int where it >= 1_000_000_000_000
 test "skipping a stage that nothing uses changes no count" (sample: Sample, high: Huge) {
   truth = model.accepted_truth(sample) else return
   text = "stage Decoy: Y in 0..{high} = 7, Z in 7..{high} = 7\n{sample.file()}"
-  for finding in audit.findings(accepted(text), 2) {
+  for finding in audit.full(accepted(text), 2).findings {
     others: List<Size> = finding.skipped.filter_map(stage => Size.of(stage - 1))
     expect finding.locations == :exactly(model.counts(sample, truth, others).with_all.locations)
   }
@@ -400,7 +400,7 @@ test "no stage adds anything to a formula with no letter" (
   lines.push("stage Phone: P in 0..{high} = {high}")
   if has_checksum { lines.push("checksum P = {high}") }
 
-  for finding in audit.findings(accepted(lines.join("\n")), 5) {
+  for finding in audit.full(accepted(lines.join("\n")), 5).findings {
     withdrawals = finding.shortcut else panic("expected a shortcut")
     expect finding.locations == :exactly(1) and withdrawals.without_any == :exactly(1)
     expect withdrawals.without_each.all(locations => locations == :exactly(1))
