@@ -1,35 +1,21 @@
 // Counts the locations that each set of skipped stages leaves, and the guesses that they take, and
 // says what the counts mean. A guess is one search if there's a patch, and otherwise one location.
-import ./clues { Clues, is_in_ranges, is_possible }
+import ./clues { is_in_ranges, is_possible }
 import ./coordinates { Location }
+import ./counting {
+  Count, Counts, count, counts_agree, guesses_agree, guesses_are_searches, is_all_left, is_at_most,
+  is_count_of, is_guess_count_of, lowest_ceiling, most_covered, no_ceiling, no_count_overstates,
+  one_guess_count, patch_of, remaining, same_places_same_searches, searches_for, usual_ceiling,
+  withdrawing_loses_no_location,
+}
 import ./formula { Natural }
-import ./ground { Patch, Search, search_count }
+import ./ground { Search }
 import ./puzzle { GuessLimit, Puzzle }
-import ./enumeration
 import ./stage_sets {
   contains, is_stage_set, once_if, one_larger, one_smaller, set_count, skip_sets, without,
 }
 
 part audit_brief, audit_brief_proofs
-
-// Counts stop here, unless the guessing limit calls for more.
-pub const usual_ceiling = 100_000
-
-// No count can pass this.
-pub const no_ceiling = Int.max_value()
-
-// How many different locations remain, or how many guesses they take.
-pub type Count = exactly(Size) | over(bound: Int)
-
-// A count's bound is never below the limit, so one that's over it is over the limit too.
-fn Count.is_within(self, limit: GuessLimit) -> Bool { self is :exactly(number) and number <= limit }
-
-spec fn is_at_most(count: Count, limit: Int) -> Bool {
-  match count {
-    :exactly(number) => number <= limit
-    :over(_) => false
-  }
-}
 
 // A shortcut that skips a stage, perhaps among others.
 pub data Bypass { skipped: List<Size>, guesses: Size }
@@ -156,56 +142,6 @@ pub fn blame(findings: [Finding], hint_count: Size, limit: GuessLimit) -> Blame 
   }
 }
 
-spec fn is_all_left(known: Clues, places: Set<Location>) -> Bool {
-  every place: Location { places.has(place) == is_possible(known, place) }
-}
-
-// Exactly this many different locations fit the clues.
-spec fn leaves(known: Clues, locations: Size) -> Bool {
-  any places: Set<Location> { places.size == locations and is_all_left(known, places) }
-}
-
-// More different locations than this fit the clues.
-spec fn leaves_over(known: Clues, ceiling: Int) -> Bool {
-  any places: Set<Location> {
-    places.size > ceiling and every place: Location {
-      if places.has(place) { is_possible(known, place) }
-    }
-  }
-}
-
-spec fn is_count_of(known: Clues, ceiling: Int, count: Count) -> Bool {
-  match count {
-    :exactly(locations) => 1 <= locations <= ceiling and leaves(known, locations)
-    :over(passed) => passed == ceiling and leaves_over(known, ceiling)
-  }
-}
-
-spec fn patch_of(puzzle: Puzzle) -> Patch { puzzle.patch else Patch { height: 0, width: 0 } }
-
-spec fn searches_for(puzzle: Puzzle, places: Set<Location>) -> Int {
-  search_count(places.keys(), patch_of(puzzle))
-}
-
-spec fn is_guess_count_of(puzzle: Puzzle, known: Clues, ceiling: Int, guesses: Count) -> Bool {
-  if puzzle.patch is none { return is_count_of(known, ceiling, guesses) }
-
-  match guesses {
-    :exactly(searches) => any places: Set<Location> {
-      is_all_left(known, places)
-        and places.size <= ceiling
-        and searches == searches_for(puzzle, places)
-    }
-    :over(passed) => passed == puzzle.draft.limit and leaves_over(known, ceiling)
-  }
-}
-
-spec fn lowest_ceiling(puzzle: Puzzle) -> Int {
-  claim result >= puzzle.draft.limit
-
-  min(puzzle.draft.limit * ground.room_in(patch_of(puzzle)), no_ceiling)
-}
-
 fn every_hint(puzzle: Puzzle) -> List<Size> {
   claim every hint: Size { result.has(hint) == (hint < puzzle.draft.hints.size) }
 
@@ -235,39 +171,6 @@ spec fn are_true_of(puzzle: Puzzle, min_ceiling: Int, findings: [Finding]) -> Bo
   }
 }
 
-fn remaining(
-  puzzle: Puzzle,
-  skipped: [Size],
-  withdrawn: [Size],
-  ceiling: Natural,
-) -> Set<Location> {
-  known = puzzle.clues(skipped, withdrawn)
-
-  // A formula with no letter can only lead to the true location. Enumerating would try whole ranges
-  // to find that out.
-  if known.has_constant_digits() { return Set.of([puzzle.true_location]) }
-
-  enumeration.locations(known, puzzle.draft.unknowns.map(unknown => unknown.answer), ceiling)
-}
-
-data Counts { locations: Count, guesses: Count }
-
-fn count(puzzle: Puzzle, skipped: [Size], withdrawn: [Size], ceiling: Natural) -> Counts {
-  claim if succeeds {
-    is_count_of(puzzle.clues(skipped, withdrawn), ceiling, result.locations)
-      and is_guess_count_of(puzzle, puzzle.clues(skipped, withdrawn), ceiling, result.guesses)
-  }
-
-  places = remaining(puzzle, skipped, withdrawn, ceiling)
-  locations: Count = if places.size > ceiling { :over(ceiling) } else { :exactly(places.size) }
-  patch = puzzle.patch else return Counts { locations, guesses: locations }
-  if locations is :over(_) {
-    return Counts { locations, guesses: :over(puzzle.draft.limit) }
-  }
-
-  Counts { locations, guesses: :exactly(ground.searches(places.keys(), patch).size) }
-}
-
 fn examine(puzzle: Puzzle, skipped: [Size], ceiling: Natural) -> Finding {
   proved require ceiling >= lowest_ceiling(puzzle)
   claim if succeeds {
@@ -290,14 +193,6 @@ fn examine(puzzle: Puzzle, skipped: [Size], ceiling: Natural) -> Finding {
   }
 
   Finding { skipped, locations, guesses, shortcut: withdrawals }
-}
-
-// The most locations that the guessing limit's worth of guesses can cover.
-fn most_covered(puzzle: Puzzle) -> Int {
-  claim result == lowest_ceiling(puzzle)
-
-  patch = puzzle.patch else return puzzle.draft.limit
-  puzzle.draft.limit.checked_mul(patch.capacity()) else no_ceiling
 }
 
 // `left_out` is how many of the sets that were asked about have no finding.
@@ -387,112 +282,6 @@ pub proof fn dropping_a_stage_misleads_nobody(
   claim is_possible(puzzle.clues(finding.skipped, []), place) == (place == puzzle.true_location)
 }
 
-// If looser clues leave just so many locations, a count of the stricter ones never says more.
-proof fn no_count_overstates(strict: Clues, ceiling: Int, count: Count, loose: Clues, most: Size) {
-  require is_count_of(strict, ceiling, count), leaves(loose, most)
-  require every place: Location {
-    if is_possible(strict, place) { is_possible(loose, place) }
-  }
-
-  claim if count is :exactly(locations) { locations <= most }
-  claim if count is :over(_) { ceiling < most }
-
-  prove every some_places: Set<Location>, all_places: Set<Location> {
-    if every place: Location {
-      if some_places.has(place) { all_places.has(place) }
-    } {
-      some_places.size <= all_places.size
-    }
-  }
-}
-
-proof fn withdrawing_loses_no_location(
-  puzzle: Puzzle,
-  skipped: [Size],
-  fewer: [Size],
-  more: [Size],
-) {
-  spec strict = puzzle.clues(skipped, fewer)
-  spec loose = puzzle.clues(skipped, more)
-
-  require every hint in fewer { more.has(hint) }
-
-  claim every place: Location {
-    if is_possible(strict, place) { is_possible(loose, place) }
-  }
-
-  prove every hint in loose.hints { strict.hints.has(hint) }
-  prove every place: Location, answers: List<Int> {
-    if clues.leads_to(strict, answers, place) { clues.leads_to(loose, answers, place) }
-  } by {
-    prove is_in_ranges(answers, loose.ranges)
-  }
-}
-
-// Withdrawing more hints never lowers a count of locations. It can lower their searches.
-pub proof fn withdrawing_lowers_no_count(
-  puzzle: Puzzle,
-  skipped: [Size],
-  fewer: [Size],
-  more: [Size],
-  ceiling: Int,
-  before: Count,
-  after: Count,
-) {
-  require every hint in fewer { more.has(hint) }
-  require is_count_of(puzzle.clues(skipped, fewer), ceiling, before)
-  require is_count_of(puzzle.clues(skipped, more), ceiling, after)
-  claim if after is :exactly(locations) { is_at_most(before, locations) }
-
-  withdrawing_loses_no_location(puzzle, skipped, fewer, more)
-  if after is :exactly(locations) {
-    no_count_overstates(
-      puzzle.clues(skipped, fewer),
-      ceiling,
-      before,
-      puzzle.clues(skipped, more),
-      locations,
-    )
-  }
-}
-
-proof fn same_places_same_searches(puzzle: Puzzle, known: Clues, places: Set<Location>) {
-  require is_all_left(known, places)
-  claim every others: Set<Location> {
-    if is_all_left(known, others) { searches_for(puzzle, others) == searches_for(puzzle, places) }
-  } by {
-    ground.order_is_ignored(others.keys(), places.keys(), patch_of(puzzle))
-  }
-}
-
-proof fn no_patch_groups_nothing(puzzle: Puzzle) {
-  require puzzle.patch is none
-  claim every places: Set<Location> { searches_for(puzzle, places) == places.size } by {
-    ground.searches_have_limited_room(places.keys(), patch_of(puzzle))
-  }
-}
-
-// Guesses are only `over` when the searches that were never counted are over the limit.
-proof fn guesses_are_searches(
-  puzzle: Puzzle,
-  known: Clues,
-  ceiling: Int,
-  guesses: Count,
-  places: Set<Location>,
-) {
-  require ceiling >= lowest_ceiling(puzzle), is_guess_count_of(puzzle, known, ceiling, guesses)
-  require is_all_left(known, places)
-  claim if guesses is :exactly(number) { number == searches_for(puzzle, places) }
-  claim if guesses is :over(_) { searches_for(puzzle, places) > puzzle.draft.limit }
-
-  if puzzle.patch is none { no_patch_groups_nothing(puzzle) }
-  same_places_same_searches(puzzle, known, places)
-  ground.searches_have_limited_room(places.keys(), patch_of(puzzle))
-  if guesses is :over(_) {
-    no_count_overstates(known, ceiling, :over(ceiling), known, places.size)
-  }
-}
-
 // Under any ceiling, a set is a shortcut exactly when its searches are within the limit.
 pub proof fn shortcuts_go_by_searches(
   puzzle: Puzzle,
@@ -525,32 +314,6 @@ pub proof fn patch_hides_no_shortcut(puzzle: Puzzle, ceiling: Int, finding: Find
   }
 }
 
-// If two lots of clues leave the same locations, a shortcut by one is the same shortcut by the
-// other.
-proof fn guesses_agree(
-  puzzle: Puzzle,
-  x: Clues,
-  low: Int,
-  a: Count,
-  y: Clues,
-  high: Int,
-  b: Count,
-) {
-  require every place: Location { is_possible(x, place) == is_possible(y, place) }
-  require low >= lowest_ceiling(puzzle), is_guess_count_of(puzzle, x, low, a)
-  require high >= lowest_ceiling(puzzle), is_guess_count_of(puzzle, y, high, b)
-  claim if is_at_most(a, puzzle.draft.limit) or is_at_most(b, puzzle.draft.limit) { a == b }
-
-  prove every places: Set<Location> {
-    if is_all_left(x, places) or is_all_left(y, places) {
-      if is_at_most(a, puzzle.draft.limit) or is_at_most(b, puzzle.draft.limit) { a == b }
-    }
-  } by {
-    guesses_are_searches(puzzle, x, low, a, places)
-    guesses_are_searches(puzzle, y, high, b, places)
-  }
-}
-
 // Nobody is told to withdraw more than one hint unless there's more than one.
 pub proof fn overlap_takes_two_hints(puzzle: Puzzle, ceiling: Int, finding: Finding) {
   require is_true_of(puzzle, ceiling, finding)
@@ -576,21 +339,6 @@ pub proof fn overlap_takes_two_hints(puzzle: Puzzle, ceiling: Int, finding: Find
     ceiling,
     guesses,
   )
-}
-
-// With --exact, every count is a number.
-pub proof fn no_ceiling_hides_nothing(puzzle: Puzzle, known: Clues, count: Count) {
-  require is_count_of(known, no_ceiling, count)
-    or is_guess_count_of(puzzle, known, no_ceiling, count)
-  claim count is :exactly(_)
-}
-
-proof fn counts_agree(known: Clues, low: Int, a: Count, high: Int, b: Count) {
-  require is_count_of(known, low, a), is_count_of(known, high, b)
-  claim if is_at_most(a, high) or is_at_most(b, low) { a == b }
-
-  if a is :exactly(locations) { no_count_overstates(known, high, b, known, locations) }
-  if b is :exactly(locations) { no_count_overstates(known, low, a, known, locations) }
 }
 
 // A shortcut's locations are counted in full, even under the lowest ceiling.

@@ -1,3 +1,4 @@
+import ./counting { no_ceiling }
 import ./model
 import ./puzzle_file
 import ./puzzles { StrayMoves, accepted, area, checksum, shifting_strips, two_digits }

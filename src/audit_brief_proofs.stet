@@ -199,26 +199,6 @@ pub proof fn marked_rows_are_the_shortcuts(puzzle: Puzzle, ceiling: Int, finding
   }
 }
 
-proof fn one_guess_count(puzzle: Puzzle, known: Clues, ceiling: Int, a: Count, b: Count) {
-  require is_guess_count_of(puzzle, known, ceiling, a), is_guess_count_of(puzzle, known, ceiling, b)
-  require ceiling >= lowest_ceiling(puzzle)
-  claim a == b
-
-  if puzzle.patch is none {
-    counts_agree(known, ceiling, a, ceiling, b)
-    return
-  }
-
-  prove every places: Set<Location> {
-    if is_all_left(known, places) and places.size <= ceiling { a == b }
-  } by {
-    same_places_same_searches(puzzle, known, places)
-    if a is :over(_) or b is :over(_) {
-      no_count_overstates(known, ceiling, :over(ceiling), known, places.size)
-    }
-  }
-}
-
 // So a row has the same figures with --brief as without.
 pub proof fn a_set_has_one_finding(puzzle: Puzzle, ceiling: Int, a: Finding, b: Finding) {
   require is_true_of(puzzle, ceiling, a), is_true_of(puzzle, ceiling, b), a.skipped == b.skipped

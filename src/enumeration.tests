@@ -1,6 +1,6 @@
-import ./audit { no_ceiling }
 import ./clues { Hemispheres, Hint }
 import ./coordinates { Rectangle }
+import ./counting { no_ceiling }
 import ./formula { Formula }
 
 pub const digit = Range { low: 0, high: 9 }

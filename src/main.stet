@@ -3,6 +3,7 @@ import cli
 import io
 import system
 import ./audit
+import ./counting
 import ./formula
 import ./puzzle
 import ./puzzle_file
@@ -28,7 +29,7 @@ fn complain(exit_code: u8, message: Str) -> u8 {
 }
 
 fn check(text: Str, options: Options) -> Text {
-  min_ceiling = if options.exact { audit.no_ceiling } else { audit.usual_ceiling }
+  min_ceiling = if options.exact { counting.no_ceiling } else { counting.usual_ceiling }
   accepted = puzzle.accept(puzzle_file.read(text))
   audited = if options.brief {
     audit.brief(accepted, options.skip, min_ceiling)

@@ -1,6 +1,7 @@
 // Puts an audit's findings into words and tables.
 import unicode { Align }
-import ./audit { Audit, Count, Finding, Withdrawals }
+import ./audit { Audit, Finding }
+import ./counting { Count }
 import ./puzzle { Draft, Puzzle }
 
 pub fn write(puzzle: Puzzle, audited: Audit, with_plans: Bool = false) -> Text {

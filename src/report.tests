@@ -1,7 +1,7 @@
 import ./puzzles { StrayMoves, accepted, area, checksum, two_digits }
 
 // Returns the report from its Shortcuts section on.
-fn ending(puzzle: Puzzle, min_ceiling: Int = audit.usual_ceiling) -> Text {
+fn ending(puzzle: Puzzle, min_ceiling: Int = counting.usual_ceiling) -> Text {
   (_, rest) = write(puzzle, audit.full(puzzle, 2, min_ceiling)).cut_text("\nShortcuts\n")
   rest else panic("there's no Shortcuts section")
 }
@@ -128,5 +128,5 @@ test "a stage is called needed exactly when no shortcut skips it" (
       == findings.all(row => row.shortcut is none or not row.skipped.has(stage))
   }
 
-  expect stages(puzzle.draft, audit.brief(puzzle, skip, audit.no_ceiling).findings) == verdicts
+  expect stages(puzzle.draft, audit.brief(puzzle, skip, counting.no_ceiling).findings) == verdicts
 }

@@ -3,9 +3,10 @@
 //
 // Puzzles of a real size need the built program, and are timed by the scripts test/speed_*.sh.
 import server/scenarios { CommandResult, run_command }
-import ./audit { Count, no_ceiling }
+import ./audit
 import ./clues { Clues, Hemispheres, Range, Term }
 import ./coordinates { Location, Rectangle }
+import ./counting { Count, no_ceiling, usual_ceiling }
 import ./formula { Formula }
 import ./main { with_tool }
 import ./model
@@ -24,7 +25,7 @@ fn shuffled<T: Copy>(items: [T], keys: [u8]) -> List<T> {
 }
 
 // Counts the locations that are left to a solver who knows none of the letters.
-fn count(letters: [Letter], lines: Str, ceiling: Int = audit.usual_ceiling) -> Count {
+fn count(letters: [Letter], lines: Str, ceiling: Int = usual_ceiling) -> Count {
   given = letters.map(one => "{one.name} in {one.low}..{one.high} = {one.answer}")
   text = "stage All: {given.join(", ")}\nlimit 1\n{lines}"
   audit.full(accepted(text), 1, ceiling).findings[0].locations
