@@ -4,12 +4,12 @@ import ./clues { is_in_ranges, is_possible }
 import ./coordinates { Location }
 import ./counting {
   Count, Counts, count, counts_agree, guesses_agree, guesses_are_searches, is_all_left, is_at_most,
-  is_count_of, is_guess_count_of, lowest_ceiling, most_covered, no_ceiling, no_count_overstates,
+  is_count_of, is_guess_count_of, lowest_ceiling, most_covered, no_count_overstates,
   one_guess_count, patch_of, remaining, same_places_same_searches, searches_for, usual_ceiling,
   withdrawing_loses_no_location,
 }
 import ./formula { Natural }
-import ./ground { Search }
+import ./ground
 import ./puzzle { GuessLimit, Puzzle }
 import ./stage_sets {
   contains, is_stage_set, once_if, one_larger, one_smaller, set_count, skip_sets, without,
@@ -233,38 +233,6 @@ pub fn full(puzzle: Puzzle, max_skipped: Int, min_ceiling: Int = usual_ceiling) 
 
   sets = skip_sets(puzzle.draft.stages.size, max_skipped)
   Audit { findings: examine_each(puzzle, sets, min_ceiling), left_out: 0 }
-}
-
-// Returns the searches that a solver would make, in order. It has no ceiling, so it's for
-// shortcuts.
-pub fn plan(puzzle: Puzzle, skipped: [Size]) -> List<Search> {
-  spec known = puzzle.clues(skipped, [])
-
-  // Each location that remains is in exactly one search, and no other is in any.
-  claim if succeeds {
-    every place: Location {
-      ground.times_searched(result, place) == if is_possible(known, place) { 1 } else { 0 }
-    }
-  }
-
-  claim if succeeds {
-    every search in result { ground.fits(search.places, patch_of(puzzle)) }
-  }
-
-  // Whoever follows it finds the cache.
-  claim if succeeds {
-    result.count(search => search.places.has(puzzle.true_location)) == 1
-  }
-
-  // It has as many searches as the report says.
-  claim if succeeds {
-    any places: Set<Location> {
-      is_all_left(known, places) and result.size == searches_for(puzzle, places)
-    }
-  }
-
-  places = remaining(puzzle, skipped, [], no_ceiling)
-  ground.searches(places.keys(), puzzle.patch else ground.single_spot)
 }
 
 // The rest of this file says what mustn't happen to a setter who acts on the report.

@@ -2,6 +2,7 @@
 import unicode { Align }
 import ./audit { Audit, Finding }
 import ./counting { Count }
+import ./planning
 import ./puzzle { Draft, Puzzle }
 
 pub fn write(puzzle: Puzzle, audited: Audit, with_plans: Bool = false) -> Text {
@@ -156,7 +157,7 @@ fn plans(puzzle: Puzzle, findings: [Finding]) -> Text {
     if finding.shortcut is none { continue }
 
     var lines = ""
-    for search in audit.plan(puzzle, finding.skipped) {
+    for search in planning.plan(puzzle, finding.skipped) {
       mark = if search.places.has(puzzle.true_location) { ", with the cache" } else { "" }
       lines.add("{search.middle()}: {search.places.size.with_noun("location")}{mark}\n")
     }
