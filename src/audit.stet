@@ -17,27 +17,6 @@ import ./stage_sets {
 
 part audit_brief, audit_brief_proofs
 
-// A shortcut that skips a stage, perhaps among others.
-pub data Bypass { skipped: List<Size>, guesses: Size }
-
-pub type Verdict = adds_nothing | skippable | can_be_swept | can_be_bypassed(Bypass) | needed
-
-// The counts are for skipping the stage alone.
-pub fn verdict(locations: Count, guesses: Count, bypass: Bypass?, limit: GuessLimit) -> Verdict {
-  spec is_easy_alone = is_at_most(locations, limit) or is_at_most(guesses, limit)
-
-  claim (result is :adds_nothing | :skippable) == is_at_most(locations, limit)
-  claim (result is :adds_nothing | :skippable | :can_be_swept) == is_easy_alone
-  claim (result is :needed) == (not is_easy_alone and bypass is none)
-  claim (result is :adds_nothing) == (locations is :exactly(1))
-  claim if result is :can_be_bypassed(named) { bypass == named }
-
-  if locations is :exactly(1) { return :adds_nothing }
-  if locations.is_within(limit) { return :skippable }
-  if guesses.is_within(limit) { return :can_be_swept }
-  if bypass is some(way) { :can_be_bypassed(way) } else { :needed }
-}
-
 // How many guesses a shortcut would take if the setter published less.
 pub data Withdrawals { without_each: List<Count>, without_any: Count }
 
@@ -46,7 +25,7 @@ pub type Cause =
   | overlapping_hints  // It would take withdrawing more than one.
   | formulas           // It's open even with no hints.
 
-spec fn is_closed_by(hint: Size, withdrawals: Withdrawals, limit: Int) -> Bool {
+pub spec fn is_closed_by(hint: Size, withdrawals: Withdrawals, limit: Int) -> Bool {
   hint < withdrawals.without_each.size and not is_at_most(withdrawals.without_each[hint], limit)
 }
 
@@ -82,40 +61,6 @@ pub data Finding {
 
 fn Finding.cause(self, limit: GuessLimit) -> Cause? { @shortcut?.cause(limit) }
 
-spec fn bypasses(finding: Finding, stage: Size) -> Bool {
-  finding.shortcut is not none and finding.guesses is :exactly(_) and finding.skipped.has(stage)
-}
-
-// Of the shortcuts that skip the stage, this one takes the fewest guesses, and is first on a tie.
-spec fn is_easiest(bypass: Bypass, findings: [Finding], stage: Size) -> Bool {
-  any at, named in findings {
-    bypasses(named, stage)
-      and named.skipped == bypass.skipped
-      and named.guesses == :exactly(bypass.guesses)
-      and every other_at, other in findings {
-        if bypasses(other, stage) and other.guesses is :exactly(guesses) {
-          bypass.guesses < guesses or (bypass.guesses == guesses and at <= other_at)
-        }
-      }
-  }
-}
-
-pub fn easiest_bypass(findings: [Finding], stage: Size) -> Bypass? {
-  claim (result is none) == every finding in findings { not bypasses(finding, stage) }
-  claim if result is some(bypass) { is_easiest(bypass, findings, stage) }
-
-  var easiest: Bypass? = none
-  for finding in findings {
-    :exactly(guesses) = finding.guesses else continue
-    if finding.shortcut is none or not finding.skipped.has(stage) { continue }
-    if easiest is some(best) and best.guesses <= guesses { continue }
-
-    easiest = Bypass { skipped: finding.skipped, guesses }
-  }
-
-  easiest
-}
-
 // How many of the shortcuts are down to each hint, and how many to hints that overlap.
 pub data Blame { by_hint: List<Size>, overlaps: Size }
 
@@ -142,13 +87,13 @@ pub fn blame(findings: [Finding], hint_count: Size, limit: GuessLimit) -> Blame 
   }
 }
 
-fn every_hint(puzzle: Puzzle) -> List<Size> {
+pub fn every_hint(puzzle: Puzzle) -> List<Size> {
   claim every hint: Size { result.has(hint) == (hint < puzzle.draft.hints.size) }
 
   List.filled_by(puzzle.draft.hints.size, hint => hint)
 }
 
-spec fn is_true_of(puzzle: Puzzle, ceiling: Int, finding: Finding) -> Bool {
+pub spec fn is_true_of(puzzle: Puzzle, ceiling: Int, finding: Finding) -> Bool {
   Finding { skipped, locations, guesses, shortcut } = finding
   no_hints = puzzle.clues(skipped, every_hint(puzzle))
   ceiling >= lowest_ceiling(puzzle)
@@ -237,19 +182,6 @@ pub fn full(puzzle: Puzzle, max_skipped: Int, min_ceiling: Int = usual_ceiling) 
 
 // The rest of this file says what mustn't happen to a setter who acts on the report.
 
-// If a stage that adds nothing is dropped, no solver is sent to the wrong place.
-pub proof fn dropping_a_stage_misleads_nobody(
-  puzzle: Puzzle,
-  ceiling: Int,
-  finding: Finding,
-  bypass: Bypass?,
-  place: Location,
-) {
-  require is_true_of(puzzle, ceiling, finding)
-  require verdict(finding.locations, finding.guesses, bypass, puzzle.draft.limit) is :adds_nothing
-  claim is_possible(puzzle.clues(finding.skipped, []), place) == (place == puzzle.true_location)
-}
-
 // Under any ceiling, a set is a shortcut exactly when its searches are within the limit.
 pub proof fn shortcuts_go_by_searches(
   puzzle: Puzzle,
@@ -310,7 +242,7 @@ pub proof fn overlap_takes_two_hints(puzzle: Puzzle, ceiling: Int, finding: Find
 }
 
 // A shortcut's locations are counted in full, even under the lowest ceiling.
-proof fn shortcut_is_under_ceiling(puzzle: Puzzle, ceiling: Int, finding: Finding) {
+pub proof fn shortcut_is_under_ceiling(puzzle: Puzzle, ceiling: Int, finding: Finding) {
   require is_true_of(puzzle, ceiling, finding)
   claim if finding.shortcut is not none { is_at_most(finding.locations, lowest_ceiling(puzzle)) }
 
@@ -323,106 +255,5 @@ proof fn shortcut_is_under_ceiling(puzzle: Puzzle, ceiling: Int, finding: Findin
     shortcuts_go_by_searches(puzzle, ceiling, finding, places)
     ground.searches_have_limited_room(places.keys(), patch_of(puzzle))
     no_count_overstates(known, ceiling, finding.locations, known, places.size)
-  }
-}
-
-// Under any two ceilings, a set of stages gets the same verdict, and the same hints are blamed.
-pub proof fn ceiling_changes_no_verdict(
-  puzzle: Puzzle,
-  low: Int,
-  a: Finding,
-  high: Int,
-  b: Finding,
-) {
-  spec limit = puzzle.draft.limit
-
-  require is_true_of(puzzle, low, a), is_true_of(puzzle, high, b), a.skipped == b.skipped
-
-  claim every bypass: Bypass? {
-    verdict(a.locations, a.guesses, bypass, limit) == verdict(b.locations, b.guesses, bypass, limit)
-  }
-
-  claim (a.shortcut is none) == (b.shortcut is none)
-  claim if a.shortcut is some(x) and b.shortcut is some(y) {
-    a.locations == b.locations
-      and a.guesses == b.guesses
-      and is_at_most(x.without_any, limit) == is_at_most(y.without_any, limit)
-      and every hint: Size { is_closed_by(hint, x, limit) == is_closed_by(hint, y, limit) }
-  }
-
-  known = puzzle.clues(a.skipped, [])
-  shortcut_is_under_ceiling(puzzle, low, a)
-  counts_agree(known, low, a.locations, high, b.locations)
-  guesses_agree(puzzle, known, low, a.guesses, known, high, b.guesses)
-  x = a.shortcut else return
-  y = b.shortcut else return
-  no_hints = puzzle.clues(a.skipped, every_hint(puzzle))
-  guesses_agree(puzzle, no_hints, low, x.without_any, no_hints, high, y.without_any)
-  prove every hint, without in x.without_each {
-    is_at_most(without, limit) == is_at_most(y.without_each[hint], limit)
-  } by {
-    fewer = puzzle.clues(a.skipped, [hint])
-    guesses_agree(puzzle, fewer, low, without, fewer, high, y.without_each[hint])
-  }
-}
-
-// Nor does the ceiling change which shortcut is named as the way past a stage.
-pub proof fn ceiling_changes_no_bypass(
-  puzzle: Puzzle,
-  low: Int,
-  a: [Finding],
-  high: Int,
-  b: [Finding],
-  stage: Size,
-) {
-  require a.size == b.size
-  require every at, finding in a {
-    is_true_of(puzzle, low, finding)
-      and is_true_of(puzzle, high, b[at])
-      and finding.skipped == b[at].skipped
-  }
-
-  claim easiest_bypass(a, stage) == easiest_bypass(b, stage)
-
-  prove every at, finding in a {
-    bypasses(finding, stage) == bypasses(b[at], stage)
-      and if bypasses(finding, stage) { finding.guesses == b[at].guesses }
-  } by {
-    ceiling_changes_no_verdict(puzzle, low, finding, high, b[at])
-  }
-}
-
-// A stage is called needed exactly when no shortcut among the sets that were asked about skips it.
-// The rows may be those of a full audit or of a brief one.
-pub proof fn nobody_walks_past_a_needed_stage(
-  puzzle: Puzzle,
-  ceiling: Int,
-  max_skipped: Int,
-  rows: [Finding],
-  stage: Size,
-  alone: Finding,
-) {
-  spec bypass = easiest_bypass(rows, stage)
-
-  require rows.has(alone), alone.skipped == [stage]
-  require every row in rows {
-    is_true_of(puzzle, ceiling, row) and is_asked_for(row.skipped, max_skipped, puzzle)
-  }
-
-  require every set: List<Size> {
-    if is_asked_for(set, max_skipped, puzzle) and is_shortcut(puzzle, set) {
-      any row in rows { row.skipped == set }
-    }
-  }
-
-  claim (verdict(alone.locations, alone.guesses, bypass, puzzle.draft.limit) is :needed)
-    == every set: List<Size> {
-      if is_asked_for(set, max_skipped, puzzle) and set.has(stage) { not is_shortcut(puzzle, set) }
-    }
-
-  prove every row in rows {
-    bypasses(row, stage) == (is_shortcut(puzzle, row.skipped) and row.skipped.has(stage))
-  } by {
-    marked_rows_are_the_shortcuts(puzzle, ceiling, row)
   }
 }

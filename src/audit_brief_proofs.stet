@@ -1,7 +1,7 @@
 // Which sets --brief shows, for the claims, and why the others needn't be counted.
 part of audit
 
-spec fn is_shortcut(puzzle: Puzzle, skipped: [Size]) -> Bool {
+pub spec fn is_shortcut(puzzle: Puzzle, skipped: [Size]) -> Bool {
   any places: Set<Location> {
     is_all_left(puzzle.clues(skipped, []), places)
       and searches_for(puzzle, places) <= puzzle.draft.limit
@@ -20,7 +20,7 @@ spec fn is_shown(puzzle: Puzzle, set: [Size]) -> Bool {
   is_shortcut(puzzle, set) or smaller_sets_are_shortcuts(puzzle, set)
 }
 
-spec fn is_asked_for(set: [Size], max_skipped: Int, puzzle: Puzzle) -> Bool {
+pub spec fn is_asked_for(set: [Size], max_skipped: Int, puzzle: Puzzle) -> Bool {
   1 <= set.size <= max_skipped and is_stage_set(set, puzzle.draft.stages.size)
 }
 

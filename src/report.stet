@@ -4,6 +4,7 @@ import ./audit { Audit, Finding }
 import ./counting { Count }
 import ./planning
 import ./puzzle { Draft, Puzzle }
+import ./verdicts
 
 pub fn write(puzzle: Puzzle, audited: Audit, with_plans: Bool = false) -> Text {
   Audit { findings, left_out } = audited
@@ -78,8 +79,10 @@ fn stages(draft: Draft, findings: [Finding]) -> Text {
   for finding in findings {
     [stage] = finding.skipped else continue
     locations = figure(finding.locations)
-    bypass = audit.easiest_bypass(findings, stage)
-    verdict: Text = match audit.verdict(finding.locations, finding.guesses, bypass, draft.limit) {
+    bypass = verdicts.easiest_bypass(findings, stage)
+    verdict: Text = match verdicts.verdict(
+      finding.locations, finding.guesses, bypass, draft.limit,
+    ) {
       :adds_nothing => "adds nothing: the other clues already leave one location"
       :skippable =>
         "is skippable, in at most {figure_with_noun(finding.guesses, "guess", "guesses")}"

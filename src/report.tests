@@ -122,11 +122,11 @@ test "a stage is called needed exactly when no shortcut skips it" (
 ) {
   puzzle = moves.puzzle(each(3..7), "patch 2")
   findings = audit.full(puzzle, skip, 0).findings
-  verdicts = stages(puzzle.draft, findings)
+  lines = stages(puzzle.draft, findings)
   for stage, name in puzzle.draft.stages {
-    expect verdicts.contains("{name} is needed")
+    expect lines.contains("{name} is needed")
       == findings.all(row => row.shortcut is none or not row.skipped.has(stage))
   }
 
-  expect stages(puzzle.draft, audit.brief(puzzle, skip, counting.no_ceiling).findings) == verdicts
+  expect stages(puzzle.draft, audit.brief(puzzle, skip, counting.no_ceiling).findings) == lines
 }
