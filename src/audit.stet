@@ -3,14 +3,13 @@
 import ./clues { is_in_ranges, is_possible }
 import ./coordinates { Location }
 import ./counting {
-  Count, Counts, count, counts_agree, guesses_agree, guesses_are_searches, is_all_left, is_at_most,
-  is_count_of, is_guess_count_of, lowest_ceiling, most_covered, no_count_overstates,
-  one_guess_count, patch_of, remaining, same_places_same_searches, searches_for, usual_ceiling,
-  withdrawing_loses_no_location,
+  Count, Counts, count, counts_agree, guesses_are_searches, is_all_left, is_at_most, is_count_of,
+  is_guess_count_of, lowest_ceiling, most_covered, no_count_overstates, one_guess_count, patch_of,
+  remaining, same_places_same_searches, searches_for, usual_ceiling,
 }
 import ./formula { Natural }
 import ./ground
-import ./puzzle { GuessLimit, Puzzle }
+import ./puzzle { Puzzle }
 import ./stage_sets {
   contains, is_stage_set, once_if, one_larger, one_smaller, set_count, skip_sets, without,
 }
@@ -20,71 +19,11 @@ part audit_brief, audit_brief_proofs
 // How many guesses a shortcut would take if the setter published less.
 pub data Withdrawals { without_each: List<Count>, without_any: Count }
 
-pub type Cause =
-  | hints(List<Size>)  // Withdrawing any one of these would close the shortcut.
-  | overlapping_hints  // It would take withdrawing more than one.
-  | formulas           // It's open even with no hints.
-
-pub spec fn is_closed_by(hint: Size, withdrawals: Withdrawals, limit: Int) -> Bool {
-  hint < withdrawals.without_each.size and not is_at_most(withdrawals.without_each[hint], limit)
-}
-
-spec fn survives_each(withdrawals: Withdrawals, limit: Int) -> Bool {
-  every guesses in withdrawals.without_each { is_at_most(guesses, limit) }
-}
-
-pub fn Withdrawals.cause(self, limit: GuessLimit) -> Cause {
-  claim every hint: Size {
-    (result is :hints(culprits) and culprits.has(hint)) == is_closed_by(hint, self, limit)
-  }
-
-  claim if result is :hints(culprits) { not culprits.is_empty() }
-  claim (result is :formulas) == (survives_each(self, limit) and is_at_most(@without_any, limit))
-  claim (result is :overlapping_hints)
-    == (survives_each(self, limit) and not is_at_most(@without_any, limit))
-
-  var blamed = List<Size>()
-  for hint, guesses in @without_each {
-    if not guesses.is_within(limit) { blamed.push(hint) }
-  }
-
-  if not blamed.is_empty() { return :hints(blamed) }
-  if @without_any.is_within(limit) { :formulas } else { :overlapping_hints }
-}
-
 pub data Finding {
   skipped: List<Size>,
   locations: Count,
   guesses: Count,
   shortcut: Withdrawals?,  // This is none unless the guesses are within the guessing limit.
-}
-
-fn Finding.cause(self, limit: GuessLimit) -> Cause? { @shortcut?.cause(limit) }
-
-// How many of the shortcuts are down to each hint, and how many to hints that overlap.
-pub data Blame { by_hint: List<Size>, overlaps: Size }
-
-pub fn blame(findings: [Finding], hint_count: Size, limit: GuessLimit) -> Blame {
-  // A shortcut counts against every hint whose withdrawal would close it.
-  claim result.by_hint.size == hint_count
-  claim every hint, shortcuts in result.by_hint {
-    shortcuts == findings.count(finding => {
-      finding.shortcut is some(withdrawals) and is_closed_by(hint, withdrawals, limit)
-    })
-  }
-
-  claim result.overlaps == findings.count(finding => {
-    finding.shortcut is some(withdrawals)
-      and survives_each(withdrawals, limit)
-      and not is_at_most(withdrawals.without_any, limit)
-  })
-
-  Blame {
-    by_hint: List.filled_by(hint_count, hint => {
-      findings.count(finding => finding.cause(limit) is some(:hints(blamed)) and blamed.has(hint))
-    }),
-    overlaps: findings.count(finding => finding.cause(limit) is some(:overlapping_hints)),
-  }
 }
 
 pub fn every_hint(puzzle: Puzzle) -> List<Size> {
@@ -212,33 +151,6 @@ pub proof fn patch_hides_no_shortcut(puzzle: Puzzle, ceiling: Int, finding: Find
   } by {
     shortcuts_go_by_searches(puzzle, ceiling, finding, places)
   }
-}
-
-// Nobody is told to withdraw more than one hint unless there's more than one.
-pub proof fn overlap_takes_two_hints(puzzle: Puzzle, ceiling: Int, finding: Finding) {
-  require is_true_of(puzzle, ceiling, finding)
-  require finding.cause(puzzle.draft.limit) is some(:overlapping_hints)
-  claim puzzle.draft.hints.size >= 2
-
-  withdrawals = finding.shortcut else return
-  all = every_hint(puzzle)
-  if puzzle.draft.hints.size >= 2 { return }
-
-  // Withdrawing them all is then the same as withdrawing none, or the only one. Each way of putting
-  // it leaves all the locations that the other does.
-  withdrawn: List<Size> = if puzzle.draft.hints.is_empty() { [] } else { [0] }
-  guesses = withdrawals.without_each.first() else finding.guesses
-  withdrawing_loses_no_location(puzzle, finding.skipped, all, withdrawn)
-  withdrawing_loses_no_location(puzzle, finding.skipped, withdrawn, all)
-  guesses_agree(
-    puzzle,
-    puzzle.clues(finding.skipped, all),
-    ceiling,
-    withdrawals.without_any,
-    puzzle.clues(finding.skipped, withdrawn),
-    ceiling,
-    guesses,
-  )
 }
 
 // A shortcut's locations are counted in full, even under the lowest ceiling.

@@ -4,7 +4,10 @@ import ./puzzle_file
 import ./puzzles { StrayMoves, accepted, area, checksum, shifting_strips, two_digits }
 import ./samples { Sample }
 
-fn skip_both(limit: Int, hints: Str) -> Finding { full(two_digits(limit, hints), 2).findings[2] }
+// Returns the finding for skipping both stages of `two_digits`.
+pub fn skip_both(limit: Int, hints: Str) -> Finding {
+  full(two_digits(limit, hints), 2).findings[2]
+}
 
 test "hints are only withdrawn from a shortcut" {
   expect skip_both(3, checksum)
@@ -15,26 +18,6 @@ test "hints are only withdrawn from a shortcut" {
     guesses: :exactly(2),
     shortcut: Withdrawals { without_each: [:exactly(9), :exactly(4)], without_any: :exactly(100) },
   }
-}
-
-test "a hint is blamed when withdrawing it would close the shortcut" {
-  (limit, expected): (GuessLimit, Cause) = each(
-    (3, :hints([0, 1])),
-    (4, :hints([0])),
-    (9, :overlapping_hints),
-    (99, :overlapping_hints),
-    (100, :formulas),
-  )
-  expect skip_both(limit, checksum + area).shortcut?.cause(limit) == expected
-}
-
-test "a shortcut counts against each hint that's blamed for it" {
-  both = skip_both(3, checksum + area)
-  no_shortcut = skip_both(3, checksum)
-  expect blame([both, no_shortcut, both], 2, 3) == Blame { by_hint: [2, 2], overlaps: 0 }
-  expect blame([both, both], 2, 4) == Blame { by_hint: [2, 0], overlaps: 0 }
-  expect blame([both, both], 2, 9) == Blame { by_hint: [0, 0], overlaps: 2 }
-  expect blame([both, both], 2, 100) == Blame { by_hint: [0, 0], overlaps: 0 }
 }
 
 test "a limit too large to multiply by a patch's locations lifts the ceiling" {

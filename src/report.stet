@@ -2,6 +2,7 @@
 import unicode { Align }
 import ./audit { Audit, Finding }
 import ./counting { Count }
+import ./hint_blame { Blame, Cause }
 import ./planning
 import ./puzzle { Draft, Puzzle }
 import ./verdicts
@@ -111,7 +112,7 @@ fn shortcuts(draft: Draft, findings: [Finding]) -> Text {
     var row: List<Text> = [names(draft, finding.skipped), figure(finding.guesses)]
     row.extend(withdrawals.without_each.map(figure))
     if draft.hints.size > 1 { row.push(figure(withdrawals.without_any)) }
-    row.push(describe(withdrawals.cause(draft.limit)))
+    row.push(describe(hint_blame.cause(withdrawals, draft.limit)))
     rows.push(row)
   }
 
@@ -120,7 +121,7 @@ fn shortcuts(draft: Draft, findings: [Finding]) -> Text {
   section("Shortcuts", unicode.format_table(rows, alignments))
 }
 
-fn describe(cause: audit.Cause) -> Text {
+fn describe(cause: Cause) -> Text {
   match cause {
     :hints(blamed) => blamed.map(hint => "hint {hint + 1}").join(" with ")
     :overlapping_hints => "overlapping hints"
@@ -131,7 +132,7 @@ fn describe(cause: audit.Cause) -> Text {
 fn hints(draft: Draft, findings: [Finding]) -> Text {
   if draft.hints.is_empty() { return "" }
 
-  audit.Blame { by_hint, overlaps } = audit.blame(findings, draft.hints.size, draft.limit)
+  Blame { by_hint, overlaps } = hint_blame.blame(findings, draft.hints.size, draft.limit)
   var lines = ""
   for at, hint in draft.hints {
     opened = by_hint[at]

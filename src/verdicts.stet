@@ -1,11 +1,12 @@
 // Says of each stage whether solvers need it, given the audit's findings.
 import ./audit {
-  Finding, every_hint, is_asked_for, is_closed_by, is_shortcut, is_true_of,
-  marked_rows_are_the_shortcuts, shortcut_is_under_ceiling,
+  Finding, every_hint, is_asked_for, is_shortcut, is_true_of, marked_rows_are_the_shortcuts,
+  shortcut_is_under_ceiling,
 }
 import ./clues { is_possible }
 import ./coordinates { Location }
 import ./counting { Count, counts_agree, guesses_agree, is_at_most }
+import ./hint_blame { is_closed_by }
 import ./puzzle { GuessLimit, Puzzle }
 
 part verdicts_proofs
