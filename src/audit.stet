@@ -1,5 +1,5 @@
-// Counts the locations that each set of skipped stages leaves, and the guesses that they take, and
-// says what the counts mean. A guess is one search if there's a patch, and otherwise one location.
+// Counts what each set of skipped stages leaves, and counts each shortcut again without its hints.
+// verdicts.stet and hint_blame.stet say what these findings mean.
 import ./clues { is_in_ranges, is_possible }
 import ./coordinates { Location }
 import ./counting {
@@ -14,7 +14,7 @@ import ./stage_sets {
   contains, is_stage_set, once_if, one_larger, one_smaller, set_count, skip_sets, without,
 }
 
-part audit_brief, audit_brief_proofs
+part audit_proofs, audit_brief, audit_brief_proofs
 
 // How many guesses a shortcut would take if the setter published less.
 pub data Withdrawals { without_each: List<Count>, without_any: Count }
@@ -30,29 +30,6 @@ pub fn every_hint(puzzle: Puzzle) -> List<Size> {
   claim every hint: Size { result.has(hint) == (hint < puzzle.draft.hints.size) }
 
   List.filled_by(puzzle.draft.hints.size, hint => hint)
-}
-
-pub spec fn is_true_of(puzzle: Puzzle, ceiling: Int, finding: Finding) -> Bool {
-  Finding { skipped, locations, guesses, shortcut } = finding
-  no_hints = puzzle.clues(skipped, every_hint(puzzle))
-  ceiling >= lowest_ceiling(puzzle)
-    and is_count_of(puzzle.clues(skipped, []), ceiling, locations)
-    and is_guess_count_of(puzzle, puzzle.clues(skipped, []), ceiling, guesses)
-    and match shortcut {
-      none => not is_at_most(guesses, puzzle.draft.limit)
-      some(withdrawals) => is_at_most(guesses, puzzle.draft.limit)
-        and is_guess_count_of(puzzle, no_hints, ceiling, withdrawals.without_any)
-        and withdrawals.without_each.size == puzzle.draft.hints.size
-        and every hint, without in withdrawals.without_each {
-          is_guess_count_of(puzzle, puzzle.clues(skipped, [hint]), ceiling, without)
-        }
-    }
-}
-
-spec fn are_true_of(puzzle: Puzzle, min_ceiling: Int, findings: [Finding]) -> Bool {
-  every finding in findings {
-    is_true_of(puzzle, max(min_ceiling, lowest_ceiling(puzzle)), finding)
-  }
 }
 
 fn examine(puzzle: Puzzle, skipped: [Size], ceiling: Natural) -> Finding {
@@ -117,55 +94,4 @@ pub fn full(puzzle: Puzzle, max_skipped: Int, min_ceiling: Int = usual_ceiling) 
 
   sets = skip_sets(puzzle.draft.stages.size, max_skipped)
   Audit { findings: examine_each(puzzle, sets, min_ceiling), left_out: 0 }
-}
-
-// The rest of this file says what mustn't happen to a setter who acts on the report.
-
-// Under any ceiling, a set is a shortcut exactly when its searches are within the limit.
-pub proof fn shortcuts_go_by_searches(
-  puzzle: Puzzle,
-  ceiling: Int,
-  finding: Finding,
-  places: Set<Location>,
-) {
-  require is_true_of(puzzle, ceiling, finding)
-  require is_all_left(puzzle.clues(finding.skipped, []), places)
-  claim (finding.shortcut is not none) == (searches_for(puzzle, places) <= puzzle.draft.limit)
-  claim if finding.guesses is :exactly(number) { number == searches_for(puzzle, places) }
-
-  guesses_are_searches(puzzle, puzzle.clues(finding.skipped, []), ceiling, finding.guesses, places)
-}
-
-// What's a shortcut with no patch is one with any patch, and takes no more guesses.
-pub proof fn patch_hides_no_shortcut(puzzle: Puzzle, ceiling: Int, finding: Finding) {
-  require is_true_of(puzzle, ceiling, finding)
-  claim if finding.locations is :exactly(locations) and locations <= puzzle.draft.limit {
-    finding.shortcut is not none and is_at_most(finding.guesses, locations)
-  }
-
-  prove every places: Set<Location> {
-    if is_all_left(puzzle.clues(finding.skipped, []), places)
-        and places.size <= puzzle.draft.limit {
-      is_at_most(finding.guesses, places.size)
-    }
-  } by {
-    shortcuts_go_by_searches(puzzle, ceiling, finding, places)
-  }
-}
-
-// A shortcut's locations are counted in full, even under the lowest ceiling.
-pub proof fn shortcut_is_under_ceiling(puzzle: Puzzle, ceiling: Int, finding: Finding) {
-  require is_true_of(puzzle, ceiling, finding)
-  claim if finding.shortcut is not none { is_at_most(finding.locations, lowest_ceiling(puzzle)) }
-
-  known = puzzle.clues(finding.skipped, [])
-  prove every places: Set<Location> {
-    if is_all_left(known, places) and finding.shortcut is not none {
-      is_at_most(finding.locations, lowest_ceiling(puzzle))
-    }
-  } by {
-    shortcuts_go_by_searches(puzzle, ceiling, finding, places)
-    ground.searches_have_limited_room(places.keys(), patch_of(puzzle))
-    no_count_overstates(known, ceiling, finding.locations, known, places.size)
-  }
 }

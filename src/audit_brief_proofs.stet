@@ -1,13 +1,6 @@
 // Which sets --brief shows, for the claims, and why the others needn't be counted.
 part of audit
 
-pub spec fn is_shortcut(puzzle: Puzzle, skipped: [Size]) -> Bool {
-  any places: Set<Location> {
-    is_all_left(puzzle.clues(skipped, []), places)
-      and searches_for(puzzle, places) <= puzzle.draft.limit
-  }
-}
-
 spec fn smaller_sets_are_shortcuts(puzzle: Puzzle, set: [Size]) -> Bool {
   every part: List<Size> {
     if not part.is_empty() and contains(set, part) and not contains(part, set) {
@@ -18,10 +11,6 @@ spec fn smaller_sets_are_shortcuts(puzzle: Puzzle, set: [Size]) -> Bool {
 
 spec fn is_shown(puzzle: Puzzle, set: [Size]) -> Bool {
   is_shortcut(puzzle, set) or smaller_sets_are_shortcuts(puzzle, set)
-}
-
-pub spec fn is_asked_for(set: [Size], max_skipped: Int, puzzle: Puzzle) -> Bool {
-  1 <= set.size <= max_skipped and is_stage_set(set, puzzle.draft.stages.size)
 }
 
 spec fn has_size(set: [Size], size: Int, puzzle: Puzzle) -> Bool {
@@ -182,20 +171,6 @@ proof fn parts_decide(level: Level, puzzle: Puzzle, set: [Size], parts: [List<Si
   } by {
     stage_sets.one_stage_goes(set, puzzle.draft.stages.size, at)
     hopeless_part_rules_out(level, puzzle, set, at)
-  }
-}
-
-// A row is marked as a shortcut exactly when its set is one, so --brief loses no such row.
-pub proof fn marked_rows_are_the_shortcuts(puzzle: Puzzle, ceiling: Int, finding: Finding) {
-  require is_true_of(puzzle, ceiling, finding)
-  claim (finding.shortcut is not none) == is_shortcut(puzzle, finding.skipped)
-
-  prove every places: Set<Location> {
-    if is_all_left(puzzle.clues(finding.skipped, []), places) {
-      (finding.shortcut is not none) == (searches_for(puzzle, places) <= puzzle.draft.limit)
-    }
-  } by {
-    shortcuts_go_by_searches(puzzle, ceiling, finding, places)
   }
 }
 
