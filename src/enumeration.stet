@@ -85,12 +85,19 @@ fn Sketch.is_already_found(self, clues: Clues, found: Set<Location>) -> Bool {
     and found.has(place)
 }
 
-fn Sketch.rules_out(self, clues: Clues, unknown: Size, piece: Range) -> Bool {
+fn Sketch.rules_out(
+  self,
+  clues: Clues,
+  unknown: Size,
+  piece: Range,
+  edit ranges: List<Range>,
+) -> Bool {
+  proved require differ_only_at(unknown, ranges, clues.ranges)
+  claim differ_only_at(unknown, ranges, clues.ranges)
   claim if result {
     every answer in piece.low..=piece.high { is_dead_end(clues, self, unknown, answer) }
   }
 
-  var ranges = copy clues.ranges
   ranges[unknown] = piece
   not bounds.may_reach(clues, ranges, @settled, @open)
 }
@@ -107,12 +114,23 @@ fn End.piece(self, range: Range, near: Int, far: Int) -> Range {
 
 // Cuts off the answers at one end that are seen to lead nowhere, and leaves at least one. They go
 // in ever smaller pieces, so the last letter of a checksum is soon down to one answer.
-fn Sketch.trim(self, clues: Clues, unknown: Size, range: Range, end: End) -> Range {
+fn Sketch.trim(
+  self,
+  clues: Clues,
+  unknown: Size,
+  range: Range,
+  end: End,
+  edit ranges: List<Range>,
+) -> Range {
   proved require loses_nothing(clues, self, unknown, range)
+  proved require differ_only_at(unknown, ranges, clues.ranges)
   claim loses_nothing(clues, self, unknown, result)
+    and differ_only_at(unknown, ranges, clues.ranges)
 
   last = range.high - range.low
-  if last == 0 or not @rules_out(clues, unknown, end.piece(range, 0, 0)) { return range }
+  if last == 0 or not @rules_out(clues, unknown, end.piece(range, 0, 0), edit ranges) {
+    return range
+  }
 
   var cut = 0, most_to_cut = last
   while cut < most_to_cut {
@@ -120,7 +138,7 @@ fn Sketch.trim(self, clues: Clues, unknown: Size, range: Range, end: End) -> Ran
     invariant loses_nothing(clues, self, unknown, end.piece(range, cut, last))
 
     middle = cut + (most_to_cut - cut) / 2
-    if @rules_out(clues, unknown, end.piece(range, cut, middle)) {
+    if @rules_out(clues, unknown, end.piece(range, cut, middle), edit ranges) {
       cut = middle + 1
     } else {
       most_to_cut = middle
@@ -134,7 +152,13 @@ fn Sketch.trim(self, clues: Clues, unknown: Size, range: Range, end: End) -> Ran
 fn Sketch.worth_trying(self, clues: Clues, unknown: Size) -> Range {
   claim loses_nothing(clues, self, unknown, result)
 
-  @trim(clues, unknown, @trim(clues, unknown, clues.ranges[unknown], :bottom), :top)
+  whole = clues.ranges[unknown]
+  if whole.low == whole.high { return whole }
+
+  // Each piece is tried in this copy, which is quicker than making one for each.
+  var ranges = copy clues.ranges
+  rest = @trim(clues, unknown, whole, :bottom, edit ranges)
+  @trim(clues, unknown, rest, :top, edit ranges)
 }
 
 // The answers are tried from `first` up to the top of the range, and then from below it down.
@@ -164,7 +188,7 @@ type Turn = Int where it >= 1
 const steps_per_location = 20
 
 // What stays the same throughout an enumeration. `locations` describes the fields.
-data Task { clues: read Clues, start: [Int], ceiling: Natural, max_remembered: Size }
+data Task { clues: Clues, start: List<Int>, ceiling: Natural, max_remembered: Size }
 
 type Outcome = all_found | ceiling_passed | turn_ran_out
 
@@ -213,11 +237,10 @@ fn explore(
       :all_found
     }
 
-    if outcome == :turn_ran_out {
+    if outcome != :all_found {
       progress.bookmarks.push(Bookmark { sketch, unknown, range, first, step })
+      return outcome
     }
-
-    if outcome != :all_found { return outcome }
 
     progress.steps_left -= 1
   }

@@ -59,6 +59,10 @@ spec fn is_dead_end(clues: Clues, sketch: Sketch, unknown: Size, answer: Int) ->
   every place: Location { not reaches_with(clues, sketch, unknown, answer, place) }
 }
 
+spec fn differ_only_at(unknown: Size, a: [Range], b: [Range]) -> Bool {
+  a.size == b.size and every at in 0..a.size { at == unknown or a[at] == b[at] }
+}
+
 // The kept answers are in the unknown's range, and no others lead anywhere.
 spec fn loses_nothing(clues: Clues, sketch: Sketch, unknown: Size, kept: Range) -> Bool {
   whole = clues.ranges.get(unknown) else return false
