@@ -79,15 +79,29 @@ fn Operator.apply(self, left: Int, right: Int) -> Int? {
   }
 }
 
+proof fn same_remainder(known: Int, rest: Formula, modulus: Int) {
+  require 0 < modulus <= known
+  claim every answers: List<Int> {
+    if value_of(rest, answers) is some(value) {
+      (known % modulus + value).floor_mod(modulus) == (known + value).floor_mod(modulus)
+    }
+  }
+}
+
 // Returns a formula for `dividend % divisor`. (13+A)%10 becomes (3+A)%10, so that the enumeration
 // sees that they're the same.
 //
 // It only looks for a known number at the front of a sum, which is where `sums.rearranged` puts it.
 // A sum in any other order is left as it is, which costs time but changes no count.
 fn reduced_remainder(take dividend: Formula, take divisor: Formula) -> Formula {
+  claim every answers: List<Int> {
+    value_of(result, answers) == value_of(:binary(:remainder, old dividend, old divisor), answers)
+  }
+
   if divisor is :number(modulus)
       and dividend is :binary(:add, :number(known), rest)
       and 0 < modulus <= known {
+    proof same_remainder(known, rest, modulus)
     :binary(:remainder, :binary(:add, :number(known % modulus), rest), :number(modulus))
   } else {
     :binary(:remainder, dividend, divisor)
