@@ -45,9 +45,6 @@
   line.
 
 ### The report
-- A hint is the area or a checksum. One "gives away too much" if withdrawing it alone would close a
-  shortcut. "Opened by hint 1 with hint 2" means that withdrawing either would close the shortcut,
-  and "overlapping hints" that it would take withdrawing more than one.
 - With a patch, withdrawing one hint may close a shortcut that's open again with no hints at all.
   That hint is still blamed.
 - The ceiling holds for every count, with hints or without. It's lifted if the limit times the most
