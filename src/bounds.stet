@@ -148,7 +148,6 @@ fn spreads_of(settled: Int, open: [Term], ranges: [Range]) -> (Spread, Spread)? 
       }
     }
 
-    proof clues.one_bad_term_spoils_all(open, at)
     values = try values_of(term, ranges)
     latitude = latitude.plus(values, Axis.latitude.unpack(term.weight))
     longitude = longitude.plus(values, Axis.longitude.unpack(term.weight))

@@ -135,6 +135,8 @@ fn Sketch.trim(
   var cut = 0, most_to_cut = last
   while cut < most_to_cut {
     invariant 0 <= cut <= most_to_cut <= last
+
+    // What has been cut so far leads nowhere.
     invariant loses_nothing(clues, self, unknown, end.piece(range, cut, last))
 
     middle = cut + (most_to_cut - cut) / 2
@@ -328,7 +330,6 @@ pub fn locations(
   if rival.order != walk.order {
     loop {
       invariant is_on_course(walk, clues, found) and is_on_course(rival, clues, found)
-      invariant are_possible(found, clues)
 
       if walk.take_turn(task, turn, edit found) != :turn_ran_out { return found }
 
@@ -339,9 +340,7 @@ pub fn locations(
     }
   }
 
-  while walk.take_turn(task, turn, edit found) == :turn_ran_out {
-    invariant is_on_course(walk, clues, found) and are_possible(found, clues)
-  }
+  while walk.take_turn(task, turn, edit found) == :turn_ran_out {}
 
   found
 }

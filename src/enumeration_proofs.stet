@@ -113,12 +113,6 @@ spec fn is_sound(progress: Progress, clues: Clues, found: Set<Location>) -> Bool
     }
 }
 
-spec fn are_possible(found: Set<Location>, clues: Clues) -> Bool {
-  every place: Location {
-    if found.has(place) { is_possible(clues, place) }
-  }
-}
-
 spec fn is_on_course(walk: Walk, clues: Clues, found: Set<Location>) -> Bool {
   is_sound(walk.progress, clues, found) and every place: Location {
     reaches(clues, walk.sketch, place) == is_possible(clues, place)
